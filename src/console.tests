@@ -1,0 +1,19 @@
+// Helpers for tests that run the real main on a simulated network, disk and clock.
+import server/scenarios { write_bytes }
+
+pub const arguments: List<Text> = [
+  "--listen",
+  "127.0.0.1:8090",
+  "ADMINS=ada:token-of-ada-0123456789,ben:token-of-ben-0123456789",
+]
+
+// Sends lines on an administrator's connection, and returns the reply.
+pub fn send(admin: Str, lines: Str) -> Text {
+  write_bytes(admin, "{lines}\n", 10s).bytes().utf8_lossy().trim_end()
+}
+
+// Opens a new connection, which is named after the administrator.
+pub fn sign_in(admin: Str) {
+  reply = send(admin, "login token-of-{admin}-0123456789")
+  expect reply.ends_with("ok hello, {admin}; help lists the commands")
+}

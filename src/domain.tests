@@ -1,0 +1,15 @@
+test "a domain has one spelling" {
+  expect parse_domain(each("bad.example", "BAD.Example", "bad.example.")) == "bad.example"
+}
+
+test "what isn't a domain is refused" {
+  word = each("", ".", "com", "com.", ".com", "a..b", "a.b..", "a b.c", "a.b:80", "bü.example")
+  expect parse_domain(word) is none
+}
+
+test "a name and its labels can be as long as DNS allows" {
+  label = "a".repeat(63)
+  expect parse_domain("{label}.{label}.{label}.{"a".repeat(61)}") is not none
+  expect parse_domain("{label}.{label}.{label}.{"a".repeat(62)}") is none
+  expect parse_domain("a{label}.example") is none
+}

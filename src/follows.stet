@@ -1,0 +1,45 @@
+// The follows between this server's members and accounts elsewhere.
+import server/store
+import ./domain { Domain, parse_domain }
+import ./refusal { Refusal }
+
+// One suspension may remove them all, and that has to fit in one change to the store.
+const max_follows = 100_000
+
+pub type Username = Text where is_username(it)
+
+fn is_username(name: Str) -> Bool {
+  1 <= name.size <= 64 and name.bytes.all(c => c is 'a'..='z' | '0'..='9' | '_' | '-' | '.')
+}
+
+// The remote account is user@host. It's the follower if `is_inbound`, and otherwise the member is.
+pub data Follow { member: Username, host: Domain, user: Username, is_inbound: Bool }
+
+pub Follow is Ordered
+
+pub fn Follow.parse(follower: Str, followed: Str) -> Follow? {
+  is_inbound = follower.trim_prefix("@").has('@')
+  (member, remote) = if is_inbound { (followed, follower) } else { (follower, followed) }
+  (user, host) = remote.trim_prefix("@").cut('@')
+  Follow {
+    member: try Username.of(member.trim_prefix("@").lower_ascii()),
+    host: try parse_domain(try host),
+    user: try Username.of(user.lower_ascii()),
+    is_inbound,
+  }
+}
+
+pub type Follows { rows: store.Table<Follow, Bool> = store.Table() }
+
+pub Follows is store.Tables
+
+pub fn Follows.new() -> Follows { Follows {} }
+
+// In order of member.
+pub fn Follows.all(self) -> List<Follow> { @rows.all().keys() }
+
+pub fn Follows.add(edit self, follow: Follow) {
+  if @rows.has(follow) { return }
+  if @rows.size() >= max_follows { fail Refusal.full(max_follows, "follows") }
+  @rows.insert(follow, true)
+}

@@ -1,0 +1,40 @@
+// ADMINS=name:token,… blocklist --listen HOST:PORT [--data DIR]
+//
+// A console for combining shared blocklists and reviewing what they would change. README.md lists
+// the commands.
+import cli
+import net
+import system
+import tasks
+import server/config
+import server/listener
+import server/saved_state
+import ./state { database }
+import ./talk
+
+data Options is cli.Cli {
+  listen: net.Address,  // where administrators connect
+  data: cli.File?,      // the folder for what's saved (data by default)
+}
+
+fn main() {
+  system.private_file_modes()  // so that this machine's other users can't read who follows whom
+  Options { listen: address, data } = cli.read<Options>("blocklist")
+  admins = config.tokens_from_env("ADMINS")
+  folder: Path = data?.path() else "data"
+  with saved_state.Store = database.open_in(folder) {
+    database.upkeep().run(() => serve(address, admins))
+  }
+}
+
+fn serve(address: net.Address, admins: config.Tokens) {
+  has_listened = listener.serve(
+    address.host,
+    address.port,
+    talk.options,
+    port => Console.line("listening on {address.line_with_port(port)}"),
+    connection => talk.handle_connection(edit connection, admins),
+    talk.send_goodbye,
+  )
+  if not has_listened { tasks.quit(1) }
+}

@@ -1,0 +1,18 @@
+// Why a command was refused. A refused command changes nothing.
+pub type Refusal =
+  | unknown_command
+  | usage(Text)
+  | bad_domain
+  | bad_follow
+  | full(limit: Int, things: Text)
+
+// A message never repeats unchecked input, which could hold a terminal's escape codes.
+pub fn Refusal.message(self) -> Text {
+  match self {
+    :unknown_command => "there's no such command; try help"
+    :usage(form) => "usage: {form}"
+    :bad_domain => "a domain looks like bad.example, with any non-ASCII label in its xn-- form"
+    :bad_follow => "a follow joins a member, like ann, and a remote account, like bob@far.example"
+    :full(limit, things) => "there's only room for {limit.with_commas()} {things}"
+  }
+}

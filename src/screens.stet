@@ -1,0 +1,24 @@
+// What an administrator sees. A reply is any number of indented lines, and then one that begins
+// with "ok" or "error".
+import ./follows { Follow }
+import ./protocol
+
+pub fn ok(summary: Str, lines: [Text] = []) -> Text { "{indented(lines)}ok {summary}\n" }
+
+pub fn error(message: Str) -> Text { "error {message}\n" }
+
+fn indented(lines: [Text]) -> Text { lines.map(line => "  {line}\n").join("") }
+
+pub fn help() -> Text {
+  lines = protocol.manual.map(((form, purpose)) => "{form.pad_end(28)}{purpose}")
+  ok(lines.size.with_noun("command", "commands"), lines)
+}
+
+pub fn follow_list(follows: [Follow]) -> Text {
+  ok(follows.size.with_noun("follow", "follows"), follows.map(follow_line))
+}
+
+fn follow_line(follow: Follow) -> Text {
+  verb = if follow.is_inbound { "is followed by" } else { "follows" }
+  "{follow.member} {verb} {follow.user}@{follow.host}"
+}

@@ -1,0 +1,89 @@
+// Handles one connection: it signs the caller in, and then reads each command and sends its reply.
+import error
+import net
+import server/auth_throttle
+import server/config
+import server/listener
+import ./protocol
+import ./refusal { Refusal }
+import ./screens
+import ./session { Session }
+
+const max_line_size = 1_024
+
+pub const options: listener.Options = listener.Options {
+  idle_timeout: 1m,
+  shutdown_timeout: 4s,
+  files_per_connection: 0,
+}
+
+// A stranger gets the listener's idle timeout, and an administrator gets time to think.
+const signed_in_idle_timeout = 30m
+
+pub fn handle_connection(edit connection: listener.Connection, admins: config.Tokens) {
+  admin = sign_in(edit connection, admins) else return
+  connection.idle_timeout = signed_in_idle_timeout
+  session = Session(admin)
+  loop {
+    connection.mark_idle()  // A shutdown doesn't wait for a connection that is between commands.
+    line = connection.read_line(max_line_size).utf8_lossy()
+    if line.is_blank() { continue }
+
+    {
+      command = protocol.parse(line)
+      connection.send(session.run(command))
+      if command is :quit { return }
+    } catch e {
+      match e {
+        Refusal(refusal) => connection.send(screens.error(refusal.message()))
+        error.Error(failure) => connection.send(report_failed_save(failure))
+        listener.EndReason(reason) => fail reason
+      }
+    }
+  }
+}
+
+// Returns the administrator's name. A caller gets one try, since it may be speaking some other
+// protocol.
+fn sign_in(edit connection: listener.Connection, admins: config.Tokens) -> Text? {
+  connection.send(screens.ok("blocklist console; sign in with: login TOKEN"))
+  connection.mark_idle()
+  line = connection.read_line(max_line_size).utf8_lossy()
+  ["login", token] = line.words().list() else {
+    connection.send(screens.error("sign in first"))
+    return none
+  }
+
+  match auth_throttle.verify_token_text(connection.socket, token, admins) {
+    :valid(admin) => {
+      connection.send(screens.ok("hello, {admin}; help lists the commands"))
+      return admin
+    }
+    :invalid => connection.send(screens.error("that token is wrong"))
+    :try_later => connection.send(screens.error("too many tries; come back later"))
+  }
+
+  none
+}
+
+fn report_failed_save(failure: error.Error) -> Text {
+  Log.line("can't save a change: {failure}")
+  if failure.had_no_effect() {
+    return screens.error("that couldn't be saved, so nothing changed")
+  }
+
+  screens.error("that may or may not have been saved; check before you try again")
+}
+
+// The listener calls this whenever a connection ends, unless handle_connection returned normally.
+pub fn send_goodbye(socket: net.Conn, reason: listener.EndReason) {
+  message = match reason {
+    :full => "the server is full"
+    :idle => "you were idle for too long; goodbye"
+    :too_long => "that line is too long; goodbye"
+    :draining => "the server is shutting down"
+    :stopped(_) | :closed | :aborted => return
+  }
+
+  _ = Net.write(socket, screens.error(message))
+}
