@@ -13,3 +13,44 @@ fn is_label(label: Str) -> Bool {
 }
 
 pub fn parse_domain(word: Str) -> Domain? { Domain.of(word.trim_suffix(".").lower_ascii()) }
+
+// Whether a rule on `domain` reaches `name`.
+pub fn covers(domain: Domain, name: Domain) -> Bool {
+  // **Same ending.** A domain covers itself and its subdomains, and no other name.
+  claim result == (name == domain or name.bytes.ends_with(['.'] + domain.bytes))
+
+  start = name.size - domain.size
+  start >= 0 and starts_label(name, start) and name.bytes[start..] == domain.bytes
+}
+
+// Returns the name and each domain above it, such as a.b.example and then b.example.
+pub fn covering_domains(name: Domain) -> List<Domain> {
+  claim every domain in result { covers(domain, name) }
+  claim every domain: Domain {
+    if covers(domain, name) { result.has(domain) }
+  }
+
+  claim is_longest_first(result)
+
+  var found = List<Domain>()
+  for start in 0..name.size {
+    invariant every domain in found { covers(domain, name) and domain.size > name.size - start }
+    invariant every domain: Domain {
+      if covers(domain, name) and domain.size > name.size - start { found.has(domain) }
+    }
+
+    invariant is_longest_first(found)
+
+    if starts_label(name, start) and Domain.of(name[start..]) is some(domain) { found.push(domain) }
+  }
+
+  found
+}
+
+spec fn is_longest_first(domains: [Domain]) -> Bool {
+  every j in 0..domains.size {
+    every i in 0..j { domains[i].size > domains[j].size }
+  }
+}
+
+fn starts_label(name: Str, at: Int) -> Bool { at == 0 or name.get(at - 1) == '.' }

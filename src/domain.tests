@@ -13,3 +13,13 @@ test "a name and its labels can be as long as DNS allows" {
   expect parse_domain("{label}.{label}.{label}.{"a".repeat(62)}") is none
   expect parse_domain("a{label}.example") is none
 }
+
+test "a domain covers its subdomains, and not its look-alikes" {
+  expect covers("bad.example", each("bad.example", "a.bad.example", "a.b.bad.example"))
+  expect not covers("bad.example", each("notbad.example", "not-bad.example", "bad.example.org"))
+  expect not covers("a.bad.example", "bad.example")
+}
+
+test "the nearest covering domain comes first, and a top-level domain isn't one" {
+  expect covering_domains("a.bad.example") == ["a.bad.example", "bad.example"]
+}

@@ -1,6 +1,6 @@
 // The follows between this server's members and accounts elsewhere.
 import server/store
-import ./domain { Domain, parse_domain }
+import ./domain { covers, Domain, parse_domain }
 import ./refusal { Refusal }
 
 // One suspension may remove them all, and that has to fit in one change to the store.
@@ -38,8 +38,17 @@ pub fn Follows.new() -> Follows { Follows {} }
 // In order of member.
 pub fn Follows.all(self) -> List<Follow> { @rows.all().keys() }
 
+pub fn Follows.under(self, domain: Domain) -> List<Follow> {
+  @all().filter(follow => covers(domain, follow.host))
+}
+
 pub fn Follows.add(edit self, follow: Follow) {
   if @rows.has(follow) { return }
   if @rows.size() >= max_follows { fail Refusal.full(max_follows, "follows") }
   @rows.insert(follow, true)
+}
+
+pub fn Follows.remove(edit self, follow: Follow) {
+  if not @rows.has(follow) { fail Refusal.no_such_follow }
+  @rows.remove(follow)
 }

@@ -61,6 +61,16 @@ test "follows go both ways, count once and survive a power failure" {
   })
 }
 
+test "a follow can be found by its domain, and ended" {
+  with_server(() => {
+    _ = send("ada", "follow ann bob@a.bad.example\nfollow ann cy@notbad.example")
+    expect send("ada", "follows bad.example") == "  ann follows bob@a.bad.example\nok 1 follow"
+    expect send("ada", "unfollow ann bob@a.bad.example") == "ok removed"
+    expect send("ada", "unfollow ann bob@a.bad.example") == "error there's no such follow"
+    expect send("ada", "follows") == "  ann follows cy@notbad.example\nok 1 follow"
+  })
+}
+
 test "a follow needs one member and one remote account" {
   with_server(() => {
     for pair in ["ann bob", "a@x.example b@y.example", "ann @far.example", "ann bob@far"] {
@@ -75,5 +85,27 @@ test "a change that can't be saved is reported, and isn't seen later" {
     expect send("ada", "follow ann bob@far.example")
       == "error that couldn't be saved, so nothing changed"
     expect send("ada", "follows") == "ok 0 follows"
+  })
+}
+
+// ## Local decisions
+
+test "a decision reaches subdomains, unless they have their own" {
+  with_server(() => {
+    _ = send("ada", "allow kind.bad.example\nsilence BAD.example. too much spam")
+    expect send("ada", "why a.bad.example") == """
+        silence bad.example (decided by ada: too much spam)
+      ok a.bad.example is silenced
+      """
+    expect send("ada", "why a.kind.bad.example").ends_with("ok a.kind.bad.example is allowed")
+    expect send("ada", "why notbad.example") == "  no rule covers it\nok notbad.example is allowed"
+    expect send("ada", "policy").ends_with("ok 2 rules in force")
+  })
+}
+
+test "a reason can't take over another administrator's terminal" {
+  with_server(() => {
+    expect send("ada", "allow a.example \u{1b}[2J")
+      == "error a reason can't hold control characters"
   })
 }

@@ -4,6 +4,8 @@ pub type Refusal =
   | usage(Text)
   | bad_domain
   | bad_follow
+  | bad_reason
+  | no_such_follow
   | full(limit: Int, things: Text)
 
 // A message never repeats unchecked input, which could hold a terminal's escape codes.
@@ -13,6 +15,8 @@ pub fn Refusal.message(self) -> Text {
     :usage(form) => "usage: {form}"
     :bad_domain => "a domain looks like bad.example, with any non-ASCII label in its xn-- form"
     :bad_follow => "a follow joins a member, like ann, and a remote account, like bob@far.example"
+    :bad_reason => "a reason can't hold control characters"
+    :no_such_follow => "there's no such follow"
     :full(limit, things) => "there's only room for {limit.with_commas()} {things}"
   }
 }

@@ -1,6 +1,8 @@
 // What an administrator sees. A reply is any number of indented lines, and then one that begins
 // with "ok" or "error".
+import ./domain { Domain }
 import ./follows { Follow }
+import ./policy { Policy, Ruling, Severity }
 import ./protocol
 
 pub fn ok(summary: Str, lines: [Text] = []) -> Text { "{indented(lines)}ok {summary}\n" }
@@ -21,4 +23,24 @@ pub fn follow_list(follows: [Follow]) -> Text {
 fn follow_line(follow: Follow) -> Text {
   verb = if follow.is_inbound { "is followed by" } else { "follows" }
   "{follow.member} {verb} {follow.user}@{follow.host}"
+}
+
+// ## The policy
+
+pub fn policy_list(policy: Policy) -> Text {
+  lines = policy.rulings().map(ruling_line)
+  ok("{lines.size.with_noun("rule", "rules")} in force", lines)
+}
+
+pub fn explanation(policy: Policy, name: Domain) -> Text {
+  line = policy.ruling(name).map(ruling_line) else "no rule covers it"
+  ok(standing(name, policy.severity(name)), [line])
+}
+
+pub fn standing(name: Domain, severity: Severity) -> Text { "{name} is {severity.participle}" }
+
+fn ruling_line(ruling: Ruling) -> Text {
+  Ruling { domain, rule } = ruling
+  reason = if rule.reason.is_empty() { "" } else { ": {rule.reason}" }
+  "{rule.severity.name} {domain} (decided by {rule.admin}{reason})"
 }

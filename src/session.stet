@@ -1,6 +1,7 @@
 // Carries out the commands of an administrator who has signed in. A change gets its reply only
 // once it's on disk.
 import server/rules
+import ./policy { Rule }
 import ./protocol { Command }
 import ./refusal { Refusal }
 import ./screens
@@ -19,7 +20,18 @@ pub fn Session.run(self, command: Command) -> Text {
       save(state => state.follows.add(follow))
       screens.ok("recorded")
     }
-    :show_follows => screens.follow_list(database.state().follows.all())
+    :unfollow(follow) => {
+      save(state => state.follows.remove(follow))
+      screens.ok("removed")
+    }
+    :show_follows(none) => screens.follow_list(database.state().follows.all())
+    :show_follows(some(domain)) => screens.follow_list(database.state().follows.under(domain))
+    :decide(domain, severity, reason) => {
+      save(state => state.policy.decide(domain, Rule { severity, admin: @admin, reason }))
+      screens.ok(screens.standing(domain, severity))
+    }
+    :show_policy => screens.policy_list(database.state().policy)
+    :why(name) => screens.explanation(database.state().policy, name)
   }
 }
 

@@ -2,8 +2,9 @@
 import server/saved_state
 import server/store
 import ./follows { Follows }
+import ./policy { Policy }
 
-pub data State { follows: Follows = Follows() }
+pub data State { follows: Follows = Follows(), policy: Policy = Policy() }
 
 pub State is store.Tables
 
