@@ -17,3 +17,9 @@ pub fn sign_in(admin: Str) {
   reply = send(admin, "login token-of-{admin}-0123456789")
   expect reply.ends_with("ok hello, {admin}; help lists the commands")
 }
+
+// Returns the command that a request for confirmation ends with.
+pub fn confirmation_in(reply: Str) -> Text {
+  (_, code) = reply.cut_text("or confirm ")
+  "confirm {code else panic("no confirmation was asked for")}"
+}

@@ -52,3 +52,12 @@ pub fn Follows.remove(edit self, follow: Follow) {
   if not @rows.has(follow) { fail Refusal.no_such_follow }
   @rows.remove(follow)
 }
+
+pub fn Follows.cut(edit self, follows: [Follow]) {
+  for follow in follows { @rows.remove(follow) }
+}
+
+// Whether each follow that has been added since `before` passes a test.
+pub fn Follows.all_added(self, before: Follows, test: fn(Follow) -> Bool) -> Bool {
+  @rows.all_changes(before.rows, (follow, _, row) => row is none or test(follow))
+}

@@ -1,6 +1,9 @@
 // These tests run the real main on a simulated network, disk and clock.
-import server/scenarios { checkpoint, power_loss, send_sigterm, set_disk_fault, start, write_bytes }
-import ./console { send, sign_in }
+import tasks
+import server/scenarios {
+  checkpoint, close, move_clock, power_loss, send_sigterm, set_disk_fault, start, wait, write_bytes,
+}
+import ./console { confirmation_in, send, sign_in }
 
 with scenarios
 
@@ -107,5 +110,155 @@ test "a reason can't take over another administrator's terminal" {
   with_server(() => {
     expect send("ada", "allow a.example \u{1b}[2J")
       == "error a reason can't hold control characters"
+  })
+}
+
+// ## Suspension
+
+fn add_follows() {
+  _ = send(
+    "ada",
+    """
+      follow ann bob@bad.example
+      follow cy@a.bad.example ann
+      follow dee eve@kind.bad.example
+      follow dee fay@notbad.example
+      """,
+  )
+}
+
+fn follow_count() -> Text {
+  send("ada", "follows").lines().last() else panic("there's no reply")
+}
+
+test "a suspension cuts the follows that it showed, for good" {
+  with_server(() => {
+    add_follows()
+    _ = send("ada", "allow kind.bad.example")
+    reply = send("ada", "suspend bad.example")
+    expect reply == """
+        ann is followed by cy@a.bad.example
+        ann follows bob@bad.example
+        Suspending bad.example cuts 2 follows of 1 member. No cut can be undone.
+        This expires if you're idle for 2 minutes.
+      ok nothing is suspended yet; type cancel, or {confirmation_in(reply)}
+      """
+    expect follow_count() == "ok 4 follows"
+
+    expect send("ada", confirmation_in(reply))
+      == "ok bad.example is suspended; cut 2 follows of 1 member"
+    expect send("ada", "follow ann x@b.bad.example") == "error that account's domain is suspended"
+    expect send("ada", "allow bad.example") == "ok bad.example is allowed"
+    expect send("ada", confirmation_in(reply)).starts_with("error no suspension is waiting")
+    expect send("ada", "follows") == """
+        dee follows eve@kind.bad.example
+        dee follows fay@notbad.example
+      ok 2 follows
+      """
+  })
+}
+
+test "a confirmation needs its code, on the connection that asked for it" {
+  with_server(() => {
+    add_follows()
+    confirm = confirmation_in(send("ada", "suspend bad.example"))
+    expect send("ada", "confirm bad.example") == "error that isn't the code that was shown"
+    close("ada")
+    for admin in ["ada", "ben"] {
+      sign_in(admin)
+      expect send(admin, confirm).starts_with("error no suspension is waiting")
+    }
+
+    expect follow_count() == "ok 4 follows"
+  })
+}
+
+test "canceling, or asking for another change, drops a confirmation" {
+  with_server(() => {
+    add_follows()
+    confirm = confirmation_in(send("ada", "suspend bad.example"))
+    _ = send("ada", each("cancel", "silence other.example"))
+    expect send("ada", confirm).starts_with("error no suspension is waiting")
+    expect follow_count() == "ok 4 follows"
+  })
+}
+
+test "a confirmation expires once its caller is idle, and nothing revives it" {
+  with_server(() => {
+    add_follows()
+    confirm = confirmation_in(send("ada", "suspend bad.example"))
+    wait(1m)
+    _ = send("ada", "")  // A blank line could be a client's keep-alive.
+    move_clock(-1h)
+    wait(1m)
+    expect follow_count() == "ok 4 follows"
+    expect send("ada", confirm).starts_with("error the confirmation expired")
+    expect follow_count() == "ok 4 follows"
+  })
+}
+
+test "a confirmation lasts while its caller keeps looking into it" {
+  with_server(() => {
+    confirm = confirmation_in(send("ada", "suspend bad.example"))
+    for _ in 0..2 {
+      wait(119s)
+      _ = send("ada", "why bad.example")
+    }
+
+    expect send("ada", confirm) == "ok bad.example is suspended"
+  })
+}
+
+test "a suspension that would now do something else has to be confirmed again" {
+  with_server(() => {
+    add_follows()
+    confirm = confirmation_in(send("ada", "suspend bad.example"))
+    (meanwhile, losses) = each(
+      ("follow gus hal@bad.example", "4 follows of 3 members"),
+      ("unfollow ann bob@bad.example", "2 follows of 2 members"),
+      ("unfollow ann bob@bad.example\nfollow ann hal@bad.example", "3 follows of 2 members"),
+      ("allow kind.bad.example", "2 follows of 1 member"),
+      ("allow bad.example they apologized", "3 follows of 2 members"),
+    )
+    sign_in("ben")
+    _ = send("ben", meanwhile)
+    follows = send("ben", "follows")
+
+    reply = send("ada", confirm)
+    expect reply.contains("error this has changed since you saw it")
+    expect send("ben", "follows") == follows
+    expect send("ada", confirmation_in(reply)) == "ok bad.example is suspended; cut {losses}"
+  })
+}
+
+test "a follow that races a confirmation is refused or shown, and never cut unseen" {
+  with_server(() => {
+    sign_in("ben")
+    confirm = confirmation_in(send("ada", "suspend bad.example"))
+    (confirmed, followed) = simulate(only: [], () => {
+      tasks.all(() => send("ada", confirm), () => send("ben", "follow ann bob@bad.example"))
+    })
+
+    if followed == "ok recorded" {
+      expect confirmed.starts_with("  ann follows bob@bad.example\n")
+      expect follow_count() == "ok 1 follow"
+    } else {
+      expect followed == "error that account's domain is suspended"
+      expect confirmed == "ok bad.example is suspended"
+    }
+  })
+}
+
+test "whatever fails, a suspension happens whole or not at all, and a reported one is kept" {
+  with_server(() => {
+    add_follows()
+    confirm = confirmation_in(send("ada", "suspend bad.example"))
+    reply = simulate(() => send("ada", confirm))
+
+    sign_in("ben")
+    seen = send("ben", "why bad.example\nfollows").lines().filter(line => line.starts_with("ok"))
+    was_saved = seen == ["ok bad.example is suspended", "ok 1 follow"]
+    was_dropped = seen == ["ok bad.example is allowed", "ok 4 follows"]
+    expect was_saved or (was_dropped and not reply.starts_with("ok"))
   })
 }

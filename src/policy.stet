@@ -30,6 +30,8 @@ pub fn Policy.ruling(self, name: Domain) -> Ruling? { nearest(@local, name) }
 
 pub fn Policy.severity(self, name: Domain) -> Severity { @ruling(name)?.rule.severity else :allow }
 
+pub fn Policy.suspends(self, name: Domain) -> Bool { @severity(name) is :suspend }
+
 pub fn Policy.rulings(self) -> List<Ruling> {
   @local.all().map(row => Ruling { domain: row.key(), rule: row.value() })
 }

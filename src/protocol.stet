@@ -11,6 +11,8 @@ pub type Command =
   | unfollow(Follow)
   | show_follows(under: Domain?)
   | decide(Domain, Severity, Reason)
+  | confirm(code: Text)
+  | cancel
   | show_policy
   | why(Domain)
 
@@ -18,6 +20,9 @@ pub type Command =
 pub const manual: List<(Text, Text)> = [
   ("allow DOMAIN [REASON]", "decide locally not to block a domain and its subdomains"),
   ("silence DOMAIN [REASON]", "decide locally to silence them, which keeps their follows"),
+  ("suspend DOMAIN [REASON]", "decide locally to suspend them, which cuts their follows"),
+  ("confirm CODE", "go ahead with the suspension that you were just shown"),
+  ("cancel", "drop it"),
   ("policy", "show the rules in force"),
   ("why DOMAIN", "explain how a domain stands"),
   ("follow FOLLOWER FOLLOWED", "record a follow, such as: follow ann bob@far.example"),
@@ -38,6 +43,9 @@ pub fn parse(line: Str) -> Command {
     ["follows", name] => :show_follows(read_domain(name))
     ["allow", name, ..] => :decide(read_domain(name), :allow, read_reason(words[2..]))
     ["silence", name, ..] => :decide(read_domain(name), :silence, read_reason(words[2..]))
+    ["suspend", name, ..] => :decide(read_domain(name), :suspend, read_reason(words[2..]))
+    ["confirm", code] => :confirm(code)
+    ["cancel"] => :cancel
     ["policy"] => :show_policy
     ["why", name] => :why(read_domain(name))
     [verb, ..] => fail misuse_of(verb)

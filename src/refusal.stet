@@ -6,6 +6,10 @@ pub type Refusal =
   | bad_follow
   | bad_reason
   | no_such_follow
+  | suspended
+  | nothing_to_confirm
+  | wrong_code
+  | expired
   | full(limit: Int, things: Text)
 
 // A message never repeats unchecked input, which could hold a terminal's escape codes.
@@ -17,6 +21,10 @@ pub fn Refusal.message(self) -> Text {
     :bad_follow => "a follow joins a member, like ann, and a remote account, like bob@far.example"
     :bad_reason => "a reason can't hold control characters"
     :no_such_follow => "there's no such follow"
+    :suspended => "that account's domain is suspended"
+    :nothing_to_confirm => "no suspension is waiting for you to confirm it"
+    :wrong_code => "that isn't the code that was shown"
+    :expired => "the confirmation expired while you were idle, so nothing was suspended"
     :full(limit, things) => "there's only room for {limit.with_commas()} {things}"
   }
 }

@@ -1,5 +1,7 @@
 // What an administrator sees. A reply is any number of indented lines, and then one that begins
 // with "ok" or "error".
+import ./changes { Preview }
+import ./confirmation { idle_minutes }
 import ./domain { Domain }
 import ./follows { Follow }
 import ./policy { Policy, Ruling, Severity }
@@ -37,10 +39,42 @@ pub fn explanation(policy: Policy, name: Domain) -> Text {
   ok(standing(name, policy.severity(name)), [line])
 }
 
-pub fn standing(name: Domain, severity: Severity) -> Text { "{name} is {severity.participle}" }
+fn standing(name: Domain, severity: Severity) -> Text { "{name} is {severity.participle}" }
 
 fn ruling_line(ruling: Ruling) -> Text {
   Ruling { domain, rule } = ruling
   reason = if rule.reason.is_empty() { "" } else { ": {rule.reason}" }
   "{rule.severity.name} {domain} (decided by {rule.admin}{reason})"
+}
+
+// ## Changes
+
+pub fn change_made(preview: Preview) -> Text {
+  summary = standing(preview.change.domain, preview.after)
+  ok(if preview.cut.is_empty() { summary } else { "{summary}; cut {losses(preview.cut)}" })
+}
+
+pub fn confirmation_request(preview: Preview, code: Str) -> Text {
+  ok(how_to_confirm(code), warning(preview))
+}
+
+pub fn repeated_confirmation_request(preview: Preview, code: Str) -> Text {
+  indented(warning(preview)) + error("this has changed since you saw it; {how_to_confirm(code)}")
+}
+
+fn warning(preview: Preview) -> List<Text> {
+  var lines = preview.cut.map(follow_line)
+  if preview.before is some(ruling) { lines.push("In force now: {ruling_line(ruling)}") }
+  lines + [
+    "Suspending {preview.change.domain} cuts {losses(preview.cut)}. No cut can be undone.",
+    "This expires if you're idle for {idle_minutes} minutes.",
+  ]
+}
+
+fn how_to_confirm(code: Str) -> Text { "nothing is suspended yet; type cancel, or confirm {code}" }
+
+fn losses(cut: [Follow]) -> Text {
+  if cut.is_empty() { return "no follows" }
+  members = Set.of(cut.map(follow => follow.member))
+  "{cut.size.with_noun("follow", "follows")} of {members.size.with_noun("member", "members")}"
 }

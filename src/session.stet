@@ -1,23 +1,30 @@
 // Carries out the commands of an administrator who has signed in. A change gets its reply only
 // once it's on disk.
 import server/rules
-import ./policy { Rule }
+import ./changes { Change, Preview }
+import ./confirmation { Confirmation, new_code }
 import ./protocol { Command }
 import ./refusal { Refusal }
 import ./screens
 import ./state { database, State }
 
-pub type Session { admin: Text }
+// A suspension that has been shown to the administrator.
+data Pending { shown: Preview, confirmation: Confirmation }
+
+pub type Session { admin: Text, pending: Pending? = none }
 
 pub fn Session.new(admin: Str) -> Session { Session { admin } }
 
 // Returns the reply.
-pub fn Session.run(self, command: Command) -> Text {
+pub fn Session.run(edit self, command: Command) -> Text {
+  now = Clock.monotonic()
+  if edit @pending is some(pending) { pending.confirmation.note_activity(now) }
+
   match command {
     :help => screens.help()
     :quit => screens.ok("goodbye, {@admin}")
     :follow(follow) => {
-      save(state => state.follows.add(follow))
+      save(state => state.add_follow(follow))
       screens.ok("recorded")
     }
     :unfollow(follow) => {
@@ -26,13 +33,50 @@ pub fn Session.run(self, command: Command) -> Text {
     }
     :show_follows(none) => screens.follow_list(database.state().follows.all())
     :show_follows(some(domain)) => screens.follow_list(database.state().follows.under(domain))
-    :decide(domain, severity, reason) => {
-      save(state => state.policy.decide(domain, Rule { severity, admin: @admin, reason }))
-      screens.ok(screens.standing(domain, severity))
+    :decide(domain, severity, reason) =>
+      @request(Change { admin: @admin, domain, action: :decide(severity, reason) })
+    :confirm(code) => @confirm(code, now)
+    :cancel => {
+      if @pending.take() is none { fail Refusal.nothing_to_confirm }
+      screens.ok("canceled")
     }
     :show_policy => screens.policy_list(database.state().policy)
     :why(name) => screens.explanation(database.state().policy, name)
   }
+}
+
+// ## Changing the policy
+
+fn Session.request(edit self, change: Change) -> Text {
+  @pending = none
+  match save(state => changes.request(edit state, change)) {
+    :done(preview) => report(preview)
+    :unconfirmed(preview) => screens.confirmation_request(preview, @await_confirmation(preview))
+  }
+}
+
+fn Session.confirm(edit self, code: Str, now: MonotonicTime) -> Text {
+  Pending { shown, confirmation } = copy @pending else fail Refusal.nothing_to_confirm
+  confirmation.verify(code, now)
+  @pending = none
+  match save(state => changes.confirm(edit state, shown)) {
+    :done(preview) => report(preview)
+    :unconfirmed(preview) =>
+      screens.repeated_confirmation_request(preview, @await_confirmation(preview))
+  }
+}
+
+// Returns the code that confirms it.
+fn Session.await_confirmation(edit self, shown: Preview) -> Text {
+  code = new_code()
+  @pending = Pending { shown, confirmation: Confirmation(code, Clock.monotonic()) }
+  code
+}
+
+fn report(done: Preview) -> Text {
+  Change { admin, domain, .. } = done.change
+  Log.line("{admin} set {domain} to {done.after.name}; follows cut: {done.cut.size}")
+  screens.change_made(done)
 }
 
 // Runs `change` on a draft of the State, which is saved unless it fails.

@@ -1,8 +1,9 @@
 // All that's saved, and the rules that every change to it has to follow.
 import server/saved_state
 import server/store
-import ./follows { Follows }
+import ./follows { Follow, Follows }
 import ./policy { Policy }
+import ./refusal { Refusal }
 
 pub data State { follows: Follows = Follows(), policy: Policy = Policy() }
 
@@ -11,5 +12,15 @@ pub State is store.Tables
 pub const database = saved_state.Database<State>.new()
 
 pub State is saved_state.Stored {
-  fn rules(_before: State, _after: State, edit _tx: saved_state.Tx) {}
+  fn rules(before: State, after: State, edit tx: saved_state.Tx) {
+    tx.guard_rule(
+      "no follow is made with a suspended domain",
+      after.follows.all_added(before.follows, follow => not after.policy.suspends(follow.host)),
+    )
+  }
+}
+
+pub fn State.add_follow(edit self, follow: Follow) {
+  if @policy.suspends(follow.host) { fail Refusal.suspended }
+  @follows.add(follow)
 }

@@ -23,7 +23,7 @@ const signed_in_idle_timeout = 30m
 pub fn handle_connection(edit connection: listener.Connection, admins: config.Tokens) {
   admin = sign_in(edit connection, admins) else return
   connection.idle_timeout = signed_in_idle_timeout
-  session = Session(admin)
+  var session = Session(admin)
   loop {
     connection.mark_idle()  // A shutdown doesn't wait for a connection that is between commands.
     line = connection.read_line(max_line_size).utf8_lossy()
