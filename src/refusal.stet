@@ -5,6 +5,7 @@ pub type Refusal =
   | bad_domain
   | bad_follow
   | bad_reason
+  | bad_line(number: Int, problem: Text)
   | no_such_follow
   | suspended
   | nothing_to_confirm
@@ -20,6 +21,7 @@ pub fn Refusal.message(self) -> Text {
     :bad_domain => "a domain looks like bad.example, with any non-ASCII label in its xn-- form"
     :bad_follow => "a follow joins a member, like ann, and a remote account, like bob@far.example"
     :bad_reason => "a reason can't hold control characters"
+    :bad_line(number, problem) => "line {number} {problem}, so none of the paste was taken"
     :no_such_follow => "there's no such follow"
     :suspended => "that account's domain is suspended"
     :nothing_to_confirm => "no suspension is waiting for you to confirm it"

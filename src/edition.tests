@@ -1,0 +1,43 @@
+fn entries_in(text: Str) -> List<Text> {
+  Edition.parse(text).entries.map((domain, severity) => "{domain} {severity.name}")
+}
+
+test "a plain list suspends, unless a line says otherwise" {
+  text = "# Ours\n\nA.example\n*.b.example Limit # spam\r\nkind.a.example allow\na.example.\n"
+  expect entries_in(text) == ["a.example suspend", "b.example silence", "kind.a.example allow"]
+}
+
+test "Mastodon's export is read, whatever its comments hold" {
+  text = """
+    \u{feff}#domain,#severity,#reject_media,#reject_reports,#public_comment,#obfuscate
+    a.example,silence,false,false,"spam, and
+    innocent.example",false
+    b.example,noop,true,false,,false
+    """
+  expect entries_in(text) == ["a.example silence", "b.example allow"]
+}
+
+test "a masked name is counted and left out" {
+  edition = Edition.parse("b*d.example\na.example\n")
+  expect edition.entries.keys() == ["a.example"] and edition.masked == 1
+}
+
+test "a bad line refuses the edition, and is named" {
+  line = each("com", "b.example ban", "b.example suspend now", "a.example silence")
+  expect Edition.parse("a.example\n{line}\n") fails :bad_line(2, _)
+}
+
+test "so does a bad row" {
+  row = each("b.example", "b.example,", "b.example,\"suspend")
+  expect Edition.parse("domain,severity\na.example,suspend\n{row}\n") fails :bad_line(3, _)
+}
+
+test "an edition has room for 20,000 entries" {
+  text = List.filled_by(20_000, i => "d{i}.example\n").join("")
+  expect Edition.parse(text).entries.size == 20_000
+  expect Edition.parse("{text}more.example") fails :full(20_000, _)
+}
+
+test "no text makes the reader panic" (text: Text) {
+  _ = Edition.parse(each("", "domain,", "#domain,#severity\n") + text) catch _ { return }
+}
