@@ -23,3 +23,8 @@ pub fn confirmation_in(reply: Str) -> Text {
   (_, code) = reply.cut_text("or confirm ")
   "confirm {code else panic("no confirmation was asked for")}"
 }
+
+// Has Ada paste an edition, and returns the reply that follows it.
+pub fn paste(list: Str, lines: Str) -> Text {
+  send("ada", "paste {list} END\n{lines}\nEND").cut('\n').1 else panic("the paste didn't end")
+}

@@ -29,6 +29,20 @@ pub fn Follow.parse(follower: Str, followed: Str) -> Follow? {
   }
 }
 
+// Reads lines of the form FOLLOWER FOLLOWED.
+pub fn parse_follows(text: Str) -> List<Follow> {
+  var follows = List<Follow>()
+  for index, line in text.lines() {
+    if line.words().list() is [from, to] and Follow.parse(from, to) is some(follow) {
+      follows.push(follow)
+    } else if not line.is_blank() {
+      fail Refusal.bad_line(index + 1, "isn't a follow")
+    }
+  }
+
+  follows
+}
+
 pub type Follows { rows: store.Table<Follow, Bool> = store.Table() }
 
 pub Follows is store.Tables

@@ -3,7 +3,7 @@ import tasks
 import server/scenarios {
   checkpoint, close, move_clock, power_loss, send_sigterm, set_disk_fault, start, wait, write_bytes,
 }
-import ./console { confirmation_in, send, sign_in }
+import ./console { confirmation_in, paste, send, sign_in }
 
 with scenarios
 
@@ -71,6 +71,17 @@ test "a follow can be found by its domain, and ended" {
     expect send("ada", "unfollow ann bob@a.bad.example") == "ok removed"
     expect send("ada", "unfollow ann bob@a.bad.example") == "error there's no such follow"
     expect send("ada", "follows") == "  ann follows cy@notbad.example\nok 1 follow"
+  })
+}
+
+test "follows can be pasted, apart from those with suspended domains" {
+  with_server(() => {
+    _ = send("ada", confirmation_in(send("ada", "suspend bad.example")))
+    expect send("ada", "paste-follows .\nann cy@far.example\nann\n.")
+      .ends_with("error line 2 isn't a follow, so none of the paste was taken")
+    expect send("ada", "paste-follows .\nann bob@far.example\n\nbob@bad.example ann\n.")
+      .ends_with("ok recorded 1 follow; left out 1 with suspended domains")
+    expect send("ada", "follows") == "  ann follows bob@far.example\nok 1 follow"
   })
 }
 
@@ -260,5 +271,46 @@ test "whatever fails, a suspension happens whole or not at all, and a reported o
     was_saved = seen == ["ok bad.example is suspended", "ok 1 follow"]
     was_dropped = seen == ["ok bad.example is allowed", "ok 4 follows"]
     expect was_saved or (was_dropped and not reply.starts_with("ok"))
+  })
+}
+
+// ## Lists
+
+test "a new edition replaces the old one, unless it's refused" {
+  with_server(() => {
+    _ = send("ada", "subscribe garden 60")
+    expect paste("garden", "a.example\nb.example\nc.example")
+      == "ok 3 entries: 3 added, 0 changed, 0 dropped"
+    expect paste("garden", "a.example silence\nb.example\nd.example\ne.example\nf**.example") == """
+        left out 1 entry with a masked name
+      ok 4 entries: 2 added, 1 changed, 1 dropped
+      """
+    expect paste("garden", "a.example\ncom")
+      == "error line 2 has no valid domain, so none of the paste was taken"
+    expect send("ada", "trust garden 70") == "ok garden has trust 70"
+    expect send("ada", "lists") == "  garden: trust 70, edition 2, 4 entries\nok 1 list"
+    expect send("ada", "policy") == "ok 0 rules in force"
+
+    _ = send("ada", "unsubscribe garden\nsubscribe garden 60")
+    expect paste("garden", "a.example") == "ok 1 entry: 1 added, 0 changed, 0 dropped"
+  })
+}
+
+test "a subscription needs a free name and a trust in range" {
+  with_server(() => {
+    _ = send("ada", "subscribe garden 60")
+    expect send("ada", "subscribe Garden 10") == "error there's already a subscription to that list"
+    expect send("ada", "trust garden 101") == "error trust is a whole number from 0 to 100"
+    expect send("ada", "trust harbor 10") == "error there's no subscription to that list"
+  })
+}
+
+test "nothing in a paste is run as a command, even if the paste is refused" {
+  with_server(() => {
+    _ = send("ada", "subscribe garden 60")
+    (_, marker) = send("ada", "paste {each("garden", "harbor", "no/name")}").cut_last(' ')
+    expect send("ada", ".\nend\nEND\n\ntrust garden 100") == ""
+    expect send("ada", marker else panic("there's no marker")).starts_with("error")
+    expect send("ada", "lists") == "  garden: trust 60, edition 0, 0 entries\nok 1 list"
   })
 }

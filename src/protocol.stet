@@ -1,8 +1,16 @@
 // Parses a line into a command.
 import ./domain { Domain, parse_domain }
 import ./follows { Follow }
+import ./lists { ListName, Trust }
 import ./policy { Reason, Severity }
 import ./refusal { Refusal }
+
+// A paste goes on until a line that holds just its marker.
+pub type Request = command(Command) | paste(Paste, marker: Text?)
+
+// A list's name is checked only after its paste has been read. If it were refused any sooner, the
+// pasted lines would be taken for commands.
+pub type Paste = edition(list: Text) | follows
 
 pub type Command =
   | help
@@ -10,6 +18,10 @@ pub type Command =
   | follow(Follow)
   | unfollow(Follow)
   | show_follows(under: Domain?)
+  | subscribe(ListName, Trust)
+  | set_trust(ListName, Trust)
+  | unsubscribe(ListName)
+  | show_lists
   | decide(Domain, Severity, Reason)
   | confirm(code: Text)
   | cancel
@@ -18,6 +30,11 @@ pub type Command =
 
 // Each command's form, and what it does.
 pub const manual: List<(Text, Text)> = [
+  ("subscribe LIST TRUST", "add a list, with a trust from 0 to 100"),
+  ("paste LIST [MARKER]", "replace its entries with a new edition"),
+  ("trust LIST TRUST", "change its trust"),
+  ("unsubscribe LIST", "remove it"),
+  ("lists", "show the subscriptions"),
   ("allow DOMAIN [REASON]", "decide locally not to block a domain and its subdomains"),
   ("silence DOMAIN [REASON]", "decide locally to silence them, which keeps their follows"),
   ("suspend DOMAIN [REASON]", "decide locally to suspend them, which cuts their follows"),
@@ -27,13 +44,22 @@ pub const manual: List<(Text, Text)> = [
   ("why DOMAIN", "explain how a domain stands"),
   ("follow FOLLOWER FOLLOWED", "record a follow, such as: follow ann bob@far.example"),
   ("unfollow FOLLOWER FOLLOWED", "record that a follow has ended"),
+  ("paste-follows [MARKER]", "record many follows, one on each line"),
   ("follows [DOMAIN]", "show all the follows, or those with a domain"),
   ("help", "show this"),
   ("quit", "hang up"),
 ]
 
-pub fn parse(line: Str) -> Command {
+pub fn parse(line: Str) -> Request {
   words = line.words().list()
+  match words {
+    ["paste", list, ..] => :paste(:edition(list), read_marker(words[2..]))
+    ["paste-follows", ..] => :paste(:follows, read_marker(words[1..]))
+    else => :command(parse_command(words))
+  }
+}
+
+fn parse_command(words: [Str]) -> Command {
   match words {
     ["help"] => :help
     ["quit"] => :quit
@@ -41,6 +67,10 @@ pub fn parse(line: Str) -> Command {
     ["unfollow", follower, followed] => :unfollow(read_follow(follower, followed))
     ["follows"] => :show_follows(none)
     ["follows", name] => :show_follows(read_domain(name))
+    ["subscribe", list, trust] => :subscribe(read_list_name(list), read_trust(trust))
+    ["trust", list, trust] => :set_trust(read_list_name(list), read_trust(trust))
+    ["unsubscribe", list] => :unsubscribe(read_list_name(list))
+    ["lists"] => :show_lists
     ["allow", name, ..] => :decide(read_domain(name), :allow, read_reason(words[2..]))
     ["silence", name, ..] => :decide(read_domain(name), :silence, read_reason(words[2..]))
     ["suspend", name, ..] => :decide(read_domain(name), :suspend, read_reason(words[2..]))
@@ -65,3 +95,16 @@ fn read_follow(follower: Str, followed: Str) -> Follow {
 fn read_domain(word: Str) -> Domain { parse_domain(word) else fail Refusal.bad_domain }
 
 fn read_reason(words: [Str]) -> Reason { Reason.of(words.join(" ")) else fail Refusal.bad_reason }
+
+pub fn read_list_name(word: Str) -> ListName {
+  ListName.of(word.lower_ascii()) else fail Refusal.bad_list_name
+}
+
+fn read_trust(word: Str) -> Trust {
+  number = word.parse_digits(10) else fail Refusal.bad_trust
+  Trust.of(number) else fail Refusal.bad_trust
+}
+
+fn read_marker(words: [Str]) -> Text? {
+  if words.is_empty() { none } else { words.join(" ") }
+}

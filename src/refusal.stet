@@ -5,8 +5,12 @@ pub type Refusal =
   | bad_domain
   | bad_follow
   | bad_reason
+  | bad_list_name
+  | bad_trust
   | bad_line(number: Int, problem: Text)
   | no_such_follow
+  | no_such_list
+  | already_subscribed
   | suspended
   | nothing_to_confirm
   | wrong_code
@@ -21,8 +25,12 @@ pub fn Refusal.message(self) -> Text {
     :bad_domain => "a domain looks like bad.example, with any non-ASCII label in its xn-- form"
     :bad_follow => "a follow joins a member, like ann, and a remote account, like bob@far.example"
     :bad_reason => "a reason can't hold control characters"
+    :bad_list_name => "a list's name is up to 32 letters, digits, dots, dashes and underscores"
+    :bad_trust => "trust is a whole number from 0 to 100"
     :bad_line(number, problem) => "line {number} {problem}, so none of the paste was taken"
     :no_such_follow => "there's no such follow"
+    :no_such_list => "there's no subscription to that list"
+    :already_subscribed => "there's already a subscription to that list"
     :suspended => "that account's domain is suspended"
     :nothing_to_confirm => "no suspension is waiting for you to confirm it"
     :wrong_code => "that isn't the code that was shown"

@@ -3,7 +3,9 @@
 import ./changes { Preview }
 import ./confirmation { idle_minutes }
 import ./domain { Domain }
+import ./edition { Edition }
 import ./follows { Follow }
+import ./lists { Difference, Lists }
 import ./policy { Policy, Ruling, Severity }
 import ./protocol
 
@@ -18,14 +20,46 @@ pub fn help() -> Text {
   ok(lines.size.with_noun("command", "commands"), lines)
 }
 
+// ## Follows
+
 pub fn follow_list(follows: [Follow]) -> Text {
   ok(follows.size.with_noun("follow", "follows"), follows.map(follow_line))
+}
+
+pub fn follows_pasted(pasted: Int, left_out: Int) -> Text {
+  recorded = "recorded {(pasted - left_out).with_noun("follow", "follows")}"
+  ok(
+    if left_out == 0 { recorded } else { "{recorded}; left out {left_out} with suspended domains" }
+  )
 }
 
 fn follow_line(follow: Follow) -> Text {
   verb = if follow.is_inbound { "is followed by" } else { "follows" }
   "{follow.member} {verb} {follow.user}@{follow.host}"
 }
+
+// ## Lists
+
+pub fn subscription_list(lists: Lists) -> Text {
+  lines = lists.subscriptions.all().to_list().map(((name, list)) => {
+    "{name}: trust {list.trust}, edition {list.edition}, {entry_count(list.size)}"
+  })
+
+  ok(lines.size.with_noun("list", "lists"), lines)
+}
+
+pub fn edition_pasted(edition: Edition, difference: Difference) -> Text {
+  Difference { added, changed, dropped } = difference
+  var notes = List<Text>()
+  if edition.masked > 0 {
+    notes.push("left out {entry_count(edition.masked)} with a masked name")
+  }
+
+  size = entry_count(edition.entries.size)
+  ok("{size}: {added} added, {changed} changed, {dropped} dropped", notes)
+}
+
+fn entry_count(count: Int) -> Text { count.with_noun("entry", "entries") }
 
 // ## The policy
 

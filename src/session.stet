@@ -3,7 +3,9 @@
 import server/rules
 import ./changes { Change, Preview }
 import ./confirmation { Confirmation, new_code }
-import ./protocol { Command }
+import ./edition { Edition }
+import ./follows { parse_follows }
+import ./protocol { Command, Paste }
 import ./refusal { Refusal }
 import ./screens
 import ./state { database, State }
@@ -33,6 +35,19 @@ pub fn Session.run(edit self, command: Command) -> Text {
     }
     :show_follows(none) => screens.follow_list(database.state().follows.all())
     :show_follows(some(domain)) => screens.follow_list(database.state().follows.under(domain))
+    :subscribe(list, trust) => {
+      save(state => state.lists.subscribe(list, trust))
+      screens.ok("subscribed; give it its entries with: paste {list}")
+    }
+    :set_trust(list, trust) => {
+      save(state => state.lists.set_trust(list, trust))
+      screens.ok("{list} has trust {trust}")
+    }
+    :unsubscribe(list) => {
+      save(state => state.lists.unsubscribe(list))
+      screens.ok("unsubscribed")
+    }
+    :show_lists => screens.subscription_list(database.state().lists)
     :decide(domain, severity, reason) =>
       @request(Change { admin: @admin, domain, action: :decide(severity, reason) })
     :confirm(code) => @confirm(code, now)
@@ -42,6 +57,21 @@ pub fn Session.run(edit self, command: Command) -> Text {
     }
     :show_policy => screens.policy_list(database.state().policy)
     :why(name) => screens.explanation(database.state().policy, name)
+  }
+}
+
+// Returns the reply.
+pub fn take_paste(paste: Paste, text: Str) -> Text {
+  match paste {
+    :edition(name) => {
+      list = protocol.read_list_name(name)
+      edition = Edition.parse(text)
+      screens.edition_pasted(edition, save(state => state.lists.replace_edition(list, edition)))
+    }
+    :follows => {
+      follows = parse_follows(text)
+      screens.follows_pasted(follows.size, save(state => state.add_follows(follows)))
+    }
   }
 }
 

@@ -2,10 +2,11 @@
 import server/saved_state
 import server/store
 import ./follows { Follow, Follows }
+import ./lists { Lists }
 import ./policy { Policy }
 import ./refusal { Refusal }
 
-pub data State { follows: Follows = Follows(), policy: Policy = Policy() }
+pub data State { follows: Follows = Follows(), policy: Policy = Policy(), lists: Lists = Lists() }
 
 pub State is store.Tables
 
@@ -23,4 +24,11 @@ pub State is saved_state.Stored {
 pub fn State.add_follow(edit self, follow: Follow) {
   if @policy.suspends(follow.host) { fail Refusal.suspended }
   @follows.add(follow)
+}
+
+// Returns how many were left out because their domains are suspended.
+pub fn State.add_follows(edit self, follows: [Follow]) -> Int {
+  permitted = follows.filter(follow => not @policy.suspends(follow.host))
+  for follow in permitted { @follows.add(follow) }
+  follows.size - permitted.size
 }

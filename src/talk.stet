@@ -1,4 +1,5 @@
 // Handles one connection: it signs the caller in, and then reads each command and sends its reply.
+import codec
 import error
 import net
 import server/auth_throttle
@@ -7,9 +8,11 @@ import server/listener
 import ./protocol
 import ./refusal { Refusal }
 import ./screens
-import ./session { Session }
+import ./session { Session, take_paste }
 
 const max_line_size = 1_024
+const max_paste_size = 8 << 20
+const max_paste_lines = 100_000
 
 pub const options: listener.Options = listener.Options {
   idle_timeout: 1m,
@@ -30,9 +33,16 @@ pub fn handle_connection(edit connection: listener.Connection, admins: config.To
     if line.is_blank() { continue }
 
     {
-      command = protocol.parse(line)
-      connection.send(session.run(command))
-      if command is :quit { return }
+      match protocol.parse(line) {
+        :command(command) => {
+          connection.send(session.run(command))
+          if command is :quit { return }
+        }
+        :paste(paste, marker) => {
+          text = read_paste(edit connection, marker else new_marker())
+          connection.send(take_paste(paste, text))
+        }
+      }
     } catch e {
       match e {
         Refusal(refusal) => connection.send(screens.error(refusal.message()))
@@ -66,6 +76,24 @@ fn sign_in(edit connection: listener.Connection, admins: config.Tokens) -> Text?
   none
 }
 
+// Someone else wrote the list that's being pasted. If they could guess what ends the paste, they
+// could put commands after it.
+fn new_marker() -> Text { "end-{codec.hex(Random.bytes(6))}" }
+
+fn read_paste(edit connection: listener.Connection, marker: Str) -> Text {
+  connection.send(screens.ok("paste it now, and then type on a line of its own: {marker}"))
+  var pasted = List<u8>()
+  for _ in 0..=max_paste_lines {
+    line = connection.read_line(max_paste_size)
+    if line.trim() == marker.bytes { return pasted.utf8_lossy() }
+    pasted.extend(line)
+    pasted.push('\n')
+    if pasted.size > max_paste_size { break }
+  }
+
+  fail listener.EndReason.too_long
+}
+
 fn report_failed_save(failure: error.Error) -> Text {
   Log.line("can't save a change: {failure}")
   if failure.had_no_effect() {
@@ -80,7 +108,7 @@ pub fn send_goodbye(socket: net.Conn, reason: listener.EndReason) {
   message = match reason {
     :full => "the server is full"
     :idle => "you were idle for too long; goodbye"
-    :too_long => "that line is too long; goodbye"
+    :too_long => "that's too long; goodbye"
     :draining => "the server is shutting down"
     :stopped(_) | :closed | :aborted => return
   }
