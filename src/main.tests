@@ -314,3 +314,31 @@ test "nothing in a paste is run as a command, even if the paste is refused" {
     expect send("ada", "lists") == "  garden: trust 60, edition 0, 0 entries\nok 1 list"
   })
 }
+
+test "a mirror stays tied when it falls behind, until an administrator unties it" {
+  with_server(() => {
+    _ = send("ada", "subscribe garden 60\nsubscribe mirror 60")
+    _ = paste("garden", "a.example\nb.example")
+    expect paste("mirror", "B.example silence\n*.a.example")
+      .starts_with("  it looks like garden, so the two are tied\n")
+    expect send("ada", "untie garden mirror") == "error their editions still look like copies"
+
+    _ = paste("garden", "a.example\nc.example")
+    expect send("ada", "lists").contains("mirror: trust 60, edition 1, 2 entries, tied to garden")
+    expect send("ada", "untie garden mirror") == "ok untied"
+    expect not send("ada", "lists").contains("tied")
+  })
+}
+
+test "two copies stay tied when their original is removed" {
+  with_server(() => {
+    for list in ["garden", "east", "west"] { _ = send("ada", "subscribe {list} 60") }
+    expect send("ada", "tie east east") == "error that takes two different lists"
+    _ = send("ada", "tie east garden\ntie west garden\nunsubscribe garden")
+    expect send("ada", "lists") == """
+        east: trust 60, edition 0, 0 entries, tied to west
+        west: trust 60, edition 0, 0 entries, tied to east
+      ok 2 lists
+      """
+  })
+}

@@ -21,6 +21,8 @@ pub type Command =
   | subscribe(ListName, Trust)
   | set_trust(ListName, Trust)
   | unsubscribe(ListName)
+  | tie(ListName, ListName)
+  | untie(ListName, ListName)
   | show_lists
   | decide(Domain, Severity, Reason)
   | confirm(code: Text)
@@ -34,6 +36,8 @@ pub const manual: List<(Text, Text)> = [
   ("paste LIST [MARKER]", "replace its entries with a new edition"),
   ("trust LIST TRUST", "change its trust"),
   ("unsubscribe LIST", "remove it"),
+  ("tie LIST LIST", "say that one copies the other, so that they count once"),
+  ("untie LIST LIST", "say that it doesn't"),
   ("lists", "show the subscriptions"),
   ("allow DOMAIN [REASON]", "decide locally not to block a domain and its subdomains"),
   ("silence DOMAIN [REASON]", "decide locally to silence them, which keeps their follows"),
@@ -70,6 +74,8 @@ fn parse_command(words: [Str]) -> Command {
     ["subscribe", list, trust] => :subscribe(read_list_name(list), read_trust(trust))
     ["trust", list, trust] => :set_trust(read_list_name(list), read_trust(trust))
     ["unsubscribe", list] => :unsubscribe(read_list_name(list))
+    ["tie", list, other] => :tie(read_list_name(list), read_list_name(other))
+    ["untie", list, other] => :untie(read_list_name(list), read_list_name(other))
     ["lists"] => :show_lists
     ["allow", name, ..] => :decide(read_domain(name), :allow, read_reason(words[2..]))
     ["silence", name, ..] => :decide(read_domain(name), :silence, read_reason(words[2..]))

@@ -11,6 +11,8 @@ pub type Refusal =
   | no_such_follow
   | no_such_list
   | already_subscribed
+  | same_list
+  | still_alike
   | suspended
   | nothing_to_confirm
   | wrong_code
@@ -31,6 +33,8 @@ pub fn Refusal.message(self) -> Text {
     :no_such_follow => "there's no such follow"
     :no_such_list => "there's no subscription to that list"
     :already_subscribed => "there's already a subscription to that list"
+    :same_list => "that takes two different lists"
+    :still_alike => "their editions still look like copies"
     :suspended => "that account's domain is suspended"
     :nothing_to_confirm => "no suspension is waiting for you to confirm it"
     :wrong_code => "that isn't the code that was shown"

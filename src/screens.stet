@@ -42,15 +42,17 @@ fn follow_line(follow: Follow) -> Text {
 
 pub fn subscription_list(lists: Lists) -> Text {
   lines = lists.subscriptions.all().to_list().map(((name, list)) => {
-    "{name}: trust {list.trust}, edition {list.edition}, {entry_count(list.size)}"
+    partners = lists.ties.partners(name)
+    ties = if partners.is_empty() { "" } else { ", tied to {partners.join(" and ")}" }
+    "{name}: trust {list.trust}, edition {list.edition}, {entry_count(list.size)}{ties}"
   })
 
   ok(lines.size.with_noun("list", "lists"), lines)
 }
 
 pub fn edition_pasted(edition: Edition, difference: Difference) -> Text {
-  Difference { added, changed, dropped } = difference
-  var notes = List<Text>()
+  Difference { added, changed, dropped, alike } = difference
+  var notes = alike.map(other => "it looks like {other}, so the two are tied")
   if edition.masked > 0 {
     notes.push("left out {entry_count(edition.masked)} with a masked name")
   }

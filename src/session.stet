@@ -47,6 +47,14 @@ pub fn Session.run(edit self, command: Command) -> Text {
       save(state => state.lists.unsubscribe(list))
       screens.ok("unsubscribed")
     }
+    :tie(list, other) => {
+      save(state => state.lists.tie(list, other))
+      screens.ok("tied")
+    }
+    :untie(list, other) => {
+      save(state => state.lists.untie(list, other))
+      screens.ok("untied")
+    }
     :show_lists => screens.subscription_list(database.state().lists)
     :decide(domain, severity, reason) =>
       @request(Change { admin: @admin, domain, action: :decide(severity, reason) })
