@@ -1,13 +1,17 @@
 // The blocklists that this server subscribes to, and what they say.
 import server/store
 import ./copies { look_alike, Ties }
-import ./domain { Domain }
+import ./domain { covering_domains, Domain }
 import ./edition { Edition }
 import ./policy { Severity }
 import ./refusal { Refusal }
+import ./tally { Tally, Vote }
 
 const max_lists = 32
+
+// These count dropped entries too. Removing a list has to fit in one change to the store.
 const max_entries = 500_000
+const max_entries_per_list = 100_000
 
 pub type ListName = Text where is_list_name(it)
 
@@ -20,16 +24,20 @@ pub type Trust = Int where 0 <= it <= 100
 // `edition` counts the pastes, and `size` is the number of entries in the latest.
 pub data Subscription { trust: Trust, edition: Size = 0, size: Size = 0 }
 
+// A dropped entry is kept to show where the list's copies got theirs. Otherwise, a retraction would
+// turn them into independent opinions.
+type Entry = listed(Severity) | dropped
+
 data EntryIndexes { list: store.Index<ListName> }
 
-EntryIndexes is store.Indexes<(Domain, ListName), Severity> {
-  fn add_keys(edit self, key: (Domain, ListName), _entry: Severity) { @list.add(key.1) }
+EntryIndexes is store.Indexes<(Domain, ListName), Entry> {
+  fn add_keys(edit self, key: (Domain, ListName), _entry: Entry) { @list.add(key.1) }
 }
 
 pub type Lists {
   pub readonly subscriptions: store.Table<ListName, Subscription> = store.Table(),
   pub readonly ties: Ties = Ties(),
-  entries: store.Table<(Domain, ListName), Severity, store.InMemory, EntryIndexes> = store.Table(),
+  entries: store.Table<(Domain, ListName), Entry, store.InMemory, EntryIndexes> = store.Table(),
 }
 
 pub Lists is store.Tables
@@ -61,8 +69,10 @@ pub fn Lists.unsubscribe(edit self, list: ListName) {
 
 // ## Editions
 
+// The domains in its latest edition.
 fn Lists.domains_of(self, list: ListName) -> List<Domain> {
-  @entries.all_with_key(it => it.list, list).keys().map(((domain, _)) => domain)
+  rows = @entries.all_with_key(it => it.list, list).to_list()
+  rows.filter_map((((domain, _), entry)) => if entry is :listed(_) { domain } else { none })
 }
 
 // How many entries an edition added, changed and dropped, and the lists that it looks like.
@@ -78,21 +88,25 @@ pub fn Lists.replace_edition(edit self, list: ListName, edition: Edition) -> Dif
   var difference = Difference {}
   for domain in @domains_of(list) {
     if edition.entries.has(domain) { continue }
-    @entries.remove((domain, list))
+    @entries.put((domain, list), :dropped)
     difference.dropped += 1
   }
 
   for domain, severity in edition.entries {
     match @entries.get((domain, list)) {
-      some(earlier) if earlier == severity => continue
-      some(_) => difference.changed += 1
-      none => difference.added += 1
+      some(:listed(earlier)) if earlier == severity => continue
+      some(:listed(_)) => difference.changed += 1
+      some(:dropped) | none => difference.added += 1
     }
 
-    @entries.put((domain, list), severity)
+    @entries.put((domain, list), :listed(severity))
   }
 
   if @entries.size() > max_entries { fail Refusal.full(max_entries, "entries in all the lists") }
+  if @entries.count_by(it => it.list, list) > max_entries_per_list {
+    fail Refusal.full(max_entries_per_list, "past and present entries in one list")
+  }
+
   size = edition.entries.size
   @subscriptions.put(list, Subscription { ..previous, edition: previous.edition + 1, size })
   difference.alike = @lookalikes(list)
@@ -108,8 +122,8 @@ fn Lists.lookalikes(self, list: ListName) -> List<ListName> {
   domains = @domains_of(list)
   var overlaps = Map<ListName, Int>()
   for domain in domains {
-    for (_, other) in @entries.all().under(domain).keys() {
-      if other != list { overlaps.increment(other) }
+    for ((_, other), entry) in @entries.all().under(domain).to_list() {
+      if other != list and entry is :listed(_) { overlaps.increment(other) }
     }
   }
 
@@ -132,4 +146,26 @@ pub fn Lists.untie(edit self, list: ListName, other: ListName) {
 fn Lists.check_pair(self, list: ListName, other: ListName) {
   if not (@subscriptions.has(list) and @subscriptions.has(other)) { fail Refusal.no_such_list }
   if list == other { fail Refusal.same_list }
+}
+
+// ## Votes
+
+// Each list votes once, by its nearest entry that covers the name.
+pub fn Lists.tally(self, name: Domain) -> Tally {
+  var nearest = Map<ListName, Severity>()
+  for domain in reverse covering_domains(name) {
+    for ((_, list), entry) in @entries.all().under(domain).to_list() {
+      match entry {
+        :listed(severity) => nearest[list] = severity
+        :dropped => if not nearest.has(list) { nearest[list] = :allow }
+      }
+    }
+  }
+
+  votes = nearest.map((list, severity) => {
+    subscription = @subscriptions.get(list) else panic("a list's entries are removed with it")
+    Vote { list, trust: subscription.trust, severity }
+  })
+
+  Tally(votes, @ties)
 }

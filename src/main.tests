@@ -342,3 +342,36 @@ test "two copies stay tied when their original is removed" {
       """
   })
 }
+
+test "a list votes once on a name, by its nearest entry" {
+  with_server(() => {
+    _ = send("ada", "subscribe garden 60")
+    _ = paste("garden", "bad.example\na.bad.example silence\nb.a.bad.example")
+    _ = paste("garden", "bad.example\na.bad.example silence")
+    expect send("ada", "why b.a.bad.example") == """
+        garden, trust 60, says silence
+        support: 0 to suspend, 60 to silence, 100 needed
+        no rule covers it
+      ok b.a.bad.example is allowed
+      """
+    expect not send("ada", "why notbad.example").contains("garden")
+  })
+}
+
+test "lists that import the same one count once on its entries, even after it drops them" {
+  with_server(() => {
+    core = List.filled_by(10, i => "core{i}.example\n").join("")
+    _ = send("ada", "subscribe core 0")
+    _ = paste("core", core)
+    for list in ["east", "west"] {
+      own = List.filled_by(10, i => "{list}{i}.example\n").join("")
+      _ = send("ada", "subscribe {list} 60")
+      _ = paste(list, "{core}{own}both.example")
+    }
+
+    expect send("ada", "why both.example").contains("support: 120 to suspend")
+    expect send("ada", "why core0.example").contains("support: 60 to suspend")
+    _ = paste("core", core.replace("core0.example", ""))
+    expect send("ada", "why core0.example").contains("support: 60 to suspend")
+  })
+}

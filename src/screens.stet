@@ -8,6 +8,8 @@ import ./follows { Follow }
 import ./lists { Difference, Lists }
 import ./policy { Policy, Ruling, Severity }
 import ./protocol
+import ./state { State }
+import ./tally { needed_support, Tally }
 
 pub fn ok(summary: Str, lines: [Text] = []) -> Text { "{indented(lines)}ok {summary}\n" }
 
@@ -63,6 +65,19 @@ pub fn edition_pasted(edition: Edition, difference: Difference) -> Text {
 
 fn entry_count(count: Int) -> Text { count.with_noun("entry", "entries") }
 
+fn vote_lines(tally: Tally) -> List<Text> {
+  var lines = List<Text>()
+  for index, vote in tally.votes {
+    is_echo = vote.severity is not :allow and not tally.counts(index, vote.severity)
+    remark = if is_echo { " (not counted: it's tied to one that is)" } else { "" }
+    lines.push("{vote.list}, trust {vote.trust}, says {vote.severity.name}{remark}")
+  }
+
+  if lines.is_empty() { return lines }
+  totals = "{tally.support(:suspend)} to suspend, {tally.support(:silence)} to silence"
+  lines + ["support: {totals}, {needed_support} needed"]
+}
+
 // ## The policy
 
 pub fn policy_list(policy: Policy) -> Text {
@@ -70,9 +85,10 @@ pub fn policy_list(policy: Policy) -> Text {
   ok("{lines.size.with_noun("rule", "rules")} in force", lines)
 }
 
-pub fn explanation(policy: Policy, name: Domain) -> Text {
-  line = policy.ruling(name).map(ruling_line) else "no rule covers it"
-  ok(standing(name, policy.severity(name)), [line])
+pub fn explanation(state: State, name: Domain) -> Text {
+  var lines = vote_lines(state.lists.tally(name))
+  lines.push(state.policy.ruling(name).map(ruling_line) else "no rule covers it")
+  ok(standing(name, state.policy.severity(name)), lines)
 }
 
 fn standing(name: Domain, severity: Severity) -> Text { "{name} is {severity.participle}" }

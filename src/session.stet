@@ -64,7 +64,7 @@ pub fn Session.run(edit self, command: Command) -> Text {
       screens.ok("canceled")
     }
     :show_policy => screens.policy_list(database.state().policy)
-    :why(name) => screens.explanation(database.state().policy, name)
+    :why(name) => screens.explanation(database.state(), name)
   }
 }
 
