@@ -3,24 +3,48 @@
 import ./domain { Domain }
 import ./follows { Follow }
 import ./policy { Policy, Reason, Rule, Ruling, Severity }
+import ./proposals { exemptions, Proposal, proposal_for }
+import ./refusal { Refusal }
 import ./state { State }
 
-pub type Action = decide(Severity, Reason)
+pub type Action =
+  | decide(Domain, Severity, Reason)
+  | forget(Domain)
+  | accept(Proposal)
+  | reject(Proposal, Reason)
 
-pub data Change { admin: Text, domain: Domain, action: Action }
+pub data Change { admin: Text, action: Action }
 
-// How the change's domain stands before and after it, and the follows that it cuts.
-pub data Preview { change: Change, before: Ruling?, after: Severity, cut: List<Follow> }
+pub fn Change.domain(self) -> Domain {
+  match @action {
+    :decide(domain, _, _) | :forget(domain) => domain
+    :accept(proposal) | :reject(proposal, _) => proposal.domain
+  }
+}
+
+pub data Preview {
+  change: Change,
+  before: Ruling?,          // the rule that governs the change's domain now
+  after: Severity,          // how the domain would stand
+  overruled: List<Domain>,  // the imported rules that a decision would replace
+  cut: List<Follow>,
+}
 
 pub type Outcome = done(Preview) | unconfirmed(Preview)
 
 pub fn preview(state: State, change: Change) -> Preview {
   policy = policy_after(state, change)
+  domain = change.domain()
   Preview {
     change,
-    before: state.policy.ruling(change.domain),
-    after: policy.severity(change.domain),
-    cut: state.follows.under(change.domain).filter(follow => policy.suspends(follow.host)),
+    before: state.policy.ruling(domain),
+    after: policy.severity(domain),
+    overruled: if change.action is :decide(_, _, _) {
+      state.policy.imported_under(domain)
+    } else {
+      []
+    },
+    cut: state.follows.under(domain).filter(follow => policy.suspends(follow.host)),
   }
 }
 
@@ -42,14 +66,34 @@ pub fn confirm(edit state: State, shown: Preview) -> Outcome {
   :done(current)
 }
 
-fn Preview.needs_confirmation(self) -> Bool { @after is :suspend }
+fn Preview.needs_confirmation(self) -> Bool {
+  match @change.action {
+    :decide(_, _, _) | :accept(_) => @after is :suspend
+    :forget(_) => @after is :suspend and @before?.rule.severity != :suspend
+    :reject(_, _) => false
+  }
+}
 
 fn policy_after(state: State, change: Change) -> Policy {
-  Change { admin, domain, action } = change
+  Change { admin, action } = change
   var policy = copy state.policy
   match action {
-    :decide(severity, reason) => policy.decide(domain, Rule { severity, admin, reason })
+    :decide(domain, severity, reason) => policy.decide(domain, Rule { severity, admin, reason })
+    :forget(domain) => policy.forget(domain)
+    :accept(proposal) => {
+      check_still_proposed(state, proposal)
+      rule = Rule { severity: proposal.to, admin }
+      policy.adopt(proposal.domain, rule, exemptions(state, proposal))
+    }
+    :reject(proposal, reason) => {
+      check_still_proposed(state, proposal)
+      policy.keep(proposal.domain, admin, reason)
+    }
   }
 
   policy
+}
+
+fn check_still_proposed(state: State, proposal: Proposal) {
+  if proposal_for(state, proposal.domain) != proposal { fail Refusal.outdated_proposal }
 }

@@ -54,3 +54,6 @@ spec fn is_longest_first(domains: [Domain]) -> Bool {
 }
 
 fn starts_label(name: Str, at: Int) -> Bool { at == 0 or name.get(at - 1) == '.' }
+
+// The labels from last to first, as in "example.bad.". A subdomain's key begins with its parent's.
+pub fn tree_key(domain: Domain) -> Text { domain.split('.').list().reversed().join(".") + "." }

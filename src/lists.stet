@@ -1,7 +1,7 @@
 // The blocklists that this server subscribes to, and what they say.
 import server/store
 import ./copies { look_alike, Ties }
-import ./domain { covering_domains, Domain }
+import ./domain { covering_domains, Domain, tree_key }
 import ./edition { Edition }
 import ./policy { Severity }
 import ./refusal { Refusal }
@@ -28,10 +28,14 @@ pub data Subscription { trust: Trust, edition: Size = 0, size: Size = 0 }
 // turn them into independent opinions.
 type Entry = listed(Severity) | dropped
 
-data EntryIndexes { list: store.Index<ListName> }
+data EntryIndexes { list: store.Index<ListName>, tree: store.Index<Text> }
 
 EntryIndexes is store.Indexes<(Domain, ListName), Entry> {
-  fn add_keys(edit self, key: (Domain, ListName), _entry: Entry) { @list.add(key.1) }
+  fn add_keys(edit self, key: (Domain, ListName), _entry: Entry) {
+    (domain, list) = key
+    @list.add(list)
+    @tree.add(tree_key(domain))
+  }
 }
 
 pub type Lists {
@@ -149,6 +153,21 @@ fn Lists.check_pair(self, list: ListName, other: ListName) {
 }
 
 // ## Votes
+
+// The domains that any list has, or once had.
+pub fn Lists.domains(self) -> List<Domain> { distinct_domains(@entries.all().keys()) }
+
+pub fn Lists.domains_under(self, domain: Domain) -> List<Domain> {
+  distinct_domains(@entries.all_by(it => it.tree).with_prefix(tree_key(domain)).keys())
+}
+
+pub fn Lists.names(self, domain: Domain) -> Bool { @entries.count_under(domain) > 0 }
+
+fn distinct_domains(keys: [(Domain, ListName)]) -> List<Domain> {
+  var domains = keys.map(((domain, _)) => domain)
+  domains.dedup()
+  domains
+}
 
 // Each list votes once, by its nearest entry that covers the name.
 pub fn Lists.tally(self, name: Domain) -> Tally {

@@ -1,6 +1,8 @@
-// The policy that's in force.
+// The policy that's in force. It has two layers: the administrators' own decisions, and beneath
+// them the rules that they've accepted from the lists.
 import server/store
 import ./domain { covering_domains, covers, Domain }
+import ./refusal { Refusal }
 
 // From the mildest to the harshest. Only a suspension cuts follows.
 pub table Severity | participle: Str {
@@ -15,43 +17,93 @@ pub type Reason = Text where not it.chars.any(c => c.is_unsafe_to_print())
 pub data Rule { severity: Severity, admin: Text, reason: Reason = "" }
 
 // A rule, and where it comes from.
-pub data Ruling { domain: Domain, rule: Rule }
+pub data Ruling { domain: Domain, rule: Rule, is_local: Bool }
 
 type Rules = store.Table<Domain, Rule>
 
-pub type Policy { pub readonly local: Rules = store.Table() }
+pub type Policy {
+  pub readonly local: Rules = store.Table(),
+  pub readonly imported: Rules = store.Table(),
+}
 
 pub Policy is store.Tables
 
 pub fn Policy.new() -> Policy { Policy {} }
 
 // Returns the rule that governs a name.
-pub fn Policy.ruling(self, name: Domain) -> Ruling? { nearest(@local, name) }
+pub fn Policy.ruling(self, name: Domain) -> Ruling? {
+  if nearest(@local, name) is some((domain, rule)) {
+    return Ruling { domain, rule, is_local: true }
+  }
+
+  (domain, rule) = try nearest(@imported, name)
+  Ruling { domain, rule, is_local: false }
+}
 
 pub fn Policy.severity(self, name: Domain) -> Severity { @ruling(name)?.rule.severity else :allow }
 
 pub fn Policy.suspends(self, name: Domain) -> Bool { @severity(name) is :suspend }
 
+pub fn Policy.is_decided_locally(self, name: Domain) -> Bool { nearest(@local, name) is not none }
+
 pub fn Policy.rulings(self) -> List<Ruling> {
-  @local.all().map(row => Ruling { domain: row.key(), rule: row.value() })
+  @local.all().map(row => Ruling { domain: row.key(), rule: row.value(), is_local: true })
+    + @imported.all().map(row => Ruling { domain: row.key(), rule: row.value(), is_local: false })
 }
 
-fn nearest(rules: Rules, name: Domain) -> Ruling? {
-  claim if result is some(found) {
-    covers(found.domain, name) and rules.row(found.domain) == found.rule
-  }
+fn nearest(rules: Rules, name: Domain) -> (Domain, Rule)? {
+  claim if result is some((found, rule)) { covers(found, name) and rules.row(found) == rule }
 
   claim every domain: Domain {
     if covers(domain, name) and rules.row(domain) is not none {
-      result is some(found) and found.domain.size >= domain.size
+      result is some((found, _)) and found.size >= domain.size
     }
   }
 
   for domain in covering_domains(name) {
-    if rules.get(domain) is some(rule) { return Ruling { domain, rule } }
+    if rules.get(domain) is some(rule) { return (domain, rule) }
   }
 
   none
 }
 
-pub fn Policy.decide(edit self, domain: Domain, rule: Rule) { @local.put(domain, rule) }
+pub fn Policy.imported_under(self, domain: Domain) -> List<Domain> {
+  @imported.all().keys().filter(name => covers(domain, name))
+}
+
+// ## Local decisions
+
+// The imported rules that it outranks are removed, so that every rule on record is in force.
+pub fn Policy.decide(edit self, domain: Domain, rule: Rule) {
+  for name in @imported_under(domain) { @imported.remove(name) }
+  @local.put(domain, rule)
+}
+
+// Decides that a domain and its subdomains stay just as they are.
+pub fn Policy.keep(edit self, domain: Domain, admin: Str, reason: Reason) {
+  before = copy self
+  for name in @imported_under(domain) + [domain] {
+    @imported.remove(name)
+    @local.put(name, Rule { severity: before.severity(name), admin, reason })
+  }
+}
+
+// If no wider decision takes over, the domain stays as it is until a review changes it.
+pub fn Policy.forget(edit self, domain: Domain) {
+  rule = @local.get(domain) else fail Refusal.no_such_decision
+  @local.remove(domain)
+  if not @is_decided_locally(domain) { @adopt(domain, rule, exempt: []) }
+}
+
+// ## Imported rules
+
+// The subdomains in `exempt` get rules that keep them as they are.
+pub fn Policy.adopt(edit self, domain: Domain, rule: Rule, exempt: [Domain]) {
+  for name in exempt {
+    @imported.put(name, @ruling(name)?.rule else Rule { ..rule, severity: :allow })
+  }
+
+  // A block that's lifted leaves no rule behind, unless it's now an exception to a wider one.
+  @imported.remove(domain)
+  if @severity(domain) != rule.severity { @imported.put(domain, rule) }
+}

@@ -25,6 +25,7 @@ pub type Command =
   | untie(ListName, ListName)
   | show_lists
   | decide(Domain, Severity, Reason)
+  | forget(Domain)
   | confirm(code: Text)
   | cancel
   | show_policy
@@ -42,6 +43,7 @@ pub const manual: List<(Text, Text)> = [
   ("allow DOMAIN [REASON]", "decide locally not to block a domain and its subdomains"),
   ("silence DOMAIN [REASON]", "decide locally to silence them, which keeps their follows"),
   ("suspend DOMAIN [REASON]", "decide locally to suspend them, which cuts their follows"),
+  ("forget DOMAIN", "withdraw a local decision"),
   ("confirm CODE", "go ahead with the suspension that you were just shown"),
   ("cancel", "drop it"),
   ("policy", "show the rules in force"),
@@ -80,6 +82,7 @@ fn parse_command(words: [Str]) -> Command {
     ["allow", name, ..] => :decide(read_domain(name), :allow, read_reason(words[2..]))
     ["silence", name, ..] => :decide(read_domain(name), :silence, read_reason(words[2..]))
     ["suspend", name, ..] => :decide(read_domain(name), :suspend, read_reason(words[2..]))
+    ["forget", name] => :forget(read_domain(name))
     ["confirm", code] => :confirm(code)
     ["cancel"] => :cancel
     ["policy"] => :show_policy

@@ -14,6 +14,8 @@ pub type Refusal =
   | same_list
   | still_alike
   | suspended
+  | no_such_decision
+  | outdated_proposal
   | nothing_to_confirm
   | wrong_code
   | expired
@@ -36,6 +38,8 @@ pub fn Refusal.message(self) -> Text {
     :same_list => "that takes two different lists"
     :still_alike => "their editions still look like copies"
     :suspended => "that account's domain is suspended"
+    :no_such_decision => "there's no local decision on exactly that domain"
+    :outdated_proposal => "that proposal no longer stands, so nothing changed; type skip or review"
     :nothing_to_confirm => "no suspension is waiting for you to confirm it"
     :wrong_code => "that isn't the code that was shown"
     :expired => "the confirmation expired while you were idle, so nothing was suspended"

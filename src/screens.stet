@@ -94,16 +94,18 @@ pub fn explanation(state: State, name: Domain) -> Text {
 fn standing(name: Domain, severity: Severity) -> Text { "{name} is {severity.participle}" }
 
 fn ruling_line(ruling: Ruling) -> Text {
-  Ruling { domain, rule } = ruling
+  Ruling { domain, rule, is_local } = ruling
+  origin = if is_local { "decided" } else { "imported" }
   reason = if rule.reason.is_empty() { "" } else { ": {rule.reason}" }
-  "{rule.severity.name} {domain} (decided by {rule.admin}{reason})"
+  "{rule.severity.name} {domain} ({origin} by {rule.admin}{reason})"
 }
 
 // ## Changes
 
 pub fn change_made(preview: Preview) -> Text {
-  summary = standing(preview.change.domain, preview.after)
-  ok(if preview.cut.is_empty() { summary } else { "{summary}; cut {losses(preview.cut)}" })
+  summary = standing(preview.change.domain(), preview.after)
+  notes = preview.overruled.map(name => "this replaces the imported rule on {name}")
+  ok(if preview.cut.is_empty() { summary } else { "{summary}; cut {losses(preview.cut)}" }, notes)
 }
 
 pub fn confirmation_request(preview: Preview, code: Str) -> Text {
@@ -118,7 +120,7 @@ fn warning(preview: Preview) -> List<Text> {
   var lines = preview.cut.map(follow_line)
   if preview.before is some(ruling) { lines.push("In force now: {ruling_line(ruling)}") }
   lines + [
-    "Suspending {preview.change.domain} cuts {losses(preview.cut)}. No cut can be undone.",
+    "Suspending {preview.change.domain()} cuts {losses(preview.cut)}. No cut can be undone.",
     "This expires if you're idle for {idle_minutes} minutes.",
   ]
 }

@@ -1,7 +1,7 @@
 // Carries out the commands of an administrator who has signed in. A change gets its reply only
 // once it's on disk.
 import server/rules
-import ./changes { Change, Preview }
+import ./changes { Action, Change, Preview }
 import ./confirmation { Confirmation, new_code }
 import ./edition { Edition }
 import ./follows { parse_follows }
@@ -56,8 +56,8 @@ pub fn Session.run(edit self, command: Command) -> Text {
       screens.ok("untied")
     }
     :show_lists => screens.subscription_list(database.state().lists)
-    :decide(domain, severity, reason) =>
-      @request(Change { admin: @admin, domain, action: :decide(severity, reason) })
+    :decide(domain, severity, reason) => @request(:decide(domain, severity, reason))
+    :forget(domain) => @request(:forget(domain))
     :confirm(code) => @confirm(code, now)
     :cancel => {
       if @pending.take() is none { fail Refusal.nothing_to_confirm }
@@ -85,8 +85,9 @@ pub fn take_paste(paste: Paste, text: Str) -> Text {
 
 // ## Changing the policy
 
-fn Session.request(edit self, change: Change) -> Text {
+fn Session.request(edit self, action: Action) -> Text {
   @pending = none
+  change = Change { admin: @admin, action }
   match save(state => changes.request(edit state, change)) {
     :done(preview) => report(preview)
     :unconfirmed(preview) => screens.confirmation_request(preview, @await_confirmation(preview))
@@ -112,7 +113,7 @@ fn Session.await_confirmation(edit self, shown: Preview) -> Text {
 }
 
 fn report(done: Preview) -> Text {
-  Change { admin, domain, .. } = done.change
+  (admin, domain) = (done.change.admin, done.change.domain())
   Log.line("{admin} set {domain} to {done.after.name}; follows cut: {done.cut.size}")
   screens.change_made(done)
 }

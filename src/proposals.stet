@@ -1,0 +1,32 @@
+// Where the lists disagree with the policy in force. Proposals are worked out when they're asked
+// for, and never stored.
+import ./domain { Domain, tree_key }
+import ./policy { Severity }
+import ./state { State }
+
+pub data Proposal { domain: Domain, from: Severity, to: Severity }
+
+pub fn proposal_for(state: State, domain: Domain) -> Proposal? {
+  if state.policy.is_decided_locally(domain) { return none }
+  (from, to) = (state.policy.severity(domain), state.lists.tally(domain).verdict())
+  if from == to { none } else { Proposal { domain, from, to } }
+}
+
+// Each domain comes just before its subdomains.
+pub fn all_proposals(state: State) -> List<Proposal> {
+  // An imported rule can outlive the lists that asked for it.
+  orphans = state.policy.imported.all().keys().filter(domain => not state.lists.names(domain))
+  var found = (state.lists.domains() + orphans).filter_map(domain => proposal_for(state, domain))
+  found.sort_by(proposal => tree_key(proposal.domain))
+  found
+}
+
+// The subdomains that have to stay as they are if a proposal is accepted, because it would take
+// them further than the lists ask, or the wrong way.
+pub fn exemptions(state: State, proposal: Proposal) -> List<Domain> {
+  state.lists.domains_under(proposal.domain).filter(name => {
+    (current, wanted) = (Int(state.policy.severity(name)), Int(state.lists.tally(name).verdict()))
+    is_on_the_way = min(current, wanted) <= Int(proposal.to) <= max(current, wanted)
+    not is_on_the_way and not state.policy.is_decided_locally(name)
+  })
+}
