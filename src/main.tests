@@ -375,3 +375,93 @@ test "lists that import the same one count once on its entries, even after it dr
     expect send("ada", "why core0.example").contains("support: 60 to suspend")
   })
 }
+
+// ## Review
+
+// The lists agree to suspend bad.example, and to silence loud.example and rude.example. Only a
+// list and its mirror are against rumor.example.
+fn add_lists() {
+  _ = send("ada", "subscribe garden 60\nsubscribe harbor 50\nsubscribe mirror 50")
+  for list in ["garden", "mirror"] {
+    _ = paste(list, "bad.example\nloud.example\nrude.example\nrumor.example")
+  }
+
+  _ = paste("harbor", "bad.example\nloud.example silence\nrude.example silence")
+}
+
+test "a review shows each proposal with its votes and the follows that it would cut" {
+  with_server(() => {
+    add_follows()
+    add_lists()
+    _ = send("ada", "allow kind.bad.example")
+    expect send("ada", "accept") == "error no proposal is in front of you; type review"
+    expect send("ada", "review") == """
+        == 1 of 3: suspend bad.example (now allowed)
+        garden, trust 60, says suspend
+        harbor, trust 50, says suspend
+        mirror, trust 50, says suspend (not counted: it's tied to one that is)
+        support: 110 to suspend, 110 to silence, 100 needed
+        ann is followed by cy@a.bad.example
+        ann follows bob@bad.example
+        This would cut 2 follows of 1 member.
+      ok type accept, reject or skip
+      """
+
+    confirm = confirmation_in(send("ada", "accept"))
+    expect follow_count() == "ok 4 follows"
+    expect send("ada", confirm).lines()[..2] == [
+      "  bad.example is suspended; cut 2 follows of 1 member",
+      "  == 2 of 3: silence loud.example (now allowed)",
+    ]
+    expect send("ada", "accept").starts_with("  loud.example is silenced\n  == 3 of 3")
+    expect send("ada", "skip") == "  skipped rude.example\nok nothing more to review"
+    expect send("ada", "proposals") == "  silence rude.example (now allowed)\nok 1 proposal"
+
+    _ = send("ada", "review\nreject just blunt")
+    expect send("ada", "review") == "ok nothing more to review"
+    expect send("ada", "policy") == """
+        allow kind.bad.example (decided by ada)
+        allow rude.example (decided by ada: just blunt)
+        suspend bad.example (imported by ada)
+        silence loud.example (imported by ada)
+      ok 4 rules in force
+      """
+  })
+}
+
+test "moving on in a review drops a confirmation" {
+  with_server(() => {
+    add_lists()
+    confirm = confirmation_in(send("ada", "review\naccept"))
+    expect send("ada", each("skip", "review loud.example")).contains("silence loud.example")
+    expect send("ada", confirm).starts_with("error no suspension is waiting")
+  })
+}
+
+test "a local decision that races an acceptance wins either way" {
+  with_server(() => {
+    add_lists()
+    sign_in("ben")
+    confirm = confirmation_in(send("ada", "review\naccept"))
+    _ = simulate(only: [], () => {
+      tasks.all(() => send("ada", confirm), () => send("ben", "allow bad.example"))
+    })
+
+    expect send("ada", "policy") == "  allow bad.example (decided by ben)\nok 1 rule in force"
+  })
+}
+
+test "when two reviewers answer at once, the slower one is told" {
+  with_server(() => {
+    add_lists()
+    sign_in("ben")
+    for admin in ["ada", "ben"] { _ = send(admin, "review loud.example") }
+    (accepted, rejected) = simulate(only: [], () => {
+      tasks.all(() => send("ada", "accept"), () => send("ben", "reject"))
+    })
+
+    too_late = "error that proposal no longer stands, so nothing changed; type skip or review"
+    is_silenced = send("ada", "why loud.example").ends_with("is silenced")
+    expect (accepted == too_late, rejected == too_late) == (not is_silenced, is_silenced)
+  })
+}

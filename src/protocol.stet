@@ -24,6 +24,11 @@ pub type Command =
   | tie(ListName, ListName)
   | untie(ListName, ListName)
   | show_lists
+  | show_proposals(under: Domain?)
+  | review(under: Domain?)
+  | accept
+  | reject(Reason)
+  | skip
   | decide(Domain, Severity, Reason)
   | forget(Domain)
   | confirm(code: Text)
@@ -40,6 +45,11 @@ pub const manual: List<(Text, Text)> = [
   ("tie LIST LIST", "say that one copies the other, so that they count once"),
   ("untie LIST LIST", "say that it doesn't"),
   ("lists", "show the subscriptions"),
+  ("proposals [DOMAIN]", "show what the lists would change"),
+  ("review [DOMAIN]", "go through those proposals, one at a time"),
+  ("accept", "make the proposed change"),
+  ("reject [REASON]", "decide locally that the domain stays as it is"),
+  ("skip", "leave it for another day"),
   ("allow DOMAIN [REASON]", "decide locally not to block a domain and its subdomains"),
   ("silence DOMAIN [REASON]", "decide locally to silence them, which keeps their follows"),
   ("suspend DOMAIN [REASON]", "decide locally to suspend them, which cuts their follows"),
@@ -79,6 +89,13 @@ fn parse_command(words: [Str]) -> Command {
     ["tie", list, other] => :tie(read_list_name(list), read_list_name(other))
     ["untie", list, other] => :untie(read_list_name(list), read_list_name(other))
     ["lists"] => :show_lists
+    ["proposals"] => :show_proposals(none)
+    ["proposals", name] => :show_proposals(read_domain(name))
+    ["review"] => :review(none)
+    ["review", name] => :review(read_domain(name))
+    ["accept"] => :accept
+    ["reject", ..] => :reject(read_reason(words[1..]))
+    ["skip"] => :skip
     ["allow", name, ..] => :decide(read_domain(name), :allow, read_reason(words[2..]))
     ["silence", name, ..] => :decide(read_domain(name), :silence, read_reason(words[2..]))
     ["suspend", name, ..] => :decide(read_domain(name), :suspend, read_reason(words[2..]))

@@ -15,10 +15,12 @@ pub type Refusal =
   | still_alike
   | suspended
   | no_such_decision
+  | not_reviewing
   | outdated_proposal
   | nothing_to_confirm
   | wrong_code
   | expired
+  | busy
   | full(limit: Int, things: Text)
 
 // A message never repeats unchecked input, which could hold a terminal's escape codes.
@@ -39,10 +41,12 @@ pub fn Refusal.message(self) -> Text {
     :still_alike => "their editions still look like copies"
     :suspended => "that account's domain is suspended"
     :no_such_decision => "there's no local decision on exactly that domain"
+    :not_reviewing => "no proposal is in front of you; type review"
     :outdated_proposal => "that proposal no longer stands, so nothing changed; type skip or review"
     :nothing_to_confirm => "no suspension is waiting for you to confirm it"
     :wrong_code => "that isn't the code that was shown"
     :expired => "the confirmation expired while you were idle, so nothing was suspended"
+    :busy => "the server is busy or shutting down; try again"
     :full(limit, things) => "there's only room for {limit.with_commas()} {things}"
   }
 }

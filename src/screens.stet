@@ -7,7 +7,9 @@ import ./edition { Edition }
 import ./follows { Follow }
 import ./lists { Difference, Lists }
 import ./policy { Policy, Ruling, Severity }
+import ./proposals { Proposal }
 import ./protocol
+import ./review { Review }
 import ./state { State }
 import ./tally { needed_support, Tally }
 
@@ -100,12 +102,40 @@ fn ruling_line(ruling: Ruling) -> Text {
   "{rule.severity.name} {domain} ({origin} by {rule.admin}{reason})"
 }
 
+// ## Proposals
+
+pub fn proposal_list(proposals: [Proposal]) -> Text {
+  ok(proposals.size.with_noun("proposal", "proposals"), proposals.map(proposal_line))
+}
+
+pub fn proposal_under_review(
+  notes: [Text],
+  review: Review,
+  proposal: Proposal,
+  tally: Tally,
+  cut: [Follow],
+) -> Text {
+  var lines = copy notes
+  lines.push("== {review.passed} of {review.agenda.size}: {proposal_line(proposal)}")
+  lines.append(vote_lines(tally))
+  lines.append(cut.map(follow_line))
+  lines.push("This would cut {losses(cut)}.")
+  ok("type accept, reject or skip", lines)
+}
+
+fn proposal_line(proposal: Proposal) -> Text {
+  "{proposal.to.name} {proposal.domain} (now {proposal.from.participle})"
+}
+
 // ## Changes
 
-pub fn change_made(preview: Preview) -> Text {
-  summary = standing(preview.change.domain(), preview.after)
-  notes = preview.overruled.map(name => "this replaces the imported rule on {name}")
-  ok(if preview.cut.is_empty() { summary } else { "{summary}; cut {losses(preview.cut)}" }, notes)
+pub fn change_made(done: Preview) -> Text {
+  ok(change_summary(done), done.overruled.map(name => "this replaces the imported rule on {name}"))
+}
+
+pub fn change_summary(done: Preview) -> Text {
+  summary = standing(done.change.domain(), done.after)
+  if done.cut.is_empty() { summary } else { "{summary}; cut {losses(done.cut)}" }
 }
 
 pub fn confirmation_request(preview: Preview, code: Str) -> Text {

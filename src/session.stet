@@ -1,19 +1,23 @@
 // Carries out the commands of an administrator who has signed in. A change gets its reply only
 // once it's on disk.
+import cores
 import server/rules
 import ./changes { Action, Change, Preview }
 import ./confirmation { Confirmation, new_code }
+import ./domain { covers, Domain }
 import ./edition { Edition }
 import ./follows { parse_follows }
+import ./proposals { all_proposals, Proposal }
 import ./protocol { Command, Paste }
 import ./refusal { Refusal }
+import ./review { Review }
 import ./screens
 import ./state { database, State }
 
 // A suspension that has been shown to the administrator.
 data Pending { shown: Preview, confirmation: Confirmation }
 
-pub type Session { admin: Text, pending: Pending? = none }
+pub type Session { admin: Text, review: Review = Review([]), pending: Pending? = none }
 
 pub fn Session.new(admin: Str) -> Session { Session { admin } }
 
@@ -56,6 +60,14 @@ pub fn Session.run(edit self, command: Command) -> Text {
       screens.ok("untied")
     }
     :show_lists => screens.subscription_list(database.state().lists)
+    :show_proposals(under) => screens.proposal_list(open_proposals(under))
+    :review(under) => {
+      @review = Review(open_proposals(under))
+      @show_next_proposal([])
+    }
+    :accept => @request(:accept(@shown_proposal()))
+    :reject(reason) => @request(:reject(@shown_proposal(), reason))
+    :skip => @show_next_proposal(["skipped {@shown_proposal().domain}"])
     :decide(domain, severity, reason) => @request(:decide(domain, severity, reason))
     :forget(domain) => @request(:forget(domain))
     :confirm(code) => @confirm(code, now)
@@ -83,13 +95,38 @@ pub fn take_paste(paste: Paste, text: Str) -> Text {
   }
 }
 
+// ## Reviewing
+
+// This tallies every listed domain, so other connections get their turns meanwhile.
+fn open_proposals(under: Domain?) -> List<Proposal> {
+  state = database.state()
+  var proposals = cores.compute(() => all_proposals(state)) else fail Refusal.busy
+  if under is some(domain) {
+    proposals.retain(proposal => covers(domain, proposal.domain))
+  }
+
+  proposals
+}
+
+fn Session.shown_proposal(self) -> Proposal { @review.shown else fail Refusal.not_reviewing }
+
+// `notes` says what became of the last one.
+fn Session.show_next_proposal(edit self, notes: [Text]) -> Text {
+  @pending = none
+  state = database.state()
+  proposal = @review.advance(state) else return screens.ok("nothing more to review", notes)
+  preview = changes.preview(state, Change { admin: @admin, action: :accept(proposal) })
+  tally = state.lists.tally(proposal.domain)
+  screens.proposal_under_review(notes, @review, proposal, tally, preview.cut)
+}
+
 // ## Changing the policy
 
 fn Session.request(edit self, action: Action) -> Text {
   @pending = none
   change = Change { admin: @admin, action }
   match save(state => changes.request(edit state, change)) {
-    :done(preview) => report(preview)
+    :done(preview) => @report(preview)
     :unconfirmed(preview) => screens.confirmation_request(preview, @await_confirmation(preview))
   }
 }
@@ -99,7 +136,7 @@ fn Session.confirm(edit self, code: Str, now: MonotonicTime) -> Text {
   confirmation.verify(code, now)
   @pending = none
   match save(state => changes.confirm(edit state, shown)) {
-    :done(preview) => report(preview)
+    :done(preview) => @report(preview)
     :unconfirmed(preview) =>
       screens.repeated_confirmation_request(preview, @await_confirmation(preview))
   }
@@ -112,10 +149,13 @@ fn Session.await_confirmation(edit self, shown: Preview) -> Text {
   code
 }
 
-fn report(done: Preview) -> Text {
+fn Session.report(edit self, done: Preview) -> Text {
   (admin, domain) = (done.change.admin, done.change.domain())
   Log.line("{admin} set {domain} to {done.after.name}; follows cut: {done.cut.size}")
-  screens.change_made(done)
+  match done.change.action {
+    :decide(_, _, _) | :forget(_) => screens.change_made(done)
+    :accept(_) | :reject(_, _) => @show_next_proposal([screens.change_summary(done)])
+  }
 }
 
 // Runs `change` on a draft of the State, which is saved unless it fails.
