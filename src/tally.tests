@@ -1,10 +1,16 @@
+type Position = Int where 0 <= it < 6
+
 // The lists are named by their positions.
-fn verdict_of(votes: [(Trust, Severity)], tied: [(Int, Int)] = []) -> Severity {
+fn tally_of(votes: [(Trust, Severity)], tied: [(Position, Position)]) -> Tally {
   var ties = Ties()
   for (list, other) in tied { ties.add("{list}", "{other}") }
   named =
     List.filled_by(votes.size, i => Vote { list: "{i}", trust: votes[i].0, severity: votes[i].1 })
-  Tally(named, ties).verdict()
+  Tally(named, ties)
+}
+
+fn verdict_of(votes: [(Trust, Severity)], tied: [(Position, Position)] = []) -> Severity {
+  tally_of(votes, tied).verdict()
 }
 
 test "a block takes one fully trusted list, or several that agree" {
@@ -31,4 +37,27 @@ test "a copy of a copy is no second opinion" {
   votes: List<(Trust, Severity)> = [(60, :suspend), (60, :suspend), (0, :allow), (0, :allow)]
   expect verdict_of(votes, tied: [(0, 2), (1, 3)]) == :suspend
   expect verdict_of(votes, tied: [(0, 2), (1, 3), (2, 3)]) == :allow
+}
+
+// The model walks out from each vote, and adds the best trust in each cluster that it finds.
+test "support agrees with a plain model" (
+  votes: [(Trust, Severity); 6],
+  tied: [(Position, Position)],
+) {
+  var seen = Set<Int>(), total = 0
+  for first in 0..6 {
+    var waiting: List<Int> = [first], best = 0
+    while waiting.pop() is some(at) {
+      if not seen.add(at) { continue }
+      if votes[at].1 is not :allow { best = max(best, votes[at].0) }
+      for (list, other) in tied {
+        if list == at { waiting.push(other) }
+        if other == at { waiting.push(list) }
+      }
+    }
+
+    total += best
+  }
+
+  expect tally_of(votes, tied).support(:silence) == total
 }
