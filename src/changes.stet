@@ -33,7 +33,10 @@ pub data Preview {
 pub type Outcome = done(Preview) | unconfirmed(Preview)
 
 pub fn preview(state: State, change: Change) -> Preview {
-  policy = policy_after(state, change)
+  compare(state, change, policy_after(state, change))
+}
+
+fn compare(state: State, change: Change, policy: Policy) -> Preview {
   domain = change.domain()
   Preview {
     change,
@@ -50,18 +53,20 @@ pub fn preview(state: State, change: Change) -> Preview {
 
 // Makes a change, unless it needs to be confirmed.
 pub fn request(edit state: State, change: Change) -> Outcome {
-  planned = preview(state, change)
+  policy = policy_after(state, change)
+  planned = compare(state, change, policy)
   if planned.needs_confirmation() { return :unconfirmed(planned) }
-  state.policy = policy_after(state, change)
+  state.policy = policy
   :done(planned)
 }
 
 // Makes a change that has been confirmed. If it would now do something else, it has to be
 // confirmed again.
 pub fn confirm(edit state: State, shown: Preview) -> Outcome {
-  current = preview(state, shown.change)
+  policy = policy_after(state, shown.change)
+  current = compare(state, shown.change, policy)
   if current != shown { return :unconfirmed(current) }
-  state.policy = policy_after(state, shown.change)
+  state.policy = policy
   state.follows.cut(shown.cut)
   :done(current)
 }

@@ -1,5 +1,5 @@
 import ./edition { Edition }
-import ./proposals { all_proposals }
+import ./proposals { open_proposals }
 
 // A state with one fully trusted list.
 fn state_with(edition: Str) -> State {
@@ -33,7 +33,7 @@ fn accept(edit state: State, domain: Domain) {
 }
 
 fn proposed(state: State) -> List<Text> {
-  all_proposals(state).map(proposal => "{proposal.to.name} {proposal.domain}")
+  open_proposals(state).map(proposal => "{proposal.to.name} {proposal.domain}")
 }
 
 test "a domain is proposed before its subdomains, and settles those that agree with it" {

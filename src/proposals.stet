@@ -1,6 +1,6 @@
 // Where the lists disagree with the policy in force. Proposals are worked out when they're asked
 // for, and never stored.
-import ./domain { Domain, tree_key }
+import ./domain { covers, Domain, tree_key }
 import ./policy { Severity }
 import ./state { State }
 
@@ -13,10 +13,13 @@ pub fn proposal_for(state: State, domain: Domain) -> Proposal? {
 }
 
 // Each domain comes just before its subdomains.
-pub fn all_proposals(state: State) -> List<Proposal> {
+pub fn open_proposals(state: State, under: Domain? = none) -> List<Proposal> {
   // An imported rule can outlive the lists that asked for it.
   orphans = state.policy.imported.all().keys().filter(domain => not state.lists.names(domain))
-  var found = (state.lists.domains() + orphans).filter_map(domain => proposal_for(state, domain))
+  var domains = state.lists.domains() + orphans
+  if under is some(top) { domains.retain(domain => covers(top, domain)) }
+
+  var found = domains.filter_map(domain => proposal_for(state, domain))
   found.sort_by(proposal => tree_key(proposal.domain))
   found
 }

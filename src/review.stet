@@ -13,13 +13,13 @@ pub fn Review.new(proposals: [Proposal]) -> Review {
   Review { agenda: proposals.map(proposal => proposal.domain) }
 }
 
-// Moves to the next proposal that hasn't been settled meanwhile, and returns it as it now stands.
-pub fn Review.advance(edit self, state: State) -> Proposal? {
-  @shown = none
-  while @shown is none and @passed < @agenda.size {
-    @shown = proposal_for(state, @agenda[@passed])
-    @passed += 1
+// Moves to the next proposal that hasn't been settled meanwhile, as it now stands.
+pub fn Review.advanced(self, state: State) -> Review {
+  for at in @passed..@agenda.size {
+    if proposal_for(state, @agenda[at]) is some(shown) {
+      return Review { ..self, passed: at + 1, shown }
+    }
   }
 
-  @shown
+  Review([])
 }

@@ -4,10 +4,9 @@ import cores
 import server/rules
 import ./changes { Action, Change, Preview }
 import ./confirmation { Confirmation, new_code }
-import ./domain { covers, Domain }
 import ./edition { Edition }
 import ./follows { parse_follows }
-import ./proposals { all_proposals, Proposal }
+import ./proposals { open_proposals, Proposal }
 import ./protocol { Command, Paste }
 import ./refusal { Refusal }
 import ./review { Review }
@@ -37,8 +36,8 @@ pub fn Session.run(edit self, command: Command) -> Text {
       save(state => state.follows.remove(follow))
       screens.ok("removed")
     }
-    :show_follows(none) => screens.follow_list(database.state().follows.all())
-    :show_follows(some(domain)) => screens.follow_list(database.state().follows.under(domain))
+    :show_follows(none) => survey(state => screens.follow_list(state.follows.all()))
+    :show_follows(some(domain)) => survey(state => screens.follow_list(state.follows.under(domain)))
     :subscribe(list, trust) => {
       save(state => state.lists.subscribe(list, trust))
       screens.ok("subscribed; give it its entries with: paste {list}")
@@ -60,9 +59,9 @@ pub fn Session.run(edit self, command: Command) -> Text {
       screens.ok("untied")
     }
     :show_lists => screens.subscription_list(database.state().lists)
-    :show_proposals(under) => screens.proposal_list(open_proposals(under))
+    :show_proposals(under) => survey(state => screens.proposal_list(open_proposals(state, under)))
     :review(under) => {
-      @review = Review(open_proposals(under))
+      @review = survey(state => Review(open_proposals(state, under)))
       @show_next_proposal([])
     }
     :accept => @request(:accept(@shown_proposal()))
@@ -97,27 +96,21 @@ pub fn take_paste(paste: Paste, text: Str) -> Text {
 
 // ## Reviewing
 
-// This tallies every listed domain, so other connections get their turns meanwhile.
-fn open_proposals(under: Domain?) -> List<Proposal> {
-  state = database.state()
-  var proposals = cores.compute(() => all_proposals(state)) else fail Refusal.busy
-  if under is some(domain) {
-    proposals.retain(proposal => covers(domain, proposal.domain))
-  }
-
-  proposals
-}
-
 fn Session.shown_proposal(self) -> Proposal { @review.shown else fail Refusal.not_reviewing }
 
 // `notes` says what became of the last one.
 fn Session.show_next_proposal(edit self, notes: [Text]) -> Text {
   @pending = none
-  state = database.state()
-  proposal = @review.advance(state) else return screens.ok("nothing more to review", notes)
-  preview = changes.preview(state, Change { admin: @admin, action: :accept(proposal) })
-  tally = state.lists.tally(proposal.domain)
-  screens.proposal_under_review(notes, @review, proposal, tally, preview.cut)
+  (review, reply) = survey(state => {
+    next = @review.advanced(state)
+    proposal = next.shown else return (next, screens.ok("nothing more to review", notes))
+    preview = changes.preview(state, Change { admin: @admin, action: :accept(proposal) })
+    tally = state.lists.tally(proposal.domain)
+    (next, screens.proposal_under_review(notes, next, proposal, tally, preview.cut))
+  })
+
+  @review = review
+  reply
 }
 
 // ## Changing the policy
@@ -156,6 +149,14 @@ fn Session.report(edit self, done: Preview) -> Text {
     :decide(_, _, _) | :forget(_) => screens.change_made(done)
     :accept(_) | :reject(_, _) => @show_next_proposal([screens.change_summary(done)])
   }
+}
+
+// ## The store
+
+// Runs a long read of the State, while other connections get their turns.
+fn survey<T: Copy + Owned>(look: pure fn(State) -> T fails Refusal) -> T {
+  state = database.state()
+  cores.compute(() => look(state)) else fail Refusal.busy
 }
 
 // Runs `change` on a draft of the State, which is saved unless it fails.

@@ -3,7 +3,7 @@ import ./changes { Action, Change }
 import ./domain { Domain }
 import ./edition { Edition }
 import ./policy { Rule, Severity }
-import ./proposals { all_proposals }
+import ./proposals { open_proposals }
 
 table Host | domain: Str {
   bad      | "bad.example"
@@ -59,7 +59,7 @@ fn World.decided(self, host: Host) -> Severity? {
 
 fn World.step(edit self, step: Step) {
   before = copy self
-  open = all_proposals(@state)
+  open = open_proposals(@state)
   match step {
     :publish(source, entries) => {
       text = entries.map(((host, severity)) => (host, "{host.domain} {severity.name}"))
@@ -84,7 +84,7 @@ fn World.step(edit self, step: Step) {
         expect ends[0] <= Int(@severity(host)) <= ends[1]
       }
 
-      expect all_proposals(@state).size < open.size
+      expect open_proposals(@state).size < open.size
     }
     :reject(choice) => {
       proposal = open[choice % open.size]
@@ -128,7 +128,7 @@ test "no history breaks a rule, and accepting everything ends where the lists as
     }
   }
 
-  while not all_proposals(world.state).is_empty() { world.step(:accept(0)) }
+  while not open_proposals(world.state).is_empty() { world.step(:accept(0)) }
   for host in Host.all {
     expect world.severity(host) == (world.decided(host) else world.wanted(host))
   }

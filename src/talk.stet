@@ -2,6 +2,7 @@
 import codec
 import error
 import net
+import tasks
 import server/auth_throttle
 import server/config
 import server/listener
@@ -18,6 +19,8 @@ pub const options: listener.Options = listener.Options {
   idle_timeout: 1m,
   shutdown_timeout: 4s,
   files_per_connection: 0,
+  // A suspension is one step however much it covers, and only an administrator can ask for one.
+  limits: tasks.Limits { cpu: :per_slice(60s) },
 }
 
 // A stranger gets the listener's idle timeout, and an administrator gets time to think.

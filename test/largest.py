@@ -1,0 +1,101 @@
+#!/usr/bin/env python3
+"""Fills the built server to its limits, runs each heavy command, and kills and restarts it."""
+import os
+import socket
+import subprocess
+import time
+
+PORT = int(os.environ["PORT"])
+TOKEN = os.urandom(16).hex()
+
+
+def start():
+    server = subprocess.Popen(
+        [os.environ["PROGRAM"], "--listen", f"127.0.0.1:{PORT}"],
+        env={**os.environ, "ADMINS": f"ada:{TOKEN}"},
+        stdout=subprocess.PIPE,
+    )
+    assert server.stdout.readline().startswith(b"listening")
+    return server
+
+
+class Console:
+    def __init__(self):
+        self.socket = socket.create_connection(("127.0.0.1", PORT), timeout=300)
+        self.lines = self.socket.makefile("r")
+        self.read_reply()
+        self.ask(f"login {TOKEN}", "ok hello")
+
+    def read_reply(self):
+        reply = [self.lines.readline()]
+        while reply[-1].startswith(" "):
+            reply.append(self.lines.readline())
+        return reply
+
+    def ask(self, text, expected):
+        began = time.monotonic()
+        self.socket.sendall(f"{text}\n".encode())
+        reply = self.read_reply()
+        print(f"{time.monotonic() - began:6.2f} s  {reply[-1][:70].strip()}", flush=True)
+        assert reply[-1].startswith(expected), expected
+        return reply
+
+    def paste(self, command, lines, expected):
+        self.ask(f"{command} END", "ok paste")
+        self.ask("\n".join([*lines, "END"]), expected)
+
+
+def longest_follow(n):
+    host = f"{n:063}.{'b' * 63}.{'c' * 63}.{'d' * 49}.bad.example"
+    assert len(host) == 253
+    return f"{n % 500:064} {'u' * 64}@{host}"
+
+
+def fill(console):
+    for first in range(0, 100_000, 20_000):
+        follows = map(longest_follow, range(first, first + 20_000))
+        console.paste("paste-follows", follows, "ok recorded")
+    console.ask("follow ann bob@far.example", "error there's only room for 100,000")
+
+    for n in range(32):
+        console.ask(f"subscribe list{n} 100", "ok")
+    console.ask("subscribe more 100", "error there's only room for 32")
+    for n in range(25):
+        parent = "bad.example" if n == 0 else f"list{n}.example"
+        names = [f"server{i}.{parent}" for i in range(19_999)]
+        console.paste(f"paste list{n}", ["bad.example", *names], "ok 20,000 entries")
+    console.paste("paste list25", ["more.example"], "error there's only room for 500,000")
+
+
+def suspend_everything(console):
+    console.ask("follows", "ok 100,000 follows")
+    console.ask("proposals", "ok 499,976 proposals")
+    console.ask("review", "ok type accept")
+    warning = console.ask("accept", "ok nothing is suspended yet")
+    assert sum(".bad.example" in line for line in warning) == 100_000
+    done = console.ask(f"confirm {warning[-1].split()[-1]}", "ok type accept")
+    assert done[0] == "  bad.example is suspended; cut 100,000 follows of 500 members\n"
+    assert done[1].startswith("  == 20001 of 499976: suspend server0.list1.example")
+
+
+server = start()
+try:
+    console = Console()
+    fill(console)
+    suspend_everything(console)
+    Console().paste("paste list0", ["#" * 1023] * 8193, "error that's too long")
+    Console().paste("paste list0", [""] * 100_001, "error that's too long")
+
+    server.kill()
+    server.wait()
+    server = start()
+    console = Console()
+    console.ask("follows", "ok 0 follows")
+    console.ask("why a.bad.example", "ok a.bad.example is suspended")
+    console.ask("untie list0 list1", "ok")
+    console.ask("unsubscribe list0", "ok")
+
+    server.terminate()
+    assert server.wait(30) == 0
+finally:
+    server.kill()
