@@ -5,3 +5,9 @@ limits src/main.stet
   may listen on $--listen
   may read $BACKUP_SENT
   may edit $--data, data
+
+  // Every change to the policy is previewed, and every cut is confirmed.
+  only src/changes may use src/follows.Follows.cut
+  only src/changes may use src/policy.Policy.decide, src/policy.Policy.keep
+  only src/changes may use src/policy.Policy.forget, src/policy.Policy.adopt
+  only src/session may use src/changes.confirm

@@ -1,6 +1,6 @@
 // The one path by which the policy changes. A change is previewed first, and one that suspends
 // anything goes ahead only if it would still do just what its preview showed.
-import ./domain { Domain }
+import ./domain { covers, Domain }
 import ./follows { Follow }
 import ./policy { Policy, Reason, Rule, Ruling, Severity }
 import ./proposals { exemptions, Proposal, proposal_for }
@@ -37,6 +37,14 @@ pub fn preview(state: State, change: Change) -> Preview {
 }
 
 fn compare(state: State, change: Change, policy: Policy) -> Preview {
+  claim result.change == change
+  claim every follow: Follow {
+    result.cut.has(follow)
+      == (state.follows.has(follow)
+        and covers(change.domain(), follow.host)
+        and policy.suspends(follow.host))
+  }
+
   domain = change.domain()
   Preview {
     change,
@@ -53,6 +61,10 @@ fn compare(state: State, change: Change, policy: Policy) -> Preview {
 
 // Makes a change, unless it needs to be confirmed.
 pub fn request(edit state: State, change: Change) -> Outcome {
+  // No follow is cut without a confirmation.
+  claim identical(state.follows, old state.follows)
+  claim if change.action is :accept(_) { identical(state.policy.local, old state.policy.local) }
+
   policy = policy_after(state, change)
   planned = compare(state, change, policy)
   if planned.needs_confirmation() { return :unconfirmed(planned) }
@@ -63,6 +75,29 @@ pub fn request(edit state: State, change: Change) -> Outcome {
 // Makes a change that has been confirmed. If it would now do something else, it has to be
 // confirmed again.
 pub fn confirm(edit state: State, shown: Preview) -> Outcome {
+  // **Exactly those shown.** The follows that were shown are removed, and no others.
+  claim if succeeds and result is :done(_) {
+    every follow: Follow {
+      state.follows.has(follow) == ((old state).follows.has(follow) and not shown.cut.has(follow))
+    }
+  } else {
+    identical(state, old state)
+  }
+
+  // They're all the follows under the domain whose hosts end up suspended, and no bystander's.
+  claim if succeeds and result is :done(_) {
+    every follow: Follow {
+      shown.cut.has(follow)
+        == ((old state).follows.has(follow)
+          and covers(shown.change.domain(), follow.host)
+          and state.policy.suspends(follow.host))
+    }
+  }
+
+  claim if shown.change.action is :accept(_) {
+    identical(state.policy.local, old state.policy.local)
+  }
+
   policy = policy_after(state, shown.change)
   current = compare(state, shown.change, policy)
   if current != shown { return :unconfirmed(current) }
@@ -80,6 +115,9 @@ fn Preview.needs_confirmation(self) -> Bool {
 }
 
 fn policy_after(state: State, change: Change) -> Policy {
+  // Accepting what the lists propose never touches a local decision.
+  claim if succeeds and change.action is :accept(_) { identical(result.local, state.policy.local) }
+
   Change { admin, action } = change
   var policy = copy state.policy
   match action {

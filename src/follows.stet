@@ -49,10 +49,16 @@ pub Follows is store.Tables
 
 pub fn Follows.new() -> Follows { Follows {} }
 
+pub spec fn Follows.has(self, follow: Follow) -> Bool { @rows.row(follow) is not none }
+
 // In order of member.
 pub fn Follows.all(self) -> List<Follow> { @rows.all().keys() }
 
 pub fn Follows.under(self, domain: Domain) -> List<Follow> {
+  claim every follow: Follow {
+    result.has(follow) == (@has(follow) and covers(domain, follow.host))
+  }
+
   @all().filter(follow => covers(domain, follow.host))
 }
 
@@ -68,6 +74,10 @@ pub fn Follows.remove(edit self, follow: Follow) {
 }
 
 pub fn Follows.cut(edit self, follows: [Follow]) {
+  claim every follow: Follow {
+    @has(follow) == ((old self).has(follow) and not follows.has(follow))
+  }
+
   for follow in follows { @rows.remove(follow) }
 }
 

@@ -40,7 +40,17 @@ pub fn Policy.ruling(self, name: Domain) -> Ruling? {
   Ruling { domain, rule, is_local: false }
 }
 
-pub fn Policy.severity(self, name: Domain) -> Severity { @ruling(name)?.rule.severity else :allow }
+pub fn Policy.severity(self, name: Domain) -> Severity {
+  // **Local first.** The nearest local decision settles it, whatever has been imported.
+  claim every domain: Domain {
+    if is_nearest(@local, domain, name) { @local.row(domain)?.severity == result }
+  }
+
+  // Nobody is blocked by a rule on an unrelated domain.
+  claim result is :allow or (@ruling(name) is some(ruling) and covers(ruling.domain, name))
+
+  @ruling(name)?.rule.severity else :allow
+}
 
 pub fn Policy.suspends(self, name: Domain) -> Bool { @severity(name) is :suspend }
 
@@ -49,6 +59,12 @@ pub fn Policy.is_decided_locally(self, name: Domain) -> Bool { nearest(@local, n
 pub fn Policy.rulings(self) -> List<Ruling> {
   @local.all().map(row => Ruling { domain: row.key(), rule: row.value(), is_local: true })
     + @imported.all().map(row => Ruling { domain: row.key(), rule: row.value(), is_local: false })
+}
+
+spec fn is_nearest(rules: Rules, domain: Domain, name: Domain) -> Bool {
+  covers(domain, name) and rules.row(domain) is not none and every other: Domain {
+    if covers(other, name) and other.size > domain.size { rules.row(other) is none }
+  }
 }
 
 fn nearest(rules: Rules, name: Domain) -> (Domain, Rule)? {
@@ -75,6 +91,11 @@ pub fn Policy.imported_under(self, domain: Domain) -> List<Domain> {
 
 // The imported rules that it outranks are removed, so that every rule on record is in force.
 pub fn Policy.decide(edit self, domain: Domain, rule: Rule) {
+  claim @severity(domain) == rule.severity
+  claim every name: Domain {
+    covers(domain, name) or @severity(name) == (old self).severity(name)
+  }
+
   for name in @imported_under(domain) { @imported.remove(name) }
   @local.put(domain, rule)
 }
@@ -99,6 +120,8 @@ pub fn Policy.forget(edit self, domain: Domain) {
 
 // The subdomains in `exempt` get rules that keep them as they are.
 pub fn Policy.adopt(edit self, domain: Domain, rule: Rule, exempt: [Domain]) {
+  claim identical(@local, old @local)
+
   for name in exempt {
     @imported.put(name, @ruling(name)?.rule else Rule { ..rule, severity: :allow })
   }

@@ -125,6 +125,12 @@ fn Session.request(edit self, action: Action) -> Text {
 }
 
 fn Session.confirm(edit self, code: Str, now: MonotonicTime) -> Text {
+  claim before changes.confirm(_, confirmed) {
+    Confirmation.verify(code: code, now: now) returned _
+      and old @pending is some(pending)
+      and identical(pending.shown, confirmed)
+  }
+
   Pending { shown, confirmation } = copy @pending else fail Refusal.nothing_to_confirm
   confirmation.verify(code, now)
   @pending = none

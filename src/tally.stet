@@ -16,9 +16,21 @@ pub fn Vote.backs(self, severity: Severity) -> Bool { Int(@severity) >= Int(seve
 pub type Tally { pub readonly votes: List<Vote>, groups: List<Int> } where groups.size == votes.size
 
 pub fn Tally.new(take votes: List<Vote>, ties: Ties) -> Tally {
+  claim result.votes == old votes
+  claim every later in 0..result.votes.size {
+    joins_ties(result.votes, ties, result.groups, later, later)
+  }
+
   var groups = List.filled_by(votes.size, index => index)
   for later in 0..votes.size {
+    invariant groups.size == votes.size
+    invariant every done in 0..later { joins_ties(votes, ties, groups, done, done) }
+
     for earlier in 0..later {
+      invariant groups.size == votes.size
+      invariant every done in 0..later { joins_ties(votes, ties, groups, done, done) }
+      invariant joins_ties(votes, ties, groups, later, earlier)
+
       (kept, merged) = (groups[earlier], groups[later])
       if kept != merged and ties.has(votes[earlier].list, votes[later].list) {
         groups = groups.map(group => if group == merged { kept } else { group })
@@ -29,9 +41,26 @@ pub fn Tally.new(take votes: List<Vote>, ties: Ties) -> Tally {
   Tally { votes, groups }
 }
 
+// Whether the vote at `index` shares a group with each of the first `count` that it's tied to.
+spec fn joins_ties(votes: [Vote], ties: Ties, groups: [Int], index: Int, count: Int) -> Bool {
+  0 <= count <= index < votes.size and groups.size == votes.size and every at in 0..count {
+    if ties.has(votes[at].list, votes[index].list) { groups[at] == groups[index] }
+  }
+}
+
 // Of a group's votes that back a severity, only the most trusted counts, or the first of equals.
 pub fn Tally.counts(self, index: Int, severity: Severity) -> Bool {
   require 0 <= index < @votes.size
+  claim result
+    == (@votes[index].backs(severity) and every at, rival in @votes {
+      if at != index and @groups[at] == @groups[index] and rival.backs(severity) {
+        if at < index {
+          rival.trust < @votes[index].trust
+        } else {
+          rival.trust <= @votes[index].trust
+        }
+      }
+    })
 
   vote = @votes[index]
   for at, rival in @votes {
@@ -43,6 +72,8 @@ pub fn Tally.counts(self, index: Int, severity: Severity) -> Bool {
 }
 
 pub fn Tally.support(self, severity: Severity) -> Int {
+  claim result == range_list(0, @votes.size).sum(index => @weight(index, severity))
+
   var total = 0
   for index, vote in @votes {
     if @counts(index, severity) { total += vote.trust }
@@ -51,8 +82,35 @@ pub fn Tally.support(self, severity: Severity) -> Int {
   total
 }
 
+spec fn Tally.weight(self, index: Int, severity: Severity) -> Int {
+  if 0 <= index < @votes.size and @counts(index, severity) { @votes[index].trust } else { 0 }
+}
+
 // The harshest severity that has enough support.
 pub fn Tally.verdict(self) -> Severity {
   if @support(:suspend) >= needed_support { return :suspend }
   if @support(:silence) >= needed_support { :silence } else { :allow }
+}
+
+spec fn are_tied(votes: [Vote], ties: Ties, a: Int, b: Int) -> Bool {
+  votes.get(min(a, b)) is some(first)
+    and votes.get(max(a, b)) is some(second)
+    and ties.has(first.list, second.list)
+}
+
+// **No second opinion.** Two votes never both count if their lists are tied to each other, or to
+// the list of a third vote.
+pub proof fn copies_count_once(
+  votes: List<Vote>,
+  ties: Ties,
+  severity: Severity,
+  a: Size,
+  b: Size,
+  third: Size,
+) {
+  require a < b < votes.size
+  require are_tied(votes, ties, a, b)
+    or (are_tied(votes, ties, a, third) and are_tied(votes, ties, b, third))
+
+  claim not (Tally(votes, ties).counts(a, severity) and Tally(votes, ties).counts(b, severity))
 }
