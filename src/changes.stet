@@ -115,6 +115,9 @@ fn Preview.needs_confirmation(self) -> Bool {
 }
 
 fn policy_after(state: State, change: Change) -> Policy {
+  // **No bystanders.** A change reaches only its domain and that domain's subdomains.
+  claim if succeeds { result.differs_only_under(state.policy, change.domain()) }
+
   // Accepting what the lists propose never touches a local decision.
   claim if succeeds and change.action is :accept(_) { identical(result.local, state.policy.local) }
 

@@ -87,6 +87,13 @@ pub fn Policy.imported_under(self, domain: Domain) -> List<Domain> {
   @imported.all().keys().filter(name => covers(domain, name))
 }
 
+// Whether every name outside a domain stands as it did before.
+pub spec fn Policy.differs_only_under(self, before: Policy, domain: Domain) -> Bool {
+  every name: Domain {
+    covers(domain, name) or @severity(name) == before.severity(name)
+  }
+}
+
 // ## Local decisions
 
 // The imported rules that it outranks are removed, so that every rule on record is in force.
@@ -102,6 +109,8 @@ pub fn Policy.decide(edit self, domain: Domain, rule: Rule) {
 
 // Decides that a domain and its subdomains stay just as they are.
 pub fn Policy.keep(edit self, domain: Domain, admin: Str, reason: Reason) {
+  claim @differs_only_under(old self, domain)
+
   before = copy self
   for name in @imported_under(domain) + [domain] {
     @imported.remove(name)
@@ -111,6 +120,8 @@ pub fn Policy.keep(edit self, domain: Domain, admin: Str, reason: Reason) {
 
 // If no wider decision takes over, the domain stays as it is until a review changes it.
 pub fn Policy.forget(edit self, domain: Domain) {
+  claim @differs_only_under(old self, domain)
+
   rule = @local.get(domain) else fail Refusal.no_such_decision
   @local.remove(domain)
   if not @is_decided_locally(domain) { @adopt(domain, rule, exempt: []) }
@@ -120,7 +131,9 @@ pub fn Policy.forget(edit self, domain: Domain) {
 
 // The subdomains in `exempt` get rules that keep them as they are.
 pub fn Policy.adopt(edit self, domain: Domain, rule: Rule, exempt: [Domain]) {
+  require exempt.all(name => covers(domain, name))
   claim identical(@local, old @local)
+  claim @differs_only_under(old self, domain)
 
   for name in exempt {
     @imported.put(name, @ruling(name)?.rule else Rule { ..rule, severity: :allow })
