@@ -22,6 +22,15 @@ pub fn Change.domain(self) -> Domain {
   }
 }
 
+// The severity that it sets, if it sets one.
+fn Change.severity(self) -> Severity? {
+  match @action {
+    :decide(_, severity, _) => severity
+    :accept(proposal) => proposal.to
+    :forget(_) | :reject(_, _) => none
+  }
+}
+
 pub data Preview {
   change: Change,
   before: Ruling?,          // the rule that governs the change's domain now
@@ -63,6 +72,10 @@ fn compare(state: State, change: Change, policy: Policy) -> Preview {
 pub fn request(edit state: State, change: Change) -> Outcome {
   // No follow is cut without a confirmation.
   claim identical(state.follows, old state.follows)
+
+  // Nor does a decision or an acceptance suspend any name without one.
+  claim if change.severity() is not none { state.policy.suspends_no_more_than(old state.policy) }
+
   claim if change.action is :accept(_) { identical(state.policy.local, old state.policy.local) }
 
   policy = policy_after(state, change)
@@ -108,7 +121,7 @@ pub fn confirm(edit state: State, shown: Preview) -> Outcome {
 
 fn Preview.needs_confirmation(self) -> Bool {
   match @change.action {
-    :decide(_, _, _) | :accept(_) => @after is :suspend
+    :decide(_, _, _) | :accept(_) => @change.severity() == :suspend
     :forget(_) => @after is :suspend and @before?.rule.severity != :suspend
     :reject(_, _) => false
   }
@@ -117,6 +130,10 @@ fn Preview.needs_confirmation(self) -> Bool {
 fn policy_after(state: State, change: Change) -> Policy {
   // **No bystanders.** A change reaches only its domain and that domain's subdomains.
   claim if succeeds { result.differs_only_under(state.policy, change.domain()) }
+
+  claim if succeeds and change.severity() is some(:allow | :silence) {
+    result.suspends_no_more_than(state.policy)
+  }
 
   // Accepting what the lists propose never touches a local decision.
   claim if succeeds and change.action is :accept(_) { identical(result.local, state.policy.local) }

@@ -94,17 +94,25 @@ pub spec fn Policy.differs_only_under(self, before: Policy, domain: Domain) -> B
   }
 }
 
+pub spec fn Policy.suspends_no_more_than(self, before: Policy) -> Bool {
+  every name: Domain {
+    if @suspends(name) { before.suspends(name) }
+  }
+}
+
 // ## Local decisions
 
 // The imported rules that it outranks are removed, so that every rule on record is in force.
 pub fn Policy.decide(edit self, domain: Domain, rule: Rule) {
   claim @severity(domain) == rule.severity
+  claim rule.severity is :suspend or @suspends_no_more_than(old self)
   claim every name: Domain {
     covers(domain, name) or @severity(name) == (old self).severity(name)
   }
 
   for name in @imported_under(domain) { @imported.remove(name) }
   @local.put(domain, rule)
+  prove @differs_only_under(old self, domain)
 }
 
 // Decides that a domain and its subdomains stay just as they are.
@@ -133,9 +141,12 @@ pub fn Policy.forget(edit self, domain: Domain) {
 pub fn Policy.adopt(edit self, domain: Domain, rule: Rule, exempt: [Domain]) {
   require exempt.all(name => covers(domain, name))
   claim identical(@local, old @local)
+  claim rule.severity is :suspend or @suspends_no_more_than(old self)
   claim @differs_only_under(old self, domain)
 
   for name in exempt {
+    invariant @suspends_no_more_than(old self)
+
     @imported.put(name, @ruling(name)?.rule else Rule { ..rule, severity: :allow })
   }
 
