@@ -153,7 +153,9 @@ fn Session.report(edit self, done: Preview) -> Text {
   Log.line("{admin} set {domain} to {done.after.name}; follows cut: {done.cut.size}")
   match done.change.action {
     :decide(_, _, _) | :forget(_) => screens.change_made(done)
-    :accept(_) | :reject(_, _) => @show_next_proposal([screens.change_summary(done)])
+    :accept(_) | :reject(_, _) => @show_next_proposal([screens.change_summary(done)]) catch :busy {
+      screens.change_made(done)  // It's saved, so the reply mustn't be an error.
+    }
   }
 }
 
