@@ -6,6 +6,7 @@ SPEC.md is a short brief. These are the answers that the program assumes.
 - **How does the console reach the social server?** It doesn't. It keeps its own record of the follows, which administrators enter, and its own policy, which they can print.
 - **What makes a list a copy?** A large overlap, or an administrator's word. Overlap can't tell copying from honest agreement, so a doubtful pair counts once: too few votes can be mended, and a suspension can't.
 - **How long is idle?** Two minutes without a command.
+- **Can many proposals be accepted at once?** No, since the brief has each one presented. That makes the first review of a long list slow.
 - **Does a local decision on a domain outrank a list's entry for one of its subdomains?** Yes, since the brief says "always".
 
 ## Rules that must always hold
@@ -16,3 +17,18 @@ SPEC.md is a short brief. These are the answers that the program assumes.
 5. Nothing is suspended without a separate confirmation, and I can't give that once I've gone idle.
 6. Only an administrator can see or change anything.
 7. A change that I was told is done survives a crash, and no change is ever half done.
+
+## Other rules
+- A domain has at least two labels, so a whole top-level domain can't be blocked. Case and a final dot don't matter, and a non-ASCII name has to be given in its `xn--` form.
+- One bad or contradictory line refuses a whole paste. A masked name, such as `b*d.example`, is counted and left out. `*.bad.example` means `bad.example`, `limit` means `silence`, and `noop` means `allow`.
+- A list's `allow` only withholds its own vote.
+- A tie lasts until `untie`, which is refused while the editions still look alike. Unsubscribing from a list ties its partners to each other, and leaves its accepted blocks in force until they're reviewed.
+- Accepting a proposal never takes a subdomain further than the lists ask, or the wrong way. Such a subdomain gets an imported rule that keeps it as it was.
+- `reject` is a local decision that the domain and its subdomains stay as they are. Nothing more is proposed under a local decision.
+- A local decision deletes the imported rules that it outranks. After `forget`, a wider local decision takes over, with a confirmation if that suspends the domain. If there's none, the domain stays as it is, under an imported rule, until a review changes it.
+- A suspension is confirmed even if it cuts nothing. If its follows, or the rule that it replaces, have changed by then, it's shown again with a new code.
+- A confirmation belongs to one connection, and is dropped by that caller's next change to the policy or move in a review. Other commands keep it alive, but blank lines, mistyped commands and pastes don't.
+- Lifting a suspension restores no follows.
+- A caller has one try and one minute to sign in, and an administrator is hung up on after 30 silent minutes. All administrators have the same powers.
+- There's room for 100,000 follows, 32 lists and 20,000 entries in an edition. Counting dropped entries, which are remembered until `unsubscribe`, there's room for 100,000 in a list and 500,000 in all.
+- A command over 1,024 bytes, or a paste over 8 MiB or 100,000 lines, ends the connection.
