@@ -74,9 +74,12 @@ pub fn request(edit state: State, change: Change) -> Outcome {
   claim identical(state.follows, old state.follows)
 
   // Nor does a decision or an acceptance suspend any name without one.
-  claim if change.severity() is not none { state.policy.suspends_no_more_than(old state.policy) }
+  claim if change.action is :decide(_, _, _) | :accept(_) {
+    state.policy.suspends_no_more_than(old state.policy)
+  }
 
   claim if change.action is :accept(_) { identical(state.policy.local, old state.policy.local) }
+  claim state.policy.differs_only_under(old state.policy, change.domain())
 
   policy = policy_after(state, change)
   planned = compare(state, change, policy)
@@ -110,6 +113,8 @@ pub fn confirm(edit state: State, shown: Preview) -> Outcome {
   claim if shown.change.action is :accept(_) {
     identical(state.policy.local, old state.policy.local)
   }
+
+  claim state.policy.differs_only_under(old state.policy, shown.change.domain())
 
   policy = policy_after(state, shown.change)
   current = compare(state, shown.change, policy)
