@@ -23,11 +23,7 @@ pub fn Tally.new(take votes: List<Vote>, ties: Ties) -> Tally {
 
   var groups = List.filled_by(votes.size, index => index)
   for later in 0..votes.size {
-    invariant groups.size == votes.size
-    invariant every done in 0..later { joins_ties(votes, ties, groups, done, done) }
-
     for earlier in 0..later {
-      invariant groups.size == votes.size
       invariant every done in 0..later { joins_ties(votes, ties, groups, done, done) }
       invariant joins_ties(votes, ties, groups, later, earlier)
 
