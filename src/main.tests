@@ -27,6 +27,51 @@ test "a stranger is hung up on, and none of their commands are run" {
   })
 }
 
+// Sends text as it is, and expects the server to hang up with this message.
+fn expect_hang_up(caller: Str, text: Str, message: Str) {
+  reply = write_bytes(caller, text, 2s)
+  expect reply.bytes() == "error {message}; goodbye\n" and reply.is_closed()
+}
+
+fn is_connected(caller: Str) -> Bool { not write_bytes(caller, "", 100ms).is_closed() }
+
+test "a caller has one minute to sign in, even if they keep typing" {
+  with_server(() => {
+    typed = each("", "l")
+    _ = write_bytes("stranger", "", 100ms)
+    for _ in 0..2 {
+      wait(29s)
+      expect not write_bytes("stranger", typed, 500ms).is_closed()
+    }
+
+    expect_hang_up("stranger", "", "you were idle for too long")
+  })
+}
+
+test "an administrator who signs in at the last moment has 30 silent minutes after each command" {
+  with_server(() => {
+    expect is_connected("ben")
+    wait(59s)
+    sign_in("ben")
+    wait(30m - 1s)
+    expect send("ben", "lists") == "ok 0 lists"
+    wait(30m - 1s)
+    expect is_connected("ben")
+    expect_hang_up("ben", "", "you were idle for too long")
+  })
+}
+
+test "a command can have 1,024 bytes, and no part of a longer one is run" {
+  with_server(() => {
+    ending = each("", "\r")
+    expect send("ada", "allow a.example ".pad_end(1_024, 'x') + ending) == "ok a.example is allowed"
+    too_long = "allow b.example ".pad_end(1_025, 'x')
+    expect_hang_up("ada", "{too_long}{ending}\nallow c.example\n", "that's too long")
+    sign_in("ben")
+    expect send("ben", "policy").ends_with("ok 1 rule in force")
+  })
+}
+
 test "a slip of the fingers doesn't end an administrator's session" {
   with_server(() => {
     expect send("ada", "\r\nfolow") == "error there's no such command; try help"

@@ -14,9 +14,10 @@ import ./session { Session, take_paste }
 const max_line_size = 1_024
 const max_paste_size = 8 << 20
 const max_paste_lines = 100_000
+const time_to_sign_in = 1m
 
 pub const options: listener.Options = listener.Options {
-  idle_timeout: 1m,
+  idle_timeout: time_to_sign_in,
   shutdown_timeout: 4s,
   files_per_connection: 0,
   // A suspension is one step however much it covers, and only an administrator can ask for one.
@@ -61,7 +62,9 @@ pub fn handle_connection(edit connection: listener.Connection, admins: config.To
 fn sign_in(edit connection: listener.Connection, admins: config.Tokens) -> Text? {
   connection.send(screens.ok("blocklist console; sign in with: login TOKEN"))
   connection.mark_idle()
-  line = connection.read_line(max_line_size).utf8_lossy()
+
+  // The idle timeout alone would start again at each byte.
+  line = tasks.limit_waits(time_to_sign_in, () => connection.read_line(max_line_size)).utf8_lossy()
   ["login", token] = line.words().list() else {
     connection.send(screens.error("sign in first"))
     return none
