@@ -214,6 +214,23 @@ test "a suspension cuts the follows that it showed, for good" {
   })
 }
 
+test "forgetting an exception to a suspension shows its follows, and waits to be confirmed" {
+  with_server(() => {
+    add_follows()
+    _ = send("ada", confirmation_in(send("ada", "allow kind.bad.example\nsuspend bad.example")))
+    reply = send("ada", "forget kind.bad.example")
+    expect reply.lines()[..3] == [
+      "  dee follows eve@kind.bad.example",
+      "  In force now: allow kind.bad.example (decided by ada)",
+      "  Suspending kind.bad.example cuts 1 follow of 1 member. No cut can be undone.",
+    ]
+    expect send("ada", "why kind.bad.example").ends_with("is allowed")
+    expect send("ada", confirmation_in(reply))
+      == "ok kind.bad.example is suspended; cut 1 follow of 1 member"
+    expect send("ada", "follows") == "  dee follows fay@notbad.example\nok 1 follow"
+  })
+}
+
 test "a confirmation needs its code, on the connection that asked for it" {
   with_server(() => {
     add_follows()
@@ -242,14 +259,34 @@ test "canceling, or asking for another change, drops a confirmation" {
 test "a confirmation expires once its caller is idle, and nothing revives it" {
   with_server(() => {
     add_follows()
+    _ = send("ada", "subscribe garden 60")
     confirm = confirmation_in(send("ada", "suspend bad.example"))
     wait(1m)
-    _ = send("ada", "")  // A blank line could be a client's keep-alive.
+
+    // A blank line could be a client's keep-alive, and the others could be stray input.
+    stray = each("", "folow", "why", "why com", "paste garden .\n.", "paste-follows .\n.")
+    _ = send("ada", stray)
     move_clock(-1h)
     wait(1m)
     expect follow_count() == "ok 4 follows"
     expect send("ada", confirm).starts_with("error the confirmation expired")
     expect follow_count() == "ok 4 follows"
+  })
+}
+
+test "neither another administrator nor a slow paste keeps a confirmation alive" {
+  with_server(() => {
+    sign_in("ben")
+    confirm = confirmation_in(send("ada", "suspend bad.example"))
+    _ = send("ada", "paste-follows .")
+    for line in ["ann bob@far.example", "."] {
+      wait(1m)
+      _ = send("ben", "why bad.example")
+      _ = send("ada", line)
+    }
+
+    expect send("ada", confirm).starts_with("error the confirmation expired")
+    expect send("ada", "policy") == "ok 0 rules in force"
   })
 }
 
@@ -282,6 +319,7 @@ test "a suspension that would now do something else has to be confirmed again" {
 
     reply = send("ada", confirm)
     expect reply.contains("error this has changed since you saw it")
+    expect send("ada", confirm) == "error that isn't the code that was shown"
     expect send("ben", "follows") == follows
     expect send("ada", confirmation_in(reply)) == "ok bad.example is suspended; cut {losses}"
   })
