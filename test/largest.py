@@ -45,10 +45,32 @@ class Console:
         self.ask("\n".join([*lines, "END"]), expected)
 
 
+def longest_name(n):
+    name = f"{n:063}.{'b' * 63}.{'c' * 63}.{'d' * 49}.bad.example"
+    assert len(name) == 253
+    return name
+
+
 def longest_follow(n):
-    host = f"{n:063}.{'b' * 63}.{'c' * 63}.{'d' * 49}.bad.example"
-    assert len(host) == 253
-    return f"{n % 500:064} {'u' * 64}@{host}"
+    return f"{n % 500:064} {'u' * 64}@{longest_name(n)}"
+
+
+def fill_and_remove_one_list(console):
+    name = "l" * 32
+    console.ask(f"subscribe {name} 100", "ok")
+    for first in range(0, 100_000, 20_000):
+        entries = map(longest_name, range(first, first + 20_000))
+        console.paste(f"paste {name}", entries, "ok 20,000 entries: 20000 added")
+
+    # This is refused only after its edits, none of which may be kept.
+    console.paste(f"paste {name}", ["more.example"], "error there's only room for 100,000 past")
+    assert console.ask("lists", "ok")[0] == f"  {name}: trust 100, edition 5, 20,000 entries\n"
+    console.ask("proposals", "ok 20,000 proposals")
+
+    # An entry that comes back takes no more room.
+    console.paste(f"paste {name}", [longest_name(0)], "ok 1 entry: 1 added, 0 changed, 20000 dropped")
+    console.ask(f"unsubscribe {name}", "ok")
+    console.ask("proposals", "ok 0 proposals")
 
 
 def fill(console):
@@ -81,8 +103,11 @@ def suspend_everything(console):
 server = start()
 try:
     console = Console()
+    fill_and_remove_one_list(console)
     fill(console)
     suspend_everything(console)
+    console.paste("paste list31", ["#" * 1023] * 8192, "ok 0 entries")
+    console.paste("paste list31", [""] * 100_000, "ok 0 entries")
     Console().paste("paste list0", ["#" * 1023] * 8193, "error that's too long")
     Console().paste("paste list0", [""] * 100_001, "error that's too long")
 
