@@ -2,45 +2,50 @@
 import ./changes { Action, Change }
 import ./domain { Domain }
 import ./edition { Edition }
+import ./lists { Trust }
+import ./model { Contents, Host, Model, Padding, Source }
 import ./policy { Rule, Severity }
-import ./proposals { open_proposals }
+import ./proposals { open_proposals, Proposal }
 
-table Host | domain: Str {
-  bad      | "bad.example"
-  child    | "a.bad.example"
-  deep     | "b.a.bad.example"
-  sibling  | "ba.bad.example"
-  stranger | "notbad.example"
+// These add up to just under, just on and well over what a block needs.
+table Standing | trust: Trust {
+  ignored      | 0
+  doubted      | 39
+  minor        | 40
+  major        | 60
+  full         | 100
 }
 
-// This is written out, so that the model compares no text. The nearest comes first.
-fn Host.lineage(self) -> List<Host> {
-  match self {
-    :bad | :stranger => [self]
-    :child | :sibling => [self, :bad]
-    :deep => [:deep, :child, :bad]
-  }
-}
-
-table Source | trust: Int {
-  garden     | 100
-  harbor     | 60
-  meadow     | 40
-}
+type Edit =
+  | subscribe(Source, Standing)
+  | set_trust(Source, Standing)
+  | unsubscribe(Source)
+  | publish(Source, List<(Host, Severity)>, Padding)
+  | mirror(Source, original: Source)
+  | tie(Source, Source)
+  | untie(Source, Source)
 
 type Step =
-  | publish(Source, List<(Host, Severity)>)
+  | edit_lists(Edit)
   | follow(Host)
   | decide(Host, Severity)
   | forget(Host)
   | accept(u8)
   | reject(u8)
 
-type World { state: State, decisions: Map<Host, Severity> = Map(), follows: Set<Host> = Set() }
+type World {
+  state: State,
+  lists: Model = Model {},
+  decisions: Map<Host, Severity> = Map(),
+  follows: Set<Host> = Set(),
+}
 
 fn World.new() -> World {
   var world = World { state: State {} }
-  for source in Source.all { world.state.lists.subscribe(source.name, source.trust) }
+  for index, standing in [Standing.full, :major, :minor, :major] {
+    world.edit_lists(:subscribe(Source.all[index], standing))
+  }
+
   for host in Host.all { world.step(:follow(host)) }
   world
 }
@@ -51,7 +56,7 @@ fn follow_with(host: Host) -> Follow {
 
 fn World.severity(self, host: Host) -> Severity { @state.policy.severity(host.domain) }
 
-fn World.wanted(self, host: Host) -> Severity { @state.lists.tally(host.domain).verdict() }
+fn World.wanted(self, host: Host) -> Severity { @lists.wanted(host) }
 
 fn World.decided(self, host: Host) -> Severity? {
   host.lineage().filter_map(above => @decisions.get(above)).first()
@@ -61,10 +66,8 @@ fn World.step(edit self, step: Step) {
   before = copy self
   open = open_proposals(@state)
   match step {
-    :publish(source, entries) => {
-      text = entries.map(((host, severity)) => (host, "{host.domain} {severity.name}"))
-      edition = Edition.parse(Map.of_pairs(text).values().join("\n"))
-      _ = @state.lists.replace_edition(source.name, edition)
+    :edit_lists(command) => {
+      @edit_lists(command)
       expect Host.all.all(host => @severity(host) == before.severity(host))
     }
     :follow(host) => {
@@ -116,22 +119,102 @@ fn World.make(edit self, action: Action) {
   }
 }
 
-test "no history breaks a rule, and accepting everything ends where the lists ask" (
-  steps: List<Step>,
-) {
+// The program has to accept just the commands that the model does.
+fn World.edit_lists(edit self, command: Edit) {
+  edit real = @state.lists
+  match command {
+    :subscribe(source, standing) => {
+      expect is_accepted(() => real.subscribe(source.name, standing.trust))
+        == @lists.subscribe(source, standing.trust)
+    }
+    :set_trust(source, standing) => {
+      expect is_accepted(() => real.set_trust(source.name, standing.trust))
+        == @lists.set_trust(source, standing.trust)
+    }
+    :unsubscribe(source) => {
+      expect is_accepted(() => real.unsubscribe(source.name)) == @lists.unsubscribe(source)
+    }
+    :publish(source, entries, padding) =>
+      @publish(source, Contents { entries: Map.of_pairs(entries), padding })
+    :mirror(source, original) => @publish(source, @lists.latest(original))
+    :tie(a, b) => {
+      expect is_accepted(() => real.tie(a.name, b.name)) == @lists.tie(a, b)
+    }
+    :untie(a, b) => {
+      expect is_accepted(() => real.untie(a.name, b.name)) == @lists.untie(a, b)
+    }
+  }
+}
+
+fn World.publish(edit self, source: Source, contents: Contents) {
+  edition = Edition.parse(contents.text())
+  expect is_accepted(() => { _ = @state.lists.replace_edition(source.name, edition) })
+    == @lists.publish(source, contents)
+}
+
+fn is_accepted(command: fn() fails Refusal) -> Bool {
+  command() catch _ { return false }
+  true
+}
+
+fn World.expect_agreement(self) {
+  expect @state.follows.all() == @follows.map(follow_with).sorted()
+  for source in Source.all {
+    expect @state.lists.ties.partners(source.name).join(" ")
+      == @lists.partners(source).map(it => it.name).join(" ")
+  }
+
+  open = open_proposals(@state)
+  for host in Host.all {
+    if @decided(host) is some(severity) { expect @severity(host) == severity }
+    for severity in [Severity.silence, :suspend] {
+      expect @state.lists.tally(host.domain).support(severity) == @lists.support(host, severity)
+    }
+
+    is_named = @state.policy.imported.has(host.domain)
+      or @lists.lists.any((_, listing) => listing.ever_named.has(host))
+    due = Proposal { domain: host.domain, from: @severity(host), to: @wanted(host) }
+    is_open = is_named and @decided(host) is none and due.from != due.to
+    expect open.filter(it => it.domain == host.domain) == [due].filter(_ => is_open)
+  }
+
+  expect open_proposals(@state, Host.child.domain)
+    == open.filter(it => it.domain == Host.child.domain or it.domain == Host.deep.domain)
+}
+
+fn run_history(steps: [Step]) {
   var world = World()
   for step in steps {
     world.step(step)
-    expect world.state.follows.all() == world.follows.map(follow_with).sorted()
-    for host in Host.all {
-      if world.decided(host) is some(severity) { expect world.severity(host) == severity }
-    }
+    world.expect_agreement()
   }
 
   while not open_proposals(world.state).is_empty() { world.step(:accept(0)) }
   for host in Host.all {
     expect world.severity(host) == (world.decided(host) else world.wanted(host))
   }
+}
+
+test "no history breaks a rule, and accepting everything ends where the lists ask" (
+  steps: List<Step>,
+) {
+  run_history(steps)
+}
+
+test "nor does a long one, in which the lists keep changing" (rounds: [(Edit, Edit, Step); 16]) {
+  run_history(rounds.flat_map(((a, b, step)) => [Step.edit_lists(a), :edit_lists(b), step]))
+}
+
+test "an excerpt is tied, and stays so, just when the model says" {
+  (original, excerpt) = (each(Padding.all), each(Padding.all))
+  edits: List<Edit> = [
+    :publish(:harbor, [], original),
+    :publish(:meadow, [], excerpt),
+    :untie(:harbor, :meadow),
+    :publish(:harbor, [(:bad, :suspend)], :bare),
+    :publish(:meadow, [(:child, :suspend)], :bare),
+  ]
+  run_history(edits.map(it => Step.edit_lists(it)))
 }
 
 test "the store refuses a follow with a suspended domain, however it's added" {
