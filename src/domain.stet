@@ -6,6 +6,11 @@ pub type Domain = Text where it.has('.') and not it.ends_with(".") and it == it.
 
 // The limits on size are those of DNS.
 pub fn parse_domain(word: Str) -> Domain? {
+  // The name is the one that was typed, apart from its case and a final dot.
+  claim if result is some(domain) {
+    word.lower_ascii() == domain or word.bytes.lower_ascii() == domain.bytes + ['.']
+  }
+
   name = word.trim_suffix(".").lower_ascii()
   if name.size <= 253 and name.split('.').all(label => is_label(label)) {
     Domain.of(name)

@@ -46,7 +46,16 @@ pub fn Policy.severity(self, name: Domain) -> Severity {
     if is_nearest(@local, domain, name) { @local.row(domain)?.severity == result }
   }
 
+  // Where there's none, the nearest imported rule does.
+  claim every domain: Domain {
+    if not reaches(@local, name) and is_nearest(@imported, domain, name) {
+      @imported.row(domain)?.severity == result
+    }
+  }
+
   // Nobody is blocked by a rule on an unrelated domain.
+  claim result is :allow or (@ruling(name) is some(ruling) and covers(ruling.domain, name))
+  claim result is :allow or reaches(@local, name) or reaches(@imported, name)
   claim result is :allow or (@ruling(name) is some(ruling) and covers(ruling.domain, name))
 
   @ruling(name)?.rule.severity else :allow
@@ -54,11 +63,19 @@ pub fn Policy.severity(self, name: Domain) -> Severity {
 
 pub fn Policy.suspends(self, name: Domain) -> Bool { @severity(name) is :suspend }
 
-pub fn Policy.is_decided_locally(self, name: Domain) -> Bool { nearest(@local, name) is not none }
+pub fn Policy.is_decided_locally(self, name: Domain) -> Bool {
+  claim result == reaches(@local, name)
+
+  nearest(@local, name) is not none
+}
 
 pub fn Policy.rulings(self) -> List<Ruling> {
   @local.all().map(row => Ruling { domain: row.key(), rule: row.value(), is_local: true })
     + @imported.all().map(row => Ruling { domain: row.key(), rule: row.value(), is_local: false })
+}
+
+spec fn reaches(rules: Rules, name: Domain) -> Bool {
+  any domain: Domain { covers(domain, name) and rules.row(domain) is not none }
 }
 
 spec fn is_nearest(rules: Rules, domain: Domain, name: Domain) -> Bool {
