@@ -201,7 +201,7 @@ test "no history breaks a rule, and accepting everything ends where the lists as
   run_history(steps)
 }
 
-test "nor does a long one, in which the lists keep changing" (rounds: [(Edit, Edit, Step); 16]) {
+test "nor does a long one, in which the lists keep changing" (rounds: [(Edit, Edit, Step); 200]) {
   run_history(rounds.flat_map(((a, b, step)) => [Step.edit_lists(a), :edit_lists(b), step]))
 }
 
