@@ -73,8 +73,8 @@ pub fn request(edit state: State, change: Change) -> Outcome {
   // No follow is cut without a confirmation.
   claim identical(state.follows, old state.follows)
 
-  // Nor does a decision or an acceptance suspend any name without one.
-  claim if change.action is :decide(_, _, _) | :accept(_) {
+  // Nor is any name suspended without one. State.rules proves that there are never hidden rules.
+  claim if change.action is not :forget(_) or (old state).policy.has_no_hidden_rules() {
     state.policy.suspends_no_more_than(old state.policy)
   }
 
@@ -139,6 +139,8 @@ fn policy_after(state: State, change: Change) -> Policy {
   claim if succeeds and change.severity() is some(:allow | :silence) {
     result.suspends_no_more_than(state.policy)
   }
+
+  claim if succeeds and state.policy.has_no_hidden_rules() { result.has_no_hidden_rules() }
 
   // Accepting what the lists propose never touches a local decision.
   claim if succeeds and change.action is :accept(_) { identical(result.local, state.policy.local) }

@@ -4,6 +4,8 @@ import server/store
 import ./domain { covering_domains, covers, Domain }
 import ./refusal { Refusal }
 
+part proofs/policy
+
 // From the mildest to the harshest. Only a suspension cuts follows.
 pub table Severity | participle: Str {
   allow            | "allowed"
@@ -117,11 +119,21 @@ pub spec fn Policy.suspends_no_more_than(self, before: Policy) -> Bool {
   }
 }
 
+// Whether no imported rule lies beneath a local decision, where `forget` could bring it back.
+pub spec fn Policy.has_no_hidden_rules(self) -> Bool {
+  every decided: Domain {
+    every name: Domain {
+      if @local.row(decided) is not none and covers(decided, name) { @imported.row(name) is none }
+    }
+  }
+}
+
 // ## Local decisions
 
 // The imported rules that it outranks are removed, so that every rule on record is in force.
 pub fn Policy.decide(edit self, domain: Domain, rule: Rule) {
   claim @severity(domain) == rule.severity
+  claim if (old self).has_no_hidden_rules() { @has_no_hidden_rules() }
   claim rule.severity is :suspend or @suspends_no_more_than(old self)
   claim every name: Domain {
     covers(domain, name) or @severity(name) == (old self).severity(name)
@@ -135,17 +147,34 @@ pub fn Policy.decide(edit self, domain: Domain, rule: Rule) {
 // Decides that a domain and its subdomains stay just as they are.
 pub fn Policy.keep(edit self, domain: Domain, admin: Str, reason: Reason) {
   claim @differs_only_under(old self, domain)
+  claim every name: Domain { @severity(name) == (old self).severity(name) }
+  claim if (old self).has_no_hidden_rules() { @has_no_hidden_rules() }
 
   before = copy self
-  for name in @imported_under(domain) + [domain] {
+  names = @imported_under(domain) + [domain]
+  for at, name in names {
+    invariant @has_made_local(before, names[..at])
+
     @imported.remove(name)
     @local.put(name, Rule { severity: before.severity(name), admin, reason })
+  }
+
+  prove @has_made_local(before, names)
+  prove before.is_branch(domain, names)
+  prove every name: Domain { @severity(name) == before.severity(name) } by {
+    keeping_changes_nothing(before, self, domain, names, name)
   }
 }
 
 // If no wider decision takes over, the domain stays as it is until a review changes it.
 pub fn Policy.forget(edit self, domain: Domain) {
   claim @differs_only_under(old self, domain)
+  claim if (old self).has_no_hidden_rules() { @has_no_hidden_rules() }
+
+  // So it's enough to look at the domain itself, to tell whether anything is newly suspended.
+  claim if (old self).has_no_hidden_rules() {
+    @suspends_no_more_than(old self) or (@suspends(domain) and not (old self).suspends(domain))
+  }
 
   rule = @local.get(domain) else fail Refusal.no_such_decision
   @local.remove(domain)
@@ -160,6 +189,9 @@ pub fn Policy.adopt(edit self, domain: Domain, rule: Rule, exempt: [Domain]) {
   claim identical(@local, old @local)
   claim rule.severity is :suspend or @suspends_no_more_than(old self)
   claim @differs_only_under(old self, domain)
+  claim every name: Domain {
+    name == domain or exempt.has(name) or @imported.row(name) == (old @imported).row(name)
+  }
 
   for name in exempt {
     invariant @suspends_no_more_than(old self)

@@ -18,8 +18,17 @@ pub State is saved_state.Stored {
       "no follow is made with a suspended domain",
       after.follows.all_added(before.follows, follow => not after.policy.suspends(follow.host)),
     )
+
+    if not tx.skips_proof {
+      proved require if before.is_valid() { after.is_valid() }
+    }
   }
 }
+
+// This is true of a new server, and every change keeps it so.
+pub spec fn State.is_valid(self) -> Bool { @policy.has_no_hidden_rules() }
+
+pub proof fn new_state_is_valid() { claim State {}.is_valid() }
 
 pub fn State.add_follow(edit self, follow: Follow) {
   if @policy.suspends(follow.host) { fail Refusal.suspended }
