@@ -42,6 +42,16 @@ pub data Preview {
 pub type Outcome = done(Preview) | unconfirmed(Preview)
 
 pub fn preview(state: State, change: Change) -> Preview {
+  // A change is refused only if there's nothing to forget, or its proposal no longer stands.
+  claim succeeds == match change.action {
+    :decide(_, _, _) => true
+    :forget(domain) => state.policy.local.row(domain) is not none
+    :accept(proposal) | :reject(proposal, _) => proposal_for(state, proposal.domain) == proposal
+  }
+
+  claim if succeeds { result.change == change }
+  claim if succeeds and change.severity() is some(asked) { result.after == asked }
+
   compare(state, change, policy_after(state, change))
 }
 
@@ -81,6 +91,17 @@ pub fn request(edit state: State, change: Change) -> Outcome {
   claim if change.action is :accept(_) { identical(state.policy.local, old state.policy.local) }
   claim state.policy.differs_only_under(old state.policy, change.domain())
 
+  claim if preview(old state, change) fails _ { fails }
+
+  // It does what its preview says, or else returns that preview and changes nothing.
+  claim if preview(old state, change) returns planned {
+    succeeds and match result {
+      :done(done) => done == planned and state.policy.severity(change.domain()) == planned.after
+      :unconfirmed(shown) =>
+        shown == planned and shown.after is :suspend and identical(state, old state)
+    }
+  }
+
   policy = policy_after(state, change)
   planned = compare(state, change, policy)
   if planned.needs_confirmation() { return :unconfirmed(planned) }
@@ -108,6 +129,17 @@ pub fn confirm(edit state: State, shown: Preview) -> Outcome {
           and covers(shown.change.domain(), follow.host)
           and state.policy.suspends(follow.host))
     }
+  }
+
+  claim if preview(old state, shown.change) fails _ { fails }
+
+  // Otherwise it does go ahead, unless a new preview would differ, and then it returns that one.
+  claim if preview(old state, shown.change) returns current {
+    succeeds and result == if current == shown { :done(shown) } else { :unconfirmed(current) }
+  }
+
+  claim if succeeds and result is :done(_) {
+    state.policy.severity(shown.change.domain()) == shown.after
   }
 
   claim if shown.change.action is :accept(_) {

@@ -187,6 +187,7 @@ pub fn Policy.forget(edit self, domain: Domain) {
 pub fn Policy.adopt(edit self, domain: Domain, rule: Rule, exempt: [Domain]) {
   require exempt.all(name => covers(domain, name))
   claim identical(@local, old @local)
+  claim @is_decided_locally(domain) or @severity(domain) == rule.severity
   claim rule.severity is :suspend or @suspends_no_more_than(old self)
   claim @differs_only_under(old self, domain)
   claim every name: Domain {
