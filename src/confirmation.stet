@@ -4,7 +4,7 @@ import ./refusal { Refusal }
 
 pub const idle_minutes = 2
 
-pub type Confirmation { pub readonly code: Text, last_active: MonotonicTime }
+pub type Confirmation { pub readonly code: Text, pub readonly last_active: MonotonicTime }
 
 pub fn Confirmation.new(code: Str, now: MonotonicTime) -> Confirmation {
   Confirmation { code, last_active: now }

@@ -27,7 +27,7 @@ pub fn help() -> Text {
 // ## Follows
 
 pub fn follow_list(follows: [Follow]) -> Text {
-  ok(follows.size.with_noun("follow", "follows"), follows.map(follow_line))
+  follow_lines(follows) + ok(follows.size.with_noun("follow", "follows"))
 }
 
 pub fn follows_pasted(pasted: Int, left_out: Int) -> Text {
@@ -37,9 +37,24 @@ pub fn follows_pasted(pasted: Int, left_out: Int) -> Text {
   )
 }
 
-fn follow_line(follow: Follow) -> Text {
-  verb = if follow.is_inbound { "is followed by" } else { "follows" }
-  "{follow.member} {verb} {follow.user}@{follow.host}"
+fn follow_lines(follows: [Follow]) -> Text {
+  claim result == listing(follows)
+
+  var text = ""
+  for follow in follows {
+    verb = if follow.is_inbound { "is followed by" } else { "follows" }
+    text.add("  {follow.member} {verb} {follow.user}@{follow.host}\n")
+  }
+
+  text
+}
+
+// A line for each follow, in order, that names both its ends and says which follows which.
+spec fn listing(follows: [Follow]) -> [u8] {
+  follows.flat_map(follow => {
+    verb = if follow.is_inbound { " is followed by ".bytes } else { " follows ".bytes }
+    "  ".bytes + follow.member.bytes + verb + follow.user.bytes + ['@'] + follow.host.bytes + ['\n']
+  })
 }
 
 // ## Lists
@@ -118,9 +133,8 @@ pub fn proposal_under_review(
   var lines = copy notes
   lines.push("== {review.passed} of {review.agenda.size}: {proposal_line(proposal)}")
   lines.append(vote_lines(tally))
-  lines.append(cut.map(follow_line))
-  lines.push("This would cut {losses(cut)}.")
-  ok("type accept, reject or skip", lines)
+  total = "  This would cut {losses(cut)}.\n"
+  indented(lines) + follow_lines(cut) + total + ok("type accept, reject or skip")
 }
 
 fn proposal_line(proposal: Proposal) -> Text {
@@ -138,21 +152,30 @@ pub fn change_summary(done: Preview) -> Text {
   if done.cut.is_empty() { summary } else { "{summary}; cut {losses(done.cut)}" }
 }
 
+// Whether a reply lists just these follows, goes straight on to its warning and ends with the code.
+pub spec fn asks_to_confirm(reply: [u8], cut: [Follow], code: [u8]) -> Bool {
+  ((listing(cut) + "  In force now: ".bytes).is_prefix_of(reply)
+      or (listing(cut) + "  Suspending ".bytes).is_prefix_of(reply))
+    and reply.ends_with(" confirm ".bytes + code + ['\n'])
+}
+
 pub fn confirmation_request(preview: Preview, code: Str) -> Text {
-  ok(how_to_confirm(code), warning(preview))
+  claim asks_to_confirm(result, preview.cut, code)
+
+  warning(preview) + ok(how_to_confirm(code))
 }
 
 pub fn repeated_confirmation_request(preview: Preview, code: Str) -> Text {
-  indented(warning(preview)) + error("this has changed since you saw it; {how_to_confirm(code)}")
+  claim asks_to_confirm(result, preview.cut, code)
+
+  warning(preview) + error("this has changed since you saw it; {how_to_confirm(code)}")
 }
 
-fn warning(preview: Preview) -> List<Text> {
-  var lines = preview.cut.map(follow_line)
-  if preview.before is some(ruling) { lines.push("In force now: {ruling_line(ruling)}") }
-  lines + [
-    "Suspending {preview.change.domain()} cuts {losses(preview.cut)}. No cut can be undone.",
-    "This expires if you're idle for {idle_minutes} minutes.",
-  ]
+fn warning(preview: Preview) -> Text {
+  var text = follow_lines(preview.cut)
+  if preview.before is some(ruling) { text += "  In force now: {ruling_line(ruling)}\n" }
+  text += "  Suspending {preview.change.domain()} cuts {losses(preview.cut)}. "
+  text + "No cut can be undone.\n  This expires if you're idle for {idle_minutes} minutes.\n"
 }
 
 fn how_to_confirm(code: Str) -> Text { "nothing is suspended yet; type cancel, or confirm {code}" }

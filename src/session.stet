@@ -16,13 +16,40 @@ import ./state { database, State }
 // A suspension that has been shown to the administrator.
 data Pending { shown: Preview, confirmation: Confirmation }
 
+spec fn Pending.is_shown_in(self, reply: [u8]) -> Bool {
+  screens.asks_to_confirm(reply, @shown.cut, @confirmation.code)
+}
+
+// Whether it's the earlier one, with a command noted at `now` unless it had expired.
+spec fn Pending.continues(self, earlier: Pending, now: MonotonicTime) -> Bool {
+  Confirmation { code, last_active } = earlier.confirmation
+  identical(@shown, earlier.shown)
+    and @confirmation.code == code
+    and @confirmation.last_active == if now - last_active < 2m { now } else { last_active }
+}
+
 pub type Session { admin: Text, review: Review = Review([]), pending: Pending? = none }
 
 pub fn Session.new(admin: Str) -> Session { Session { admin } }
 
 // Returns the reply.
-pub fn Session.run(edit self, command: Command) -> Text {
-  now = Clock.monotonic()
+pub fn Session.run(edit self, command: Command, now: MonotonicTime) -> Text {
+  // **Shown first.** A suspension that's waiting was either waiting already, or is in this reply.
+  claim if @pending is some(pending) {
+    (old @pending is some(earlier) and pending.continues(earlier, now))
+      or (succeeds and pending.is_shown_in(result))
+  }
+
+  // Only `confirm CODE` goes ahead with it.
+  claim never uses changes.confirm except [Session.confirm]
+  claim before Session.confirm(session, code, time) {
+    command == :confirm(code)
+      and time == now
+      and if session.pending is some(pending) {
+        old @pending is some(earlier) and pending.continues(earlier, now)
+      }
+  }
+
   if edit @pending is some(pending) { pending.confirmation.note_activity(now) }
 
   match command {
@@ -129,6 +156,8 @@ fn Session.confirm(edit self, code: Str, now: MonotonicTime) -> Text {
     Confirmation.verify(code: code, now: now) returned _
       and old @pending is some(pending)
       and identical(pending.shown, confirmed)
+      and code == pending.confirmation.code
+      and now - pending.confirmation.last_active < 2m
   }
 
   Pending { shown, confirmation } = copy @pending else fail Refusal.nothing_to_confirm
@@ -143,6 +172,9 @@ fn Session.confirm(edit self, code: Str, now: MonotonicTime) -> Text {
 
 // Returns the code that confirms it.
 fn Session.await_confirmation(edit self, shown: Preview) -> Text {
+  claim @pending is some(pending)
+    and any Clock.monotonic() returned now { pending.confirmation.last_active == now }
+
   code = new_code()
   @pending = Pending { shown, confirmation: Confirmation(code, Clock.monotonic()) }
   code

@@ -39,7 +39,7 @@ pub fn handle_connection(edit connection: listener.Connection, admins: config.To
     {
       match protocol.parse(line) {
         :command(command) => {
-          connection.send(session.run(command))
+          connection.send(session.run(command, Clock.monotonic()))
           if command is :quit { return }
         }
         :paste(paste, marker) => {
