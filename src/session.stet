@@ -6,6 +6,7 @@ import ./changes { Action, Change, Preview }
 import ./confirmation { Confirmation, new_code }
 import ./edition { Edition }
 import ./follows { parse_follows }
+import ./lists { Lists }
 import ./proposals { open_proposals, Proposal }
 import ./protocol { Command, Paste }
 import ./refusal { Refusal }
@@ -40,6 +41,15 @@ pub fn Session.run(edit self, command: Command, now: MonotonicTime) -> Text {
       or (succeeds and pending.is_shown_in(result))
   }
 
+  // A command about the lists saves nothing but the lists.
+  claim if command is :subscribe(_, _)
+      | :set_trust(_, _)
+      | :unsubscribe(_)
+      | :tie(_, _)
+      | :untie(_, _) {
+    save never called
+  }
+
   // Only `confirm CODE` goes ahead with it.
   claim never uses changes.confirm except [Session.confirm]
   claim before Session.confirm(session, code, time) {
@@ -66,23 +76,23 @@ pub fn Session.run(edit self, command: Command, now: MonotonicTime) -> Text {
     :show_follows(none) => survey(state => screens.follow_list(state.follows.all()))
     :show_follows(some(domain)) => survey(state => screens.follow_list(state.follows.under(domain)))
     :subscribe(list, trust) => {
-      save(state => state.lists.subscribe(list, trust))
+      save_lists(lists => lists.subscribe(list, trust))
       screens.ok("subscribed; give it its entries with: paste {list}")
     }
     :set_trust(list, trust) => {
-      save(state => state.lists.set_trust(list, trust))
+      save_lists(lists => lists.set_trust(list, trust))
       screens.ok("{list} has trust {trust}")
     }
     :unsubscribe(list) => {
-      save(state => state.lists.unsubscribe(list))
+      save_lists(lists => lists.unsubscribe(list))
       screens.ok("unsubscribed")
     }
     :tie(list, other) => {
-      save(state => state.lists.tie(list, other))
+      save_lists(lists => lists.tie(list, other))
       screens.ok("tied")
     }
     :untie(list, other) => {
-      save(state => state.lists.untie(list, other))
+      save_lists(lists => lists.untie(list, other))
       screens.ok("untied")
     }
     :show_lists => screens.subscription_list(database.state().lists)
@@ -108,11 +118,14 @@ pub fn Session.run(edit self, command: Command, now: MonotonicTime) -> Text {
 
 // Returns the reply.
 pub fn take_paste(paste: Paste, text: Str) -> Text {
+  // An edition changes nothing but the lists.
+  claim if paste is :edition(_) { save never called }
+
   match paste {
     :edition(name) => {
       list = protocol.read_list_name(name)
       edition = Edition.parse(text)
-      screens.edition_pasted(edition, save(state => state.lists.replace_edition(list, edition)))
+      screens.edition_pasted(edition, save_lists(lists => lists.replace_edition(list, edition)))
     }
     :follows => {
       follows = parse_follows(text)
@@ -202,4 +215,9 @@ fn survey<T: Copy + Owned>(look: pure fn(State) -> T fails Refusal) -> T {
 // Runs `change` on a draft of the State, which is saved unless it fails.
 fn save<T: Copy + Owned>(change: pure fn(edit State) -> T fails Refusal uses nothing) -> T {
   database.change(rules.no_caller(), (state, _) => change(edit state))
+}
+
+// A command about the lists is given nothing else to edit.
+fn save_lists<T: Copy + Owned>(change: pure fn(edit Lists) -> T fails Refusal uses nothing) -> T {
+  database.change(rules.no_caller(), (state, _) => change(edit state.lists))
 }

@@ -21,6 +21,10 @@ pub State is saved_state.Stored {
 
     if not tx.skips_proof {
       proved require if before.is_valid() { after.is_valid() }
+
+      // **Lists only advise.** Whatever changes the lists leaves the policy and the follows alone.
+      proved require identical(after.lists, before.lists)
+        or (identical(after.policy, before.policy) and identical(after.follows, before.follows))
     }
   }
 }
