@@ -63,12 +63,18 @@ pub fn Follows.under(self, domain: Domain) -> List<Follow> {
 }
 
 pub fn Follows.add(edit self, follow: Follow) {
+  claim every other: Follow {
+    @has(other) == ((old self).has(other) or (succeeds and other == follow))
+  }
+
   if @rows.has(follow) { return }
   if @rows.size() >= max_follows { fail Refusal.full(max_follows, "follows") }
   @rows.insert(follow, true)
 }
 
 pub fn Follows.remove(edit self, follow: Follow) {
+  claim every other: Follow { @has(other) == ((old self).has(other) and other != follow) }
+
   if not @rows.has(follow) { fail Refusal.no_such_follow }
   @rows.remove(follow)
 }

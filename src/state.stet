@@ -30,7 +30,10 @@ pub State is saved_state.Stored {
 }
 
 // This is true of a new server, and every change keeps it so.
-pub spec fn State.is_valid(self) -> Bool { @policy.has_no_hidden_rules() }
+pub spec fn State.is_valid(self) -> Bool {
+  @policy.has_no_hidden_rules()
+    and every follow: Follow { not (@follows.has(follow) and @policy.suspends(follow.host)) }
+}
 
 pub proof fn new_state_is_valid() { claim State {}.is_valid() }
 
@@ -41,6 +44,14 @@ pub fn State.add_follow(edit self, follow: Follow) {
 
 // Returns how many were left out because their domains are suspended.
 pub fn State.add_follows(edit self, follows: [Follow]) -> Int {
+  claim if succeeds {
+    every follow: Follow {
+      @follows.has(follow)
+        == ((old @follows).has(follow)
+          or (follows.has(follow) and not @policy.suspends(follow.host)))
+    }
+  }
+
   permitted = follows.filter(follow => not @policy.suspends(follow.host))
   for follow in permitted { @follows.add(follow) }
   follows.size - permitted.size
