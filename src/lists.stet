@@ -1,6 +1,6 @@
 // The blocklists that this server subscribes to, and what they say.
 import server/store
-import ./copies { look_alike, Ties }
+import ./copies { is_copy, look_alike, Ties }
 import ./domain { covering_domains, Domain, tree_key }
 import ./edition { Edition }
 import ./policy { Severity }
@@ -65,6 +65,9 @@ pub fn Lists.set_trust(edit self, list: ListName, trust: Trust) {
 }
 
 pub fn Lists.unsubscribe(edit self, list: ListName) {
+  // Removing an original doesn't turn its copies into separate opinions.
+  claim if succeeds { @ties.outlast(old @ties, list) }
+
   _ = @subscription(list)
   for key in @entries.all_with_key(it => it.list, list).keys() { @entries.remove(key) }
   @ties.remove_list(list)
@@ -72,6 +75,15 @@ pub fn Lists.unsubscribe(edit self, list: ListName) {
 }
 
 // ## Editions
+
+// What its latest edition says of exactly this domain.
+pub spec fn Lists.entry(self, list: ListName, domain: Domain) -> Severity? {
+  if @entries.row((domain, list)) is some(:listed(severity)) { severity } else { none }
+}
+
+pub spec fn Lists.ever_had(self, list: ListName, domain: Domain) -> Bool {
+  @entries.row((domain, list)) is not none
+}
 
 // The domains in its latest edition.
 fn Lists.domains_of(self, list: ListName) -> List<Domain> {
@@ -88,7 +100,49 @@ pub data Difference {
 }
 
 pub fn Lists.replace_edition(edit self, list: ListName, edition: Edition) -> Difference {
+  // **A copy gets its tie,** and a list that's no copy doesn't.
+  claim every other: ListName {
+    if succeeds and other != list {
+      @ties.has(list, other)
+        == ((old @ties).has(list, other) or @resembles(other, edition.entries.keys()))
+    }
+  }
+
+  // No paste undoes a tie.
+  claim every a: ListName {
+    every b: ListName {
+      if (old @ties).has(a, b) { @ties.has(a, b) }
+    }
+  }
+
+  claim if (old @ties).are_mutual() { @ties.are_mutual() }
+
+  // The list now has each entry of the edition, and the others say what they did. That it drops the
+  // rest is only tested, since the prover can't see through the index that finds them.
+  claim if succeeds { @subscriptions.row(list)?.size == edition.entries.size }
+  claim @subscriptions.differs_only_at(old @subscriptions, list)
+  claim if succeeds {
+    @has_edition(list, edition) and @differs_only_in(old self, list)
+  }
+
   previous = @subscription(list)
+  var difference = @replace_entries(list, edition)
+  if @entries.size() > max_entries { fail Refusal.full(max_entries, "entries in all the lists") }
+  if @entries.count_by(it => it.list, list) > max_entries_per_list {
+    fail Refusal.full(max_entries_per_list, "past and present entries in one list")
+  }
+
+  size = edition.entries.size
+  @subscriptions.put(list, Subscription { ..previous, edition: previous.edition + 1, size })
+  difference.alike = @lookalikes(list, edition.entries.keys())
+  @ties.add_all(list, difference.alike)
+  difference
+}
+
+fn Lists.replace_entries(edit self, list: ListName, edition: Edition) -> Difference {
+  claim @has_edition(list, edition)
+  claim @differs_only_in(old self, list)
+
   var difference = Difference {}
   for domain in @domains_of(list) {
     if edition.entries.has(domain) { continue }
@@ -97,6 +151,12 @@ pub fn Lists.replace_edition(edit self, list: ListName, edition: Edition) -> Dif
   }
 
   for domain, severity in edition.entries {
+    invariant every name: Domain {
+      _rest.has(name)
+        or not edition.entries.has(name)
+        or @entry(list, name) == edition.entries.get(name)
+    }
+
     match @entries.get((domain, list)) {
       some(:listed(earlier)) if earlier == severity => continue
       some(:listed(_)) => difference.changed += 1
@@ -106,34 +166,97 @@ pub fn Lists.replace_edition(edit self, list: ListName, edition: Edition) -> Dif
     @entries.put((domain, list), :listed(severity))
   }
 
-  if @entries.size() > max_entries { fail Refusal.full(max_entries, "entries in all the lists") }
-  if @entries.count_by(it => it.list, list) > max_entries_per_list {
-    fail Refusal.full(max_entries_per_list, "past and present entries in one list")
-  }
-
-  size = edition.entries.size
-  @subscriptions.put(list, Subscription { ..previous, edition: previous.edition + 1, size })
-  difference.alike = @lookalikes(list)
-  for other in difference.alike { @ties.add(list, other) }
   difference
+}
+
+spec fn Lists.has_edition(self, list: ListName, edition: Edition) -> Bool {
+  every domain, severity in edition.entries { @entry(list, domain) == severity }
+}
+
+// Whether the other lists' entries are as they were, and none of this one's has been forgotten.
+spec fn Lists.differs_only_in(self, before: Lists, list: ListName) -> Bool {
+  every key: (Domain, ListName) {
+    @entries.row(key) == before.entries.row(key)
+      or (key.1 == list and @entries.row(key) is not none)
+  }
 }
 
 // ## Copies
 // A tie outlasts the likeness that made it, because a mirror that has fallen behind is still a
 // mirror.
 
-fn Lists.lookalikes(self, list: ListName) -> List<ListName> {
-  domains = @domains_of(list)
+// Whether a list's latest edition and one that has these domains look like copies.
+pub spec fn Lists.resembles(self, list: ListName, domains: [Domain]) -> Bool {
+  @subscriptions.row(list) is some(subscription)
+    and is_copy(domains.size, subscription.size, @overlap(list, domains))
+}
+
+spec fn Lists.overlap(self, list: ListName, domains: [Domain]) -> Int {
+  domains.count(domain => @entry(list, domain) is not none)
+}
+
+// Each list's entry for exactly this domain.
+fn Lists.entries_for(self, domain: Domain) -> List<((Domain, ListName), Entry)> {
+  claim every row in result { row.0.0 == domain and @entries.row(row.0) == row.1 }
+  claim every list: ListName {
+    result.count(row => row.0.1 == list) == if @ever_had(list, domain) { 1 } else { 0 }
+  }
+
+  @entries.all().under(domain).to_list()
+}
+
+// The other lists that look like this one, which has these domains.
+fn Lists.lookalikes(self, list: ListName, domains: [Domain]) -> List<ListName> {
+  claim every other: ListName {
+    result.has(other) == (other != list and @resembles(other, domains))
+  }
+
   var overlaps = Map<ListName, Int>()
-  for domain in domains {
-    for ((_, other), entry) in @entries.all().under(domain).to_list() {
+  for done, domain in domains {
+    invariant every name: ListName {
+      (overlaps.get(name) else 0) == if name == list { 0 } else { @overlap(name, domains[..done]) }
+    }
+
+    rows = @entries_for(domain)
+    for at, ((_, other), entry) in rows {
+      invariant every name: ListName {
+        here = if @entry(name, domain) is none {
+          0
+        } else {
+          rows[..at].count(row => row.0.1 == name)
+        }
+
+        (overlaps.get(name) else 0)
+          == if name == list { 0 } else { @overlap(name, domains[..done]) + here }
+      }
+
       if other != list and entry is :listed(_) { overlaps.increment(other) }
     }
   }
 
   @subscriptions.all().keys().filter(other => {
-    look_alike(domains.size, @subscription(other).size, common: overlaps.get(other) else 0)
+    @subscriptions.get(other) is some(subscription)
+      and look_alike(domains.size, subscription.size, common: overlaps.get(other) else 0)
   })
+}
+
+// **Mirrors.** Two lists that are given the same edition end up tied. Only the prover uses this.
+pub fn mirror_is_tied(
+  edit lists: Lists,
+  list: ListName,
+  mirror: ListName,
+  edition: Edition,
+) -> Bool {
+  require list != mirror and edition.entries.size > 0
+  claim if succeeds { result }
+
+  _ = lists.replace_edition(list, edition)
+  _ = lists.replace_edition(mirror, edition)
+  spec domains = edition.entries.keys()
+  prove every domain in domains { lists.entry(list, domain) is not none }
+  prove lists.overlap(list, domains) == domains.size
+  prove lists.resembles(list, domains)
+  lists.ties.has(mirror, list)
 }
 
 pub fn Lists.tie(edit self, list: ListName, other: ListName) {
@@ -143,7 +266,7 @@ pub fn Lists.tie(edit self, list: ListName, other: ListName) {
 
 pub fn Lists.untie(edit self, list: ListName, other: ListName) {
   @check_pair(list, other)
-  if @lookalikes(list).has(other) { fail Refusal.still_alike }
+  if @lookalikes(list, @domains_of(list)).has(other) { fail Refusal.still_alike }
   @ties.remove(list, other)
 }
 

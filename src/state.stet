@@ -31,7 +31,8 @@ pub State is saved_state.Stored {
 
 // This is true of a new server, and every change keeps it so.
 pub spec fn State.is_valid(self) -> Bool {
-  @policy.has_no_hidden_rules()
+  @lists.ties.are_mutual()
+    and @policy.has_no_hidden_rules()
     and every follow: Follow { not (@follows.has(follow) and @policy.suspends(follow.host)) }
 }
 
