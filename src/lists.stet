@@ -1,11 +1,13 @@
 // The blocklists that this server subscribes to, and what they say.
 import server/store
 import ./copies { is_copy, look_alike, Ties }
-import ./domain { covering_domains, Domain, tree_key }
+import ./domain { covering_domains, covers, Domain, tree_key }
 import ./edition { Edition }
 import ./policy { Severity }
 import ./refusal { Refusal }
 import ./tally { Tally, Vote }
+
+part proofs/lists
 
 const max_lists = 32
 
@@ -294,9 +296,41 @@ fn distinct_domains(keys: [(Domain, ListName)]) -> List<Domain> {
 
 // Each list votes once, by its nearest entry that covers the name.
 pub fn Lists.tally(self, name: Domain) -> Tally {
+  claim every vote in result.votes { @casts(vote, name) }
+  claim every list: ListName {
+    result.votes.any(vote => vote.list == list) == @ever_covered(list, name)
+  }
+
+  claim every later, vote in result.votes {
+    every at in 0..later { result.votes[at].list != vote.list }
+  }
+
+  claim result.is_grouped_by(@ties)
+
+  votes = @opinions(name).map((list, severity) => {
+    subscription = @subscriptions.get(list) else panic("a list's entries are removed with it")
+    Vote { list, trust: subscription.trust, severity }
+  })
+
+  Tally(votes, @ties)
+}
+
+fn Lists.opinions(self, name: Domain) -> Map<ListName, Severity> {
+  claim every list: ListName { result.has(list) == @ever_covered(list, name) }
+  claim every list, severity in result { @says(list, name, severity) }
+
   var nearest = Map<ListName, Severity>()
-  for domain in reverse covering_domains(name) {
-    for ((_, list), entry) in @entries.all().under(domain).to_list() {
+  domains = covering_domains(name)
+  for at, domain in reverse domains {
+    invariant every list: ListName { nearest.get(list) == @opinion(list, domains, at) }
+
+    rows = @entries_for(domain)
+    for done, ((_, list), entry) in rows {
+      invariant every other: ListName {
+        is_done = rows[..done].count(row => row.0.1 == other) > 0
+        nearest.get(other) == @opinion(other, domains, if is_done { at } else { at + 1 })
+      }
+
       match entry {
         :listed(severity) => nearest[list] = severity
         :dropped => if not nearest.has(list) { nearest[list] = :allow }
@@ -304,10 +338,30 @@ pub fn Lists.tally(self, name: Domain) -> Tally {
     }
   }
 
-  votes = nearest.map((list, severity) => {
-    subscription = @subscriptions.get(list) else panic("a list's entries are removed with it")
-    Vote { list, trust: subscription.trust, severity }
-  })
+  nearest
+}
 
-  Tally(votes, @ties)
+pub spec fn Lists.ever_covered(self, list: ListName, name: Domain) -> Bool {
+  any domain: Domain { covers(domain, name) and @ever_had(list, domain) }
+}
+
+// Whether the list's nearest entry that covers the name has this severity. With none, it allows it.
+pub spec fn Lists.says(self, list: ListName, name: Domain, severity: Severity) -> Bool {
+  (severity is :allow and @has_no_entry_below(list, name, 0)) or any domain: Domain {
+    covers(domain, name)
+      and @entry(list, domain) == severity
+      and @has_no_entry_below(list, name, domain.size)
+  }
+}
+
+// Whether none of the list's entries that cover the name is longer than `size`.
+spec fn Lists.has_no_entry_below(self, list: ListName, name: Domain, size: Int) -> Bool {
+  every domain: Domain {
+    if covers(domain, name) and domain.size > size { @entry(list, domain) is none }
+  }
+}
+
+// Whether a vote has its list's trust, and says what that list does.
+pub spec fn Lists.casts(self, vote: Vote, name: Domain) -> Bool {
+  @subscriptions.row(vote.list)?.trust == vote.trust and @says(vote.list, name, vote.severity)
 }

@@ -27,6 +27,8 @@ pub fn open_proposals(state: State, under: Domain? = none) -> List<Proposal> {
 // The subdomains that have to stay as they are if a proposal is accepted, because it would take
 // them further than the lists ask, or the wrong way.
 pub fn exemptions(state: State, proposal: Proposal) -> List<Domain> {
+  claim every name in result { not state.policy.is_decided_locally(name) }
+
   state.lists.domains_under(proposal.domain).filter(name => {
     (current, wanted) = (Int(state.policy.severity(name)), Int(state.lists.tally(name).verdict()))
     is_on_the_way = min(current, wanted) <= Int(proposal.to) <= max(current, wanted)

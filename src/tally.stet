@@ -17,15 +17,14 @@ pub type Tally { pub readonly votes: List<Vote>, groups: List<Int> } where group
 
 pub fn Tally.new(take votes: List<Vote>, ties: Ties) -> Tally {
   claim result.votes == old votes
-  claim every later in 0..result.votes.size {
-    joins_ties(result.votes, ties, result.groups, later, later)
-  }
+  claim result.is_grouped_by(ties)
 
   var groups = List.filled_by(votes.size, index => index)
   for later in 0..votes.size {
     for earlier in 0..later {
       invariant every done in 0..later { joins_ties(votes, ties, groups, done, done) }
       invariant joins_ties(votes, ties, groups, later, earlier)
+      invariant joins_only_ties(votes, ties, groups)
 
       (kept, merged) = (groups[earlier], groups[later])
       if kept != merged and ties.has(votes[earlier].list, votes[later].list) {
@@ -42,6 +41,24 @@ spec fn joins_ties(votes: [Vote], ties: Ties, groups: [Int], index: Int, count: 
   0 <= count <= index < votes.size and groups.size == votes.size and every at in 0..count {
     if ties.has(votes[at].list, votes[index].list) { groups[at] == groups[index] }
   }
+}
+
+// Whether each vote that's tied to no other has a group to itself.
+spec fn joins_only_ties(votes: [Vote], ties: Ties, groups: [Int]) -> Bool {
+  groups.size == votes.size and every index in 0..votes.size {
+    if is_independent(votes, ties, index) {
+      every at in 0..votes.size { (groups[at] == index) == (at == index) }
+    }
+  }
+}
+
+spec fn is_independent(votes: [Vote], ties: Ties, index: Int) -> Bool {
+  every at in 0..votes.size { at == index or not are_tied(votes, ties, at, index) }
+}
+
+pub spec fn Tally.is_grouped_by(self, ties: Ties) -> Bool {
+  joins_only_ties(@votes, ties, @groups)
+    and every later in 0..@votes.size { joins_ties(@votes, ties, @groups, later, later) }
 }
 
 // Of a group's votes that back a severity, only the most trusted counts, or the first of equals.
@@ -84,6 +101,12 @@ spec fn Tally.weight(self, index: Int, severity: Severity) -> Int {
 
 // The harshest severity that has enough support.
 pub fn Tally.verdict(self) -> Severity {
+  claim every severity: Severity {
+    if severity is not :allow and @support(severity) >= 100 { Int(result) >= Int(severity) }
+  }
+
+  claim result is :allow or @support(result) >= 100
+
   if @support(:suspend) >= needed_support { return :suspend }
   if @support(:silence) >= needed_support { :silence } else { :allow }
 }
@@ -109,4 +132,25 @@ pub proof fn copies_count_once(
     or (are_tied(votes, ties, a, third) and are_tied(votes, ties, b, third))
 
   claim not (Tally(votes, ties).counts(a, severity) and Tally(votes, ties).counts(b, severity))
+}
+
+// Nor do the two ends of a chain of votes, however long, in which each is tied to the next.
+pub proof fn chains_count_once(tally: Tally, ties: Ties, severity: Severity, chain: [Size]) {
+  require tally.is_grouped_by(ties), chain.size > 1, chain[0] != chain[chain.size - 1]
+  require every index in chain { index < tally.votes.size }
+  require every at in 1..chain.size { are_tied(tally.votes, ties, chain[at - 1], chain[at]) }
+
+  claim not (tally.counts(chain[0], severity) and tally.counts(chain[chain.size - 1], severity))
+
+  prove every at in 1..chain.size { tally.groups[chain[at - 1]] == tally.groups[chain[at]] }
+  prove every at in 0..chain.size { tally.groups[chain[at]] == tally.groups[chain[0]] }
+}
+
+// **Independent lists add up.** A vote that's tied to no other counts for all that it backs.
+pub proof fn independent_votes_count(tally: Tally, ties: Ties, severity: Severity, index: Size) {
+  require tally.is_grouped_by(ties),
+    index < tally.votes.size,
+    is_independent(tally.votes, ties, index)
+
+  claim tally.counts(index, severity) == (Int(tally.votes[index].severity) >= Int(severity))
 }
