@@ -294,6 +294,38 @@ fn distinct_domains(keys: [(Domain, ListName)]) -> List<Domain> {
   domains
 }
 
+// What the lists ask for between them.
+pub fn Lists.verdict(self, name: Domain) -> Severity {
+  claim result == @tally(name).verdict()
+  claim if @ties.are_mutual() and result is not :allow { @agree_on(name, result) }
+
+  tally = @tally(name)
+  verdict = tally.verdict()
+  prove if @ties.are_mutual() {
+    @are_separate_backers(tally.backers(verdict, tally.votes.size), name, verdict)
+  } by {
+    backers_are_separate(self, tally, name, verdict, tally.votes.size)
+  }
+
+  verdict
+}
+
+// Whether 100 trust is behind a block, from lists that are separate opinions.
+pub spec fn Lists.agree_on(self, name: Domain, severity: Severity) -> Bool {
+  any backers: List<Vote> {
+    @are_separate_backers(backers, name, severity) and backers.sum(vote => vote.trust) >= 100
+  }
+}
+
+// Whether each of these lists asks for at least this severity, and no two are the same or tied.
+spec fn Lists.are_separate_backers(self, votes: [Vote], name: Domain, severity: Severity) -> Bool {
+  every index, vote in votes {
+    @casts(vote, name) and Int(vote.severity) >= Int(severity) and every at, other in votes {
+      at == index or (other.list != vote.list and not @ties.has(other.list, vote.list))
+    }
+  }
+}
+
 // Each list votes once, by its nearest entry that covers the name.
 pub fn Lists.tally(self, name: Domain) -> Tally {
   claim every vote in result.votes { @casts(vote, name) }

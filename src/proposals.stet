@@ -7,13 +7,29 @@ import ./state { State }
 pub data Proposal { domain: Domain, from: Severity, to: Severity }
 
 pub fn proposal_for(state: State, domain: Domain) -> Proposal? {
+  // **No second opinion.** A proposed block has 100 trust behind it, from lists that aren't tied.
+  claim if state.is_valid() and result is some(proposal) and proposal.to is not :allow {
+    state.lists.agree_on(domain, proposal.to)
+  }
+
+  // There's a proposal just where the lists and the policy differ, and there's no local decision.
+  claim (result is none)
+    == (state.policy.is_decided_locally(domain)
+      or state.policy.severity(domain) == state.lists.verdict(domain))
+  claim if result is some(proposal) {
+    proposal
+      == Proposal { domain, from: state.policy.severity(domain), to: state.lists.verdict(domain) }
+  }
+
   if state.policy.is_decided_locally(domain) { return none }
-  (from, to) = (state.policy.severity(domain), state.lists.tally(domain).verdict())
+  (from, to) = (state.policy.severity(domain), state.lists.verdict(domain))
   if from == to { none } else { Proposal { domain, from, to } }
 }
 
 // Each domain comes just before its subdomains.
 pub fn open_proposals(state: State, under: Domain? = none) -> List<Proposal> {
+  claim every proposal in result { proposal_for(state, proposal.domain) == proposal }
+
   // An imported rule can outlive the lists that asked for it.
   orphans = state.policy.imported.all().keys().filter(domain => not state.lists.names(domain))
   var domains = state.lists.domains() + orphans
@@ -30,7 +46,7 @@ pub fn exemptions(state: State, proposal: Proposal) -> List<Domain> {
   claim every name in result { not state.policy.is_decided_locally(name) }
 
   state.lists.domains_under(proposal.domain).filter(name => {
-    (current, wanted) = (Int(state.policy.severity(name)), Int(state.lists.tally(name).verdict()))
+    (current, wanted) = (Int(state.policy.severity(name)), Int(state.lists.verdict(name)))
     is_on_the_way = min(current, wanted) <= Int(proposal.to) <= max(current, wanted)
     not is_on_the_way and not state.policy.is_decided_locally(name)
   })

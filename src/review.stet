@@ -15,6 +15,8 @@ pub fn Review.new(proposals: [Proposal]) -> Review {
 
 // Moves to the next proposal that hasn't been settled meanwhile, as it now stands.
 pub fn Review.advanced(self, state: State) -> Review {
+  claim if result.shown is some(proposal) { proposal_for(state, proposal.domain) == proposal }
+
   for at in @passed..@agenda.size {
     if proposal_for(state, @agenda[at]) is some(shown) {
       return Review { ..self, passed: at + 1, shown }

@@ -86,13 +86,28 @@ pub fn Tally.counts(self, index: Int, severity: Severity) -> Bool {
 
 pub fn Tally.support(self, severity: Severity) -> Int {
   claim result == range_list(0, @votes.size).sum(index => @weight(index, severity))
+  claim result == @backers(severity, @votes.size).sum(vote => vote.trust)
 
   var total = 0
   for index, vote in @votes {
+    invariant total == @backers(severity, index).sum(backer => backer.trust)
+
     if @counts(index, severity) { total += vote.trust }
   }
 
   total
+}
+
+// The votes that count, among the first `end`.
+pub spec fn Tally.backers(self, severity: Severity, end: Int) -> [Vote] {
+  claim result.size <= max(end, 0)
+  claim every vote in result {
+    any index in 0..min(end, @votes.size) { @votes[index] == vote and @counts(index, severity) }
+  }
+
+  if not (0 < end <= @votes.size) { return [] }
+  earlier = @backers(severity, end - 1)
+  if @counts(end - 1, severity) { earlier + [@votes[end - 1]] } else { earlier }
 }
 
 spec fn Tally.weight(self, index: Int, severity: Severity) -> Int {

@@ -1,4 +1,4 @@
-// Why `opinions` ends with each list's nearest entry.
+// Why `opinions` ends with each list's nearest entry, and the votes that count are separate.
 part of lists
 
 // What a list says by its entries for `domains[from..]`, of which the nearest comes first.
@@ -19,4 +19,36 @@ spec fn Lists.opinion(self, list: ListName, domains: [Domain], from: Int) -> Sev
   domain = try domains.get(from)
   wider = @opinion(list, domains, from + 1)
   if @ever_had(list, domain) { @entry(list, domain) else wider else :allow } else { wider }
+}
+
+proof fn backers_are_separate(
+  lists: Lists,
+  tally: Tally,
+  name: Domain,
+  severity: Severity,
+  end: Int,
+) {
+  require lists.ties.are_mutual(), tally.is_grouped_by(lists.ties), 0 <= end <= tally.votes.size
+  require every vote in tally.votes { lists.casts(vote, name) }
+  require every later, vote in tally.votes {
+    every at in 0..later { tally.votes[at].list != vote.list }
+  }
+
+  claim lists.are_separate_backers(tally.backers(severity, end), name, severity)
+
+  if end > 0 {
+    backers_are_separate(lists, tally, name, severity, end - 1)
+    last = tally.votes[end - 1]
+    if tally.counts(end - 1, severity) {
+      prove every at in 0..end - 1 {
+        if tally.counts(at, severity) { not lists.ties.has(tally.votes[at].list, last.list) }
+      }
+
+      prove every vote in tally.backers(severity, end - 1) {
+        vote.list != last.list
+          and not lists.ties.has(vote.list, last.list)
+          and not lists.ties.has(last.list, vote.list)
+      }
+    }
+  }
 }
