@@ -9,6 +9,7 @@ import tasks
 import server/config
 import server/listener
 import server/saved_state
+import ./session
 import ./state { database }
 import ./talk
 
@@ -16,6 +17,16 @@ data Options is cli.Cli {
   listen: net.Address,  // where administrators connect
   data: cli.File?,      // the folder for what's saved (data by default)
 }
+
+// **Administrators only.** Nothing saved is read or changed, except on a connection that has given
+// a valid token.
+claim before saved_state.Database.state(_) inside talk.handle_connection { talk.has_signed_in() }
+
+claim before saved_state.Database.change(_, _, _) inside talk.handle_connection {
+  talk.has_signed_in()
+}
+
+claim never uses saved_state.Database.change except [session.save, session.save_lists]
 
 fn main() {
   system.private_file_modes()  // so that this machine's other users can't read who follows whom
@@ -28,6 +39,11 @@ fn main() {
 }
 
 fn serve(address: net.Address, admins: config.Tokens) {
+  claim never uses saved_state.Store except [
+    saved_state.Database.state,
+    saved_state.Database.change,
+  ]
+
   has_listened = listener.serve(
     address.host,
     address.port,

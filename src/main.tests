@@ -27,6 +27,19 @@ test "a stranger is hung up on, and none of their commands are run" {
   })
 }
 
+test "a token that's nearly right shows nothing that's saved, and gets no second try" {
+  with_server(() => {
+    add_follows()
+    add_lists()
+    _ = send("ada", "silence loud.example")
+    token = "token-of-ada-0123456789"
+    guess: Text =
+      each("ada", "ada:{token}", "{token}0", token.trim_suffix("9"), token.upper_ascii())
+    reply = write_bytes("stranger", "login {guess}\nlogin {token}\nfollows\n", 1s)
+    expect reply.bytes().cut('\n').1 == "error that token is wrong\n".bytes and reply.is_closed()
+  })
+}
+
 // Sends text as it is, and expects the server to hang up with this message.
 fn expect_hang_up(caller: Str, text: Str, message: Str) {
   reply = write_bytes(caller, text, 2s)

@@ -36,6 +36,14 @@ pub type Command =
   | show_policy
   | why(Domain)
 
+pub spec fn Command.is_change(self) -> Bool {
+  match self {
+    :help | :quit | :review(_) | :skip | :cancel | :why(_) => false
+    :show_follows(_) | :show_lists | :show_proposals(_) | :show_policy => false
+    else => true
+  }
+}
+
 // Each command's form, and what it does.
 pub const manual: List<(Text, Text)> = [
   ("subscribe LIST TRUST", "add a list, with a trust from 0 to 100"),

@@ -2,6 +2,7 @@
 // once it's on disk.
 import cores
 import server/rules
+import server/saved_state
 import ./changes { Action, Change, Preview }
 import ./confirmation { Confirmation, new_code }
 import ./edition { Edition }
@@ -40,6 +41,10 @@ pub fn Session.run(edit self, command: Command, now: MonotonicTime) -> Text {
     (old @pending is some(earlier) and pending.continues(earlier, now))
       or (succeeds and pending.is_shown_in(result))
   }
+
+  // A change isn't reported as done unless the store has saved it.
+  claim if succeeds { saved_state.Database.change never failed }
+  claim if succeeds and command.is_change() { saved_state.Database.change returned _ }
 
   // A command about the lists saves nothing but the lists.
   claim if command is :subscribe(_, _)
@@ -118,6 +123,8 @@ pub fn Session.run(edit self, command: Command, now: MonotonicTime) -> Text {
 
 // Returns the reply.
 pub fn take_paste(paste: Paste, text: Str) -> Text {
+  claim if succeeds { saved_state.Database.change returned _ }
+
   // An edition changes nothing but the lists.
   claim if paste is :edition(_) { save never called }
 

@@ -28,6 +28,13 @@ pub const options: listener.Options = listener.Options {
 const signed_in_idle_timeout = 30m
 
 pub fn handle_connection(edit connection: listener.Connection, admins: config.Tokens) {
+  // A caller has one try, against the administrators' tokens.
+  claim auth_throttle.verify_token_text.calls.size <= 1
+  claim before auth_throttle.verify_token_text(_, _, tokens) { identical(tokens, admins) }
+
+  // Each command's reply is sent just as it was made.
+  claim after Session.run(_, _, _) returned reply { listener.Connection.send(bytes: reply) called }
+
   admin = sign_in(edit connection, admins) else return
   connection.idle_timeout = signed_in_idle_timeout
   var session = Session(admin)
@@ -56,6 +63,8 @@ pub fn handle_connection(edit connection: listener.Connection, admins: config.To
     }
   }
 }
+
+pub spec fn has_signed_in() -> Bool { auth_throttle.verify_token_text returned :valid(_) }
 
 // Returns the administrator's name. A caller gets one try, since it may be speaking some other
 // protocol.
