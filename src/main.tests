@@ -561,3 +561,50 @@ test "when two reviewers answer at once, the slower one is told" {
     expect (accepted == too_late, rejected == too_late) == (not is_silenced, is_silenced)
   })
 }
+
+// ## Crashes
+
+fn all_that_is_saved(admin: Str) -> Text {
+  send(admin, "follows\nlists\npolicy\nproposals\nwhy rumor.example\nwhy new.example")
+}
+
+// Each of these edits several rows.
+const wide_changes: List<Text> = [
+  "paste harbor .\nnew.example\nloud.example\nrude.example\nrumor.example\nbad.example\n.",
+  "paste garden .\nnew.example\nbad.example silence\n.",
+  "paste-follows .\nann bob@far.example\nann cy@far.example\n.",
+  "unsubscribe garden",
+  "tie garden harbor",
+  "forget kind.bad.example",
+]
+
+fn prepare_for_wide_change() {
+  add_lists()
+  _ = send("ada", "silence kind.bad.example")
+}
+
+test "whatever fails, any other change is saved whole or not at all, and a reported one is kept" {
+  set_time_limit(120s)
+  command = each(wide_changes)
+  var whole = ""
+  with_server(() => {
+    prepare_for_wide_change()
+    _ = send("ada", command)
+    whole = all_that_is_saved("ada")
+  })
+
+  with_server(() => {
+    prepare_for_wide_change()
+    untouched = all_that_is_saved("ada")
+    expect untouched != whole
+    reply = simulate(() => send("ada", command))
+    was_reported =
+      reply.lines().any(line => line.starts_with("ok") and not line.starts_with("ok paste"))
+
+    power_loss()
+    start([])
+    sign_in("ben")
+    seen = all_that_is_saved("ben")
+    expect seen == whole or (seen == untouched and not was_reported)
+  })
+}
