@@ -5,6 +5,7 @@ SPEC.md is a short brief. These are the answers that the program assumes.
 
 - **How does the console reach the social server?** It doesn't. It keeps its own record of the follows, which administrators enter, and its own policy, which they can print.
 - **What makes a list a copy?** A large overlap, or an administrator's word. Overlap can't tell copying from honest agreement, so a doubtful pair counts once: too few votes can be mended, and a suspension can't.
+- **Is a copy of an old edition a copy?** Only the latest editions are compared. So a mirror that's already far behind when it's first pasted has to be tied by hand, or it counts as a second opinion. Comparing dropped entries too would catch it, but would also tie lists that have long since parted ways.
 - **How long is idle?** Two minutes without a command.
 - **Can many proposals be accepted at once?** No, since the brief has each one presented. That makes the first review of a long list slow.
 - **Does a local decision on a domain outrank a list's entry for one of its subdomains?** Yes, since the brief says "always".
@@ -27,8 +28,8 @@ SPEC.md is a short brief. These are the answers that the program assumes.
 - `reject` is a local decision that the domain and its subdomains stay as they are. Nothing more is proposed under a local decision.
 - A local decision deletes the imported rules that it outranks. After `forget`, a wider local decision takes over, with a confirmation if that suspends the domain. If there's none, the domain stays as it is, under an imported rule, until a review changes it.
 - A suspension is confirmed even if it cuts nothing. If its follows, or the rule that it replaces, have changed by then, it's shown again with a new code.
-- A confirmation belongs to one connection, and is dropped by that caller's next change to the policy or move in a review. Other commands keep it alive, but blank lines, mistyped commands and pastes don't.
+- A confirmation belongs to one connection, and is dropped by that caller's next change to the policy or move in a review. Other commands keep it alive, even if they're refused, as a wrong code is. Blank lines, mistyped commands and pastes don't.
 - Lifting a suspension restores no follows.
-- A caller has one try and one minute to sign in, and an administrator is hung up on after 30 silent minutes. All administrators have the same powers.
+- A caller has one try and one minute in all to sign in, and an administrator is hung up on after 30 silent minutes. All administrators have the same powers.
 - There's room for 100,000 follows, 32 lists and 20,000 entries in an edition. Counting dropped entries, which are remembered until `unsubscribe`, there's room for 100,000 in a list and 500,000 in all.
 - A command over 1,024 bytes, or a paste over 8 MiB or 100,000 lines, ends the connection.

@@ -73,14 +73,20 @@ An edition is Mastodon's CSV export with its header, or lines of `DOMAIN [allow|
 
 ## What's proved
 
-These take the store's library on trust.
+These take the libraries for the store, the listener and tokens on trust. They're numbered as the rules in NOTES.md are. Some rest on facts that are proved of a new server and of every change, but aren't checked when saved data is loaded.
 
-- Where a local decision covers a name, the nearest one settles how it stands, whatever has been imported. Accepting a proposal never alters a local decision.
-- Two votes on a name never both count if their lists are tied, or are both tied to a third that votes on it. Finding the ties and collecting the votes are only tested.
-- A change to a domain's policy alters no name, and cuts no follow, outside that domain and its subdomains. Reading a typed name is only tested.
-- A confirmation removes exactly the follows in its preview, or else changes nothing. No other change to the policy removes any. Printing the preview is only tested.
-- A decision or an acceptance suspends nothing until it's confirmed. That takes the right code, less than two minutes after the last recorded activity. Recording it at each command is only tested.
+1. **Local decisions.** Where a local decision covers a name, the nearest one settles how it stands, and nothing is proposed for it. Accepting a proposal never alters a local decision. Subscribing, pasting an edition, changing a trust, tying, untying and unsubscribing leave the policy and the follows alone.
+2. **Copies.**
+   - A proposed block has 100 trust behind it, from different lists that each ask for at least that by their nearest entry, and no two of which are tied.
+   - Votes that are joined by a chain of ties count once, and one that's tied to no other always counts.
+   - A paste ties its list to just the lists that it looks like, and undoes no tie. Removing a list keeps the others' ties, and ties its partners to each other.
+   - *Only tested:* reading an edition, dropping the entries that it no longer has, what `trust`, `tie` and `untie` do to the lists, that a review leaves out no proposal, and that accepting one spares the subdomains that the lists treat differently.
+3. **Same endings.** Where there's no local decision, the nearest imported rule settles a name, and one that no rule covers is allowed. A change to a domain's policy alters no name, and cuts no follow, outside that domain and its subdomains. Reading a name changes only its case and a final dot. *Only tested:* finding the name in a command, an edition or an account, and which names are refused.
+4. **Exactly those shown.** A request for confirmation begins with a line for each follow that would be cut, and ends with the code. Giving that code removes exactly those follows, or else changes nothing. Once the code is accepted, it does go ahead, unless its preview would now differ or be refused, or the save fails. No other change to the policy removes a follow, and none is ever left with a suspended domain. *Only tested:* the rest of the warning, including its counts, and the follows that a review lists before you accept.
+5. **Confirmation.** No decision, `forget`, `accept` or `reject` suspends a name until it's confirmed. That takes the right code, with no gap of two minutes between commands since it was shown. *Only tested:* that each command is given the clock's time, that blank lines, mistyped commands and pastes aren't commands, and what drops a confirmation.
+6. **Administrators only.** Saved data is read or changed only for a connection that has given a valid token, and it gets one try. *Only tested:* the limits on a connection's time and on the size of its lines.
+7. **Crashes.** A command that changes something succeeds only after the store has said that it's saved. *Only tested:* that a change survives a crash whole or not at all.
 
-That no follow is added with a suspended domain is checked at every save.
+That no follow is added with a suspended domain is also checked at every save.
 
-The rest is only tested. That includes sign-in, that independent lists add up and longer chains of ties count once, what's proposed, that `forget` and `reject` suspend nothing unconfirmed, administrators who act at the same time, and that a change survives a crash whole or not at all.
+The rest is only tested, including the quotas and administrators who act at the same time. Random histories of changes are compared with a plain model, and test/largest.py runs the built server at its limits.

@@ -306,9 +306,9 @@ test "neither another administrator nor a slow paste keeps a confirmation alive"
 test "a confirmation lasts while its caller keeps looking into it" {
   with_server(() => {
     confirm = confirmation_in(send("ada", "suspend bad.example"))
-    for _ in 0..2 {
+    for command in ["why bad.example", "confirm wrong", "why bad.example"] {
       wait(119s)
-      _ = send("ada", "why bad.example")
+      _ = send("ada", command)
     }
 
     expect send("ada", confirm) == "ok bad.example is suspended"
