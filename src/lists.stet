@@ -256,8 +256,6 @@ pub fn mirror_is_tied(
   _ = lists.replace_edition(mirror, edition)
   spec domains = edition.entries.keys()
   prove every domain in domains { lists.entry(list, domain) is not none }
-  prove lists.overlap(list, domains) == domains.size
-  prove lists.resembles(list, domains)
   lists.ties.has(mirror, list)
 }
 

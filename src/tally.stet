@@ -158,7 +158,6 @@ pub proof fn chains_count_once(tally: Tally, ties: Ties, severity: Severity, cha
   claim not (tally.counts(chain[0], severity) and tally.counts(chain[chain.size - 1], severity))
 
   prove every at in 1..chain.size { tally.groups[chain[at - 1]] == tally.groups[chain[at]] }
-  prove every at in 0..chain.size { tally.groups[chain[at]] == tally.groups[chain[0]] }
 }
 
 // **Independent lists add up.** A vote that's tied to no other counts for all that it backs.

@@ -43,12 +43,6 @@ proof fn backers_are_separate(
       prove every at in 0..end - 1 {
         if tally.counts(at, severity) { not lists.ties.has(tally.votes[at].list, last.list) }
       }
-
-      prove every vote in tally.backers(severity, end - 1) {
-        vote.list != last.list
-          and not lists.ties.has(vote.list, last.list)
-          and not lists.ties.has(last.list, vote.list)
-      }
     }
   }
 }

@@ -33,14 +33,11 @@ proof fn keeping_changes_nothing(
 
   if nearest(after.local, name) is some((found, _)) {
     if names.has(found) {
+      // Any rule between the two would now be a nearer local decision.
       prove every other: Domain {
         if covers(other, name) and other.size > found.size {
           before.local.row(other) is none and before.imported.row(other) is none
         }
-      } by {
-        prove covers(found, other)
-        prove covers(domain, other)
-        prove after.local.row(other) is none
       }
 
       inherits(before, found, name)
@@ -48,10 +45,6 @@ proof fn keeping_changes_nothing(
       prove is_nearest(before.local, found, name)
     }
   } else {
-    prove every other: Domain {
-      if covers(other, name) { not names.has(other) }
-    }
-
     prove nearest(before.local, name) is none
     prove nearest(before.imported, name) == nearest(after.imported, name)
   }
