@@ -180,6 +180,15 @@ fn Session.confirm(edit self, code: Str, now: MonotonicTime) -> Text {
       and now - pending.confirmation.last_active < 2m
   }
 
+  // The right code, given in time, is never refused.
+  claim if old @pending is some(pending)
+      and code == pending.confirmation.code
+      and now - pending.confirmation.last_active < 2m {
+    saved_state.Database.change called
+  }
+
+  claim if succeeds { changes.confirm returned _ }
+
   Pending { shown, confirmation } = copy @pending else fail Refusal.nothing_to_confirm
   confirmation.verify(code, now)
   @pending = none
