@@ -57,11 +57,14 @@ pub fn Session.run(edit self, command: Command, now: MonotonicTime) -> Text {
 
   // Only `confirm CODE` goes ahead with it.
   claim never uses changes.confirm except [Session.confirm]
+  claim if command is :confirm(_) { Session.confirm called }
   claim before Session.confirm(session, code, time) {
     command == :confirm(code)
       and time == now
       and if session.pending is some(pending) {
         old @pending is some(earlier) and pending.continues(earlier, now)
+      } else {
+        old @pending is none
       }
   }
 
