@@ -55,7 +55,7 @@ pub fn Session.run(edit self, command: Command, now: MonotonicTime) -> Text {
     save never called
   }
 
-  // Only `confirm CODE` goes ahead with it.
+  // Only `confirm CODE` goes ahead with a waiting suspension.
   claim never uses changes.confirm except [Session.confirm]
   claim if command is :confirm(_) { Session.confirm called }
   claim before Session.confirm(session, code, time) {

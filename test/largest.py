@@ -68,7 +68,8 @@ def fill_and_remove_one_list(console):
     console.ask("proposals", "ok 20,000 proposals")
 
     # An entry that comes back takes no more room.
-    console.paste(f"paste {name}", [longest_name(0)], "ok 1 entry: 1 added, 0 changed, 20000 dropped")
+    summary = "ok 1 entry: 1 added, 0 changed, 20000 dropped"
+    console.paste(f"paste {name}", [longest_name(0)], summary)
     console.ask(f"unsubscribe {name}", "ok")
     console.ask("proposals", "ok 0 proposals")
 
