@@ -426,6 +426,17 @@ test "a mirror stays tied when it falls behind, until an administrator unties it
   })
 }
 
+test "a mirror that's already behind when it's first pasted is no second opinion" {
+  with_server(() => {
+    _ = send("ada", "subscribe garden 60\nsubscribe mirror 60")
+    last_week = "a.example\nb.example\nc.example"
+    _ = paste("garden", last_week)
+    _ = paste("garden", "{last_week}\nd.example")
+    _ = paste("mirror", last_week)
+    expect send("ada", "proposals") == "ok 0 proposals"
+  })
+}
+
 test "two copies stay tied when their original is removed" {
   with_server(() => {
     for list in ["garden", "east", "west"] { _ = send("ada", "subscribe {list} 60") }
