@@ -49,9 +49,13 @@ fn Contents.is_like(self, other: Contents) -> Bool {
   compared > 0 and common * 5 >= compared * 4
 }
 
-pub data Listing { trust: Int, latest: Contents = Contents {}, ever_named: Set<Host> = Set() }
+pub data Listing { trust: Int, editions: List<Contents> = [], ever_named: Set<Host> = Set() }
 
-pub data Model { lists: Map<Source, Listing> = Map(), ties: Set<(Source, Source)> = Set() }
+pub data Model {
+  lists: Map<Source, Listing> = Map(),
+  ties: Set<(Source, Source)> = Set(),
+  excused: Set<(Source, Source, Int)> = Set(),  // a list, and another's edition that can't tie it
+}
 
 // ## Commands
 // Each returns whether it was accepted.
@@ -70,10 +74,14 @@ pub fn Model.set_trust(edit self, source: Source, trust: Int) -> Bool {
 
 pub fn Model.publish(edit self, source: Source, contents: Contents) -> Bool {
   edit listing = @lists.get(source) else return false
-  listing.latest = contents
+  listing.editions.push(contents)
   listing.ever_named.extend(contents.entries.keys())
   for other in Source.all {
-    if contents.is_like(@latest(other)) { _ = @tie(source, other) }
+    for at, edition in @editions(other) {
+      if contents.is_like(edition) and not @excused.has((source, other, at)) {
+        _ = @tie(source, other)
+      }
+    }
   }
 
   true
@@ -88,6 +96,10 @@ pub fn Model.tie(edit self, a: Source, b: Source) -> Bool {
 pub fn Model.untie(edit self, a: Source, b: Source) -> Bool {
   if not @is_pair(a, b) or @latest(a).is_like(@latest(b)) { return false }
   @ties.retain(tie => tie != (a, b) and tie != (b, a))
+  for (source, other) in [(a, b), (b, a)] {
+    for at in 0..@editions(other).size - 1 { @excused.add((source, other, at)) }
+  }
+
   true
 }
 
@@ -95,6 +107,7 @@ pub fn Model.unsubscribe(edit self, source: Source) -> Bool {
   if @lists.swap_remove(source) is none { return false }
   partners = @partners(source)
   @ties.retain(((a, b)) => a != source and b != source)
+  @excused.retain(((a, b, _)) => a != source and b != source)
   for a in partners {
     for b in partners { _ = @tie(a, b) }
   }
@@ -107,8 +120,10 @@ fn Model.is_pair(self, a: Source, b: Source) -> Bool { a != b and @lists.has(a) 
 // ## Questions
 
 pub fn Model.latest(self, source: Source) -> Contents {
-  @lists.get(source)?.latest else Contents {}
+  @editions(source).last() else Contents {}
 }
+
+pub fn Model.editions(self, source: Source) -> List<Contents> { @lists.get(source)?.editions else [] }
 
 pub fn Model.partners(self, source: Source) -> List<Source> {
   Source.all.filter(other => @ties.has((source, other)))
@@ -127,7 +142,7 @@ pub fn Model.support(self, host: Host, severity: Severity) -> Int {
       listing = @lists.get(source) else continue
       if not host.lineage().any(above => listing.ever_named.has(above)) { continue }
       if not seen.add(source) { continue }
-      said = host.lineage().filter_map(above => listing.latest.entries.get(above)).first()
+      said = host.lineage().filter_map(above => @latest(source).entries.get(above)).first()
       if said == severity or said == :suspend { best = max(best, listing.trust) }
       waiting.append(@partners(source))
     }

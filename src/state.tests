@@ -22,6 +22,7 @@ type Edit =
   | unsubscribe(Source)
   | publish(Source, List<(Host, Severity)>, Padding)
   | mirror(Source, original: Source)
+  | mirror_late(Source, original: Source, edition: u8)
   | tie(Source, Source)
   | untie(Source, Source)
 
@@ -137,6 +138,10 @@ fn World.edit_lists(edit self, command: Edit) {
     :publish(source, entries, padding) =>
       @publish(source, Contents { entries: Map.of_pairs(entries), padding })
     :mirror(source, original) => @publish(source, @lists.latest(original))
+    :mirror_late(source, original, choice) => {
+      editions = @lists.editions(original)
+      if not editions.is_empty() { @publish(source, editions[choice % editions.size]) }
+    }
     :tie(a, b) => {
       expect is_accepted(() => real.tie(a.name, b.name)) == @lists.tie(a, b)
     }
@@ -215,6 +220,22 @@ test "an excerpt is tied, and stays so, just when the model says" {
     :publish(:meadow, [(:child, :suspend)], :bare),
   ]
   run_history(edits.map(it => Step.edit_lists(it)))
+}
+
+test "a copy of any edition, however old, is no second opinion" (
+  editions: [(List<(Host, Severity)>, Padding); 5],
+) {
+  texts = editions.map(
+    ((entries, padding)) => Contents { entries: Map.of_pairs(entries), padding }.text()
+  )
+  var state = State {}
+  for list in ["garden", "mirror"] { state.lists.subscribe(list, 60) }
+  for text in texts {
+    _ = state.lists.replace_edition("garden", Edition.parse(text))
+  }
+
+  _ = state.lists.replace_edition("mirror", Edition.parse(texts[each(0..5)]))
+  expect open_proposals(state) == []
 }
 
 test "the store refuses a follow with a suspended domain, however it's added" {
