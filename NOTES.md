@@ -5,7 +5,7 @@ SPEC.md is a short brief. These are the answers that the program assumes.
 
 - **How does the console reach the social server?** It doesn't. It keeps its own record of the follows, which administrators enter, and its own policy, which they can print.
 - **What makes a list a copy?** A large overlap, or an administrator's word. Overlap can't tell copying from honest agreement, so a doubtful pair counts once: too few votes can be mended, and a suspension can't.
-- **Is a copy of an old edition a copy?** Only the latest editions are compared. So a mirror that's already far behind when it's first pasted has to be tied by hand, or it counts as a second opinion. Comparing dropped entries too would catch it, but would also tie lists that have long since parted ways.
+- **What of a copy that can't be recognized?** It counts as a second opinion until it's tied by hand. That's so for a copy of an edition that the console never saw or has forgotten, and for a padded or trimmed copy that shares fewer than ten domains. The alternative is to count a new list only once an administrator has vouched for it.
 - **How long is idle?** Two minutes without a command.
 - **Can many proposals be accepted at once?** No, since the brief has each one presented. That makes the first review of a long list slow.
 - **Does a local decision on a domain outrank a list's entry for one of its subdomains?** Yes, since the brief says "always".
@@ -23,7 +23,7 @@ SPEC.md is a short brief. These are the answers that the program assumes.
 - A domain has at least two labels, so a whole top-level domain can't be blocked. Case and a final dot don't matter, and a non-ASCII name has to be given in its `xn--` form.
 - One bad or contradictory line refuses a whole paste. A masked name, such as `b*d.example`, is counted and left out. `*.bad.example` means `bad.example`, `limit` means `silence`, and `noop` means `allow`.
 - A list's `allow` only withholds its own vote.
-- A tie lasts until `untie`, which is refused while the editions still look alike. Unsubscribing from a list ties its partners to each other, and leaves its accepted blocks in force until they're reviewed.
+- A tie lasts until `untie`, which is refused while the latest editions still look alike. Editions that were replaced before an `untie` never tie that pair again. Unsubscribing from a list ties its partners to each other, and leaves its accepted blocks in force until they're reviewed.
 - Accepting a proposal never takes a subdomain further than the lists ask, or the wrong way. Such a subdomain gets an imported rule that keeps it as it was.
 - `reject` is a local decision that the domain and its subdomains stay as they are. Nothing more is proposed under a local decision.
 - A local decision deletes the imported rules that it outranks. After `forget`, a wider local decision takes over, with a confirmation if that suspends the domain. If there's none, the domain stays as it is, under an imported rule, until a review changes it.
@@ -32,4 +32,5 @@ SPEC.md is a short brief. These are the answers that the program assumes.
 - Lifting a suspension restores no follows.
 - A caller has one try and one minute in all to sign in, and an administrator is hung up on after 30 silent minutes. All administrators have the same powers.
 - There's room for 100,000 follows, 32 lists and 20,000 entries in an edition. Counting dropped entries, which are remembered until `unsubscribe`, there's room for 100,000 in a list and 500,000 in all.
+- An earlier edition is remembered until `unsubscribe`, or until the list's later pastes have added and dropped over 100,000 domains in all.
 - A command over 1,024 bytes, or a paste over 8 MiB or 100,000 lines, ends the connection.

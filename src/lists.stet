@@ -3,6 +3,7 @@ import server/store
 import ./copies { is_copy, look_alike, Ties }
 import ./domain { covering_domains, covers, Domain, tree_key }
 import ./edition { Edition }
+import ./history { History }
 import ./policy { Severity }
 import ./refusal { Refusal }
 import ./tally { Tally, Vote }
@@ -44,6 +45,7 @@ pub type Lists {
   pub readonly subscriptions: store.Table<ListName, Subscription> = store.Table(),
   pub readonly ties: Ties = Ties(),
   entries: store.Table<(Domain, ListName), Entry, store.InMemory, EntryIndexes> = store.Table(),
+  history: History = History(),
 }
 
 pub Lists is store.Tables
@@ -73,6 +75,7 @@ pub fn Lists.unsubscribe(edit self, list: ListName) {
   _ = @subscription(list)
   for key in @entries.all_with_key(it => it.list, list).keys() { @entries.remove(key) }
   @ties.remove_list(list)
+  @history.remove_list(list)
   @subscriptions.remove(list)
 }
 
@@ -99,6 +102,7 @@ pub data Difference {
   changed: Int = 0,
   dropped: Int = 0,
   alike: List<ListName> = [],
+  once_alike: List<ListName> = [],  // It only looks like an earlier edition of these.
 }
 
 pub fn Lists.replace_edition(edit self, list: ListName, edition: Edition) -> Difference {
@@ -106,7 +110,9 @@ pub fn Lists.replace_edition(edit self, list: ListName, edition: Edition) -> Dif
   claim every other: ListName {
     if succeeds and other != list {
       @ties.has(list, other)
-        == ((old @ties).has(list, other) or @resembles(other, edition.entries.keys()))
+        == ((old @ties).has(list, other)
+          or @resembles(other, edition.entries.keys())
+          or @once_resembled(other, list, edition))
     }
   }
 
@@ -128,6 +134,7 @@ pub fn Lists.replace_edition(edit self, list: ListName, edition: Edition) -> Dif
   }
 
   previous = @subscription(list)
+  @history.record(list, previous.edition + 1, @domains_of(list), edition)
   var difference = @replace_entries(list, edition)
   if @entries.size() > max_entries { fail Refusal.full(max_entries, "entries in all the lists") }
   if @entries.count_by(it => it.list, list) > max_entries_per_list {
@@ -137,7 +144,8 @@ pub fn Lists.replace_edition(edit self, list: ListName, edition: Edition) -> Dif
   size = edition.entries.size
   @subscriptions.put(list, Subscription { ..previous, edition: previous.edition + 1, size })
   difference.alike = @lookalikes(list, edition.entries.keys())
-  @ties.add_all(list, difference.alike)
+  difference.once_alike = @past_lookalikes(list, edition).filter(it => not difference.alike.has(it))
+  @ties.add_all(list, difference.alike + difference.once_alike)
   difference
 }
 
@@ -193,6 +201,18 @@ pub spec fn Lists.resembles(self, list: ListName, domains: [Domain]) -> Bool {
     and is_copy(domains.size, subscription.size, @overlap(list, domains))
 }
 
+// Whether History finds an earlier edition of a list that looks like this one, which is `pasted`'s.
+pub spec fn Lists.once_resembled(self, list: ListName, pasted: ListName, edition: Edition) -> Bool {
+  @subscriptions.row(list) is some(latest)
+    and @history.has_lookalike(
+      pasted,
+      edition,
+      list,
+      latest,
+      @overlap(list, edition.entries.keys()),
+    )
+}
+
 spec fn Lists.overlap(self, list: ListName, domains: [Domain]) -> Int {
   domains.count(domain => @entry(list, domain) is not none)
 }
@@ -211,6 +231,33 @@ fn Lists.entries_for(self, domain: Domain) -> List<((Domain, ListName), Entry)> 
 fn Lists.lookalikes(self, list: ListName, domains: [Domain]) -> List<ListName> {
   claim every other: ListName {
     result.has(other) == (other != list and @resembles(other, domains))
+  }
+
+  overlaps = @overlaps(list, domains)
+  @subscriptions.all().keys().filter(other => {
+    @subscriptions.get(other) is some(subscription)
+      and look_alike(domains.size, subscription.size, common: overlaps.get(other) else 0)
+  })
+}
+
+// The other lists that had an edition like this list's new one.
+fn Lists.past_lookalikes(self, list: ListName, edition: Edition) -> List<ListName> {
+  claim every other: ListName {
+    result.has(other) == (other != list and @once_resembled(other, list, edition))
+  }
+
+  overlaps = @overlaps(list, edition.entries.keys())
+  @subscriptions.all().keys().filter(other => {
+    other != list
+      and @subscriptions.get(other) is some(latest)
+      and @history.has_lookalike(list, edition, other, latest, overlaps.get(other) else 0)
+  })
+}
+
+// How many of these domains each other list has.
+fn Lists.overlaps(self, list: ListName, domains: [Domain]) -> Map<ListName, Int> {
+  claim every name: ListName {
+    (result.get(name) else 0) == if name == list { 0 } else { @overlap(name, domains) }
   }
 
   var overlaps = Map<ListName, Int>()
@@ -236,10 +283,7 @@ fn Lists.lookalikes(self, list: ListName, domains: [Domain]) -> List<ListName> {
     }
   }
 
-  @subscriptions.all().keys().filter(other => {
-    @subscriptions.get(other) is some(subscription)
-      and look_alike(domains.size, subscription.size, common: overlaps.get(other) else 0)
-  })
+  overlaps
 }
 
 // **Mirrors.** Two lists that are given the same edition end up tied. Only the prover uses this.
@@ -267,6 +311,8 @@ pub fn Lists.tie(edit self, list: ListName, other: ListName) {
 pub fn Lists.untie(edit self, list: ListName, other: ListName) {
   @check_pair(list, other)
   if @lookalikes(list, @domains_of(list)).has(other) { fail Refusal.still_alike }
+  @history.excuse(list, other, @subscription(other).edition)
+  @history.excuse(other, list, @subscription(list).edition)
   @ties.remove(list, other)
 }
 

@@ -432,8 +432,24 @@ test "a mirror that's already behind when it's first pasted is no second opinion
     last_week = "a.example\nb.example\nc.example"
     _ = paste("garden", last_week)
     _ = paste("garden", "{last_week}\nd.example")
-    _ = paste("mirror", last_week)
+    close("ada")
+    power_loss()
+    start([])
+    sign_in("ada")
+    expect paste("mirror", last_week)
+      .starts_with("  it looks like an earlier edition of garden, so the two are tied\n")
     expect send("ada", "proposals") == "ok 0 proposals"
+  })
+}
+
+test "a paste into the wrong list doesn't tie it again once it's been untied" {
+  with_server(() => {
+    _ = send("ada", "subscribe garden 60\nsubscribe harbor 60")
+    for list in ["garden", "harbor"] { _ = paste(list, "a.example\nb.example") }
+    _ = paste("harbor", "a.example\nc.example")
+    expect send("ada", "untie {each("garden harbor", "harbor garden")}") == "ok untied"
+    _ = paste("garden", "a.example\nb.example")
+    expect send("ada", "proposals") == "  suspend a.example (now allowed)\nok 1 proposal"
   })
 }
 

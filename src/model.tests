@@ -119,11 +119,11 @@ fn Model.is_pair(self, a: Source, b: Source) -> Bool { a != b and @lists.has(a) 
 
 // ## Questions
 
-pub fn Model.latest(self, source: Source) -> Contents {
-  @editions(source).last() else Contents {}
-}
+pub fn Model.latest(self, source: Source) -> Contents { @editions(source).last() else Contents {} }
 
-pub fn Model.editions(self, source: Source) -> List<Contents> { @lists.get(source)?.editions else [] }
+pub fn Model.editions(self, source: Source) -> List<Contents> {
+  @lists.get(source)?.editions else []
+}
 
 pub fn Model.partners(self, source: Source) -> List<Source> {
   Source.all.filter(other => @ties.has((source, other)))
