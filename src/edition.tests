@@ -32,6 +32,10 @@ test "so does a bad row" {
   expect Edition.parse("domain,severity\na.example,suspend\n{row}\n") fails :bad_line(3, _)
 }
 
+test "a bulleted list is refused, and isn't read as an edition of masked names" {
+  expect Edition.parse("* a.example\n* b.example\n") fails :bad_line(1, _)
+}
+
 test "an edition has room for 20,000 entries" {
   text = List.filled_by(20_000, i => "d{i}.example\n").join("")
   expect Edition.parse(text).entries.size == 20_000
