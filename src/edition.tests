@@ -36,6 +36,18 @@ test "a bulleted list is refused, and isn't read as an edition of masked names" 
   expect Edition.parse("* a.example\n* b.example\n") fails :bad_line(1, _)
 }
 
+test "masking a letter never changes whether a line is refused" (characters: [u8; 2]) {
+  (header, separator) = each(("", " "), ("domain,severity\n", ","))
+  ending = each("", characters.utf8_lossy())
+  rest = "{ending}.example{separator}{each("", "silence", "ban", "b.example")}"
+  expect is_read("{header}b*d.a{rest}") == is_read("{header}bad.a{rest}")
+}
+
+fn is_read(text: Str) -> Bool {
+  _ = Edition.parse(text) catch _ { return false }
+  true
+}
+
 test "an edition has room for 20,000 entries" {
   text = List.filled_by(20_000, i => "d{i}.example\n").join("")
   expect Edition.parse(text).entries.size == 20_000
