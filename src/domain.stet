@@ -19,6 +19,12 @@ pub fn parse_domain(word: Str) -> Domain? {
   }
 }
 
+// Whether it's a name with some of its characters, which may be dots, hidden by asterisks.
+pub fn is_masked(word: Str) -> Bool {
+  filled_in = word.trim_suffix(".").lower_ascii().replace("*", "x")
+  word.has('*') and filled_in.split('.').all(label => is_label(label))
+}
+
 fn is_label(label: Str) -> Bool {
   1 <= label.size <= 63 and label.bytes.all(c => c is 'a'..='z' | '0'..='9' | '-' | '_')
 }

@@ -1,7 +1,7 @@
 // Reads an edition of a blocklist, which is either Mastodon's CSV export, or lines of the form
 // DOMAIN [SEVERITY].
 import csv
-import ./domain { Domain, parse_domain }
+import ./domain { Domain, is_masked, parse_domain }
 import ./policy { Severity }
 import ./refusal { Refusal }
 
@@ -46,13 +46,13 @@ fn parse_csv(text: Str) -> Edition {
 
 fn Edition.add(edit self, line: Int, pattern: Str, severity_name: Str) {
   name = pattern.trim_prefix("*.")  // Every entry covers its subdomains anyway.
-  if name.has('*') {
+  severity = parse_severity(severity_name) else fail Refusal.bad_line(line, "has no valid severity")
+  if is_masked(name) {
     @masked += 1
     return
   }
 
   domain = parse_domain(name) else fail Refusal.bad_line(line, "has no valid domain")
-  severity = parse_severity(severity_name) else fail Refusal.bad_line(line, "has no valid severity")
   if @entries.get(domain) is some(earlier) and earlier != severity {
     fail Refusal.bad_line(line, "contradicts an earlier line")
   }

@@ -18,7 +18,7 @@ test "Mastodon's export is read, whatever its comments hold" {
 }
 
 test "a masked name is counted and left out" {
-  edition = Edition.parse("b*d.example\na.example\n")
+  edition = Edition.parse("{each("b*d.example", "B*D.example.", "ba******ple")}\na.example\n")
   expect edition.entries.keys() == ["a.example"] and edition.masked == 1
 }
 
