@@ -227,6 +227,13 @@ test "a suspension cuts the follows that it showed, for good" {
   })
 }
 
+test "suspending the end of an IP address doesn't catch the server at that address" {
+  with_server(() => {
+    expect send("ada", "follow ann bob@192.0.2.1") == "ok recorded"
+    expect send("ada", "suspend 2.1").starts_with("error a domain looks like")
+  })
+}
+
 test "forgetting an exception to a suspension shows its follows, and waits to be confirmed" {
   with_server(() => {
     add_follows()
