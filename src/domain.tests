@@ -23,3 +23,13 @@ test "a domain covers its subdomains, and not its look-alikes" {
 test "the nearest covering domain comes first, and a top-level domain isn't one" {
   expect covering_domains("a.bad.example") == ["a.bad.example", "bad.example"]
 }
+
+test "an IP address is under no other name, and has no subdomains" (bytes: [u8; 4], first: u8) {
+  text = bytes.map(byte => "{byte}").join(".")
+  address = parse_domain(text) else panic("an address can be blocked")
+  longer = "www.{first}.{text}{each("", ".")}"
+  for start in 0..longer.size {
+    other = parse_domain(longer[start..]) else continue
+    if covers(other, address) or covers(address, other) { expect other == address }
+  }
+}
