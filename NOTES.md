@@ -20,7 +20,7 @@ SPEC.md is a short brief. These are the answers that the program assumes.
 7. A change that I was told is done survives a crash, and no change is ever half done.
 
 ## Other rules
-- A domain has at least two labels, so a whole top-level domain can't be blocked. Case and a final dot don't matter, and a non-ASCII name has to be given in its `xn--` form.
+- A domain has at least two labels, so a whole top-level domain can't be blocked. Case and a final dot don't matter, and a non-ASCII name has to be given in its `xn--` form. A name whose last label is a number has to be a whole IPv4 address, which covers only itself.
 - One bad or contradictory line refuses a whole paste. A masked name, such as `b*d.example`, is counted and left out. `*.bad.example` means `bad.example`, `limit` means `silence`, and `noop` means `allow`.
 - A list's `allow` only withholds its own vote.
 - A tie lasts until `untie`, which is refused while the latest editions still look alike. Editions that were replaced before an `untie` never tie that pair again. Unsubscribing from a list ties its partners to each other, and leaves its accepted blocks in force until they're reviewed.

@@ -12,12 +12,21 @@ pub fn parse_domain(word: Str) -> Domain? {
   }
 
   name = word.trim_suffix(".").lower_ascii()
-  if name.size <= 253 and name.split('.').all(label => is_label(label)) {
+  labels = name.split('.').list()
+  if name.size <= 253 and labels.all(label => is_label(label)) and not is_broken_address(labels) {
     Domain.of(name)
   } else {
     none
   }
 }
+
+// Only an IP address ends in a number. If "2.1" were a domain, it would cover 192.0.2.1.
+fn is_broken_address(labels: [Str]) -> Bool {
+  is_whole = labels.size == 4 and labels.all(label => is_number(label))
+  labels.last() is some(last) and is_number(last) and not is_whole
+}
+
+fn is_number(label: Str) -> Bool { label.bytes.all(c => c.is_digit()) }
 
 // Whether it's a name with some of its characters, which may be dots, hidden by asterisks.
 pub fn is_masked(word: Str) -> Bool {

@@ -7,6 +7,11 @@ test "what isn't a domain is refused" {
   expect parse_domain(word) is none
 }
 
+test "a domain can have numbers in it" {
+  word = each("163.com", "1.2.3.example", "192.0.2.1.example", "example.xn--p1ai")
+  expect parse_domain(word) is not none
+}
+
 test "a name and its labels can be as long as DNS allows" {
   label = "a".repeat(63)
   expect parse_domain("{label}.{label}.{label}.{"a".repeat(61)}") is not none
