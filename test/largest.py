@@ -101,9 +101,31 @@ def suspend_everything(console):
     assert done[1].startswith("  == 20001 of 499976: suspend server0.list1.example")
 
 
+def lift_block_over_listed_subdomains(console, lists):
+    """Leaves 20,000 imported rules under bad.example for each list."""
+    console.ask("silence bad.example", "ok")
+    console.ask("forget bad.example", "ok bad.example is silenced")
+    for n in range(lists):
+        console.ask(f"subscribe list{n} 100", "ok")
+        names = map(longest_name, range(n * 20_000, (n + 1) * 20_000))
+        console.paste(f"paste list{n}", (f"{name} silence" for name in names), "ok 20,000 entries")
+    console.ask("review", "ok type accept")
+    console.ask("accept", "ok nothing more to review")
+    for n in range(lists):
+        console.ask(f"unsubscribe list{n}", "ok")
+
+
+def overrule_many_rules(console):
+    lift_block_over_listed_subdomains(console, 14)
+    assert len(console.ask("allow bad.example", "ok bad.example is allowed")) == 280_001
+    console.ask("forget bad.example", "ok bad.example is allowed")
+    console.ask("policy", "ok 0 rules")
+
+
 server = start()
 try:
     console = Console()
+    overrule_many_rules(console)
     fill_and_remove_one_list(console)
     fill(console)
     suspend_everything(console)
