@@ -3,7 +3,7 @@ import server/store
 import ./domain { covers, Domain, parse_domain }
 import ./refusal { Refusal }
 
-// One suspension may remove them all, and that has to fit in one change to the store.
+// One suspension may remove them all, and other changes wait while it does.
 const max_follows = 100_000
 
 pub type Username = Text where is_username(it)

@@ -12,7 +12,7 @@ part proofs/lists
 
 const max_lists = 32
 
-// These count dropped entries too. Removing a list has to fit in one change to the store.
+// These count dropped entries too. Other changes wait while a list's entries are removed.
 const max_entries = 500_000
 const max_entries_per_list = 100_000
 

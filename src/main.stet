@@ -18,6 +18,9 @@ data Options is cli.Cli {
   data: cli.File?,      // the folder for what's saved (data by default)
 }
 
+// A decision is one change, however many rules it replaces.
+const store_options = saved_state.Options { max_change_bytes: system.no_limit }
+
 // **Administrators only.** Nothing saved is read or changed, except on a connection that has given
 // a valid token.
 claim before saved_state.Database.state(_) inside talk.handle_connection { talk.has_signed_in() }
@@ -33,7 +36,7 @@ fn main() {
   Options { listen: address, data } = cli.read<Options>("blocklist")
   admins = config.tokens_from_env("ADMINS")
   folder: Path = data?.path() else "data"
-  with saved_state.Store = database.open_in(folder) {
+  with saved_state.Store = database.open_in(folder, store_options) {
     database.upkeep().run(() => serve(address, admins))
   }
 }
