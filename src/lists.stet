@@ -73,7 +73,7 @@ pub fn Lists.unsubscribe(edit self, list: ListName) {
   claim if succeeds { @ties.outlast(old @ties, list) }
 
   _ = @subscription(list)
-  for key in @entries.all_with_key(it => it.list, list).keys() { @entries.remove(key) }
+  for key in @keys_of(list) { @entries.remove(key) }
   @ties.remove_list(list)
   @history.remove_list(list)
   @subscriptions.remove(list)
@@ -92,8 +92,32 @@ pub spec fn Lists.ever_had(self, list: ListName, domain: Domain) -> Bool {
 
 // The domains in its latest edition.
 fn Lists.domains_of(self, list: ListName) -> List<Domain> {
-  rows = @entries.all_with_key(it => it.list, list).to_list()
-  rows.filter_map((((domain, _), entry)) => if entry is :listed(_) { domain } else { none })
+  claim every domain: Domain { result.has(domain) == (@entry(list, domain) is not none) }
+
+  @keys_of(list).filter(key => @entries.get(key) is some(:listed(_))).map(((domain, _)) => domain)
+}
+
+fn Lists.keys_of(self, list: ListName) -> List<(Domain, ListName)> {
+  claim every key: (Domain, ListName) {
+    result.has(key) == (key.1 == list and @entries.row(key) is not none)
+  }
+
+  keys = @entries.all_with_key(it => it.list, list).keys()
+  prove every key: (Domain, ListName) {
+    keys.has(key) == (@entries.rows_with(it => it.list, list).get(key) is not none)
+  }
+
+  prove every key: (Domain, ListName) {
+    if @entries.rows_with(it => it.list, list).get(key) is not none { key.1 == list }
+  }
+
+  prove every key: (Domain, ListName) {
+    if key.1 == list and @entries.row(key) is not none {
+      @entries.rows_with(it => it.list, list).get(key) is not none
+    }
+  }
+
+  keys
 }
 
 // How many entries an edition added, changed and dropped, and the lists that it looks like.
@@ -125,8 +149,7 @@ pub fn Lists.replace_edition(edit self, list: ListName, edition: Edition) -> Dif
 
   claim if (old @ties).are_mutual() { @ties.are_mutual() }
 
-  // The list now has each entry of the edition, and the others say what they did. That it drops the
-  // rest is only tested, since the prover can't see through the index that finds them.
+  // The list now has just the edition's entries, and the others say what they did.
   claim if succeeds { @subscriptions.row(list)?.size == edition.entries.size }
   claim @subscriptions.differs_only_at(old @subscriptions, list)
   claim if succeeds {
@@ -154,7 +177,12 @@ fn Lists.replace_entries(edit self, list: ListName, edition: Edition) -> Differe
   claim @differs_only_in(old self, list)
 
   var difference = Difference {}
-  for domain in @domains_of(list) {
+  before = @domains_of(list)
+  for at, domain in before {
+    invariant every name: Domain {
+      @entry(list, name) is none or edition.entries.has(name) or before[at..].has(name)
+    }
+
     if edition.entries.has(domain) { continue }
     @entries.put((domain, list), :dropped)
     difference.dropped += 1
@@ -162,9 +190,7 @@ fn Lists.replace_entries(edit self, list: ListName, edition: Edition) -> Differe
 
   for domain, severity in edition.entries {
     invariant every name: Domain {
-      _rest.has(name)
-        or not edition.entries.has(name)
-        or @entry(list, name) == edition.entries.get(name)
+      _rest.has(name) or @entry(list, name) == edition.entries.get(name)
     }
 
     match @entries.get((domain, list)) {
@@ -180,7 +206,7 @@ fn Lists.replace_entries(edit self, list: ListName, edition: Edition) -> Differe
 }
 
 spec fn Lists.has_edition(self, list: ListName, edition: Edition) -> Bool {
-  every domain, severity in edition.entries { @entry(list, domain) == severity }
+  every domain: Domain { @entry(list, domain) == edition.entries.get(domain) }
 }
 
 // Whether the other lists' entries are as they were, and none of this one's has been forgotten.
