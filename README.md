@@ -75,13 +75,14 @@ An edition is Mastodon's CSV export with its header, or lines of `DOMAIN [allow|
 
 These take the libraries for the store, the listener and tokens on trust. They're numbered as the rules in NOTES.md are. Some rest on facts that are proved of a new server and of every change, but aren't checked when saved data is loaded.
 
-1. **Local decisions.** Where a local decision covers a name, the nearest one settles how it stands, and nothing is proposed for it. Accepting a proposal never alters a local decision. Subscribing, pasting an edition, changing a trust, tying, untying and unsubscribing leave the policy and the follows alone.
+1. **Local decisions.** Where a local decision covers a name, the nearest one settles how it stands, and nothing is proposed for it. A decision or a `forget` that's done has set or removed just its own domain's decision, and a rejection has made one. Accepting a proposal never alters a local decision. Subscribing, pasting an edition, changing a trust, tying, untying and unsubscribing leave the policy and the follows alone.
 2. **Copies.**
    - A proposed block has 100 trust behind it, from different lists that each ask for at least that by their nearest entry, and no two of which are tied.
    - Votes that are joined by a chain of ties count once, and one that's tied to no other always counts.
    - A paste leaves its list with just that edition's entries, and the other lists with theirs.
    - A paste ties its list to just those whose latest edition it looks like, and those that are found to have had such an edition. It undoes no tie. Removing a list keeps the others' ties, and ties its partners to each other.
-   - *Only tested:* reading an edition, remembering and searching the earlier ones, what `trust`, `tie` and `untie` do to the lists, that a review leaves out no proposal, and that accepting one spares the subdomains that the lists treat differently.
+   - Accepting a proposal leaves the subdomains that were found to need sparing as they stood.
+   - *Only tested:* reading an edition, remembering and searching the earlier ones, what `trust`, `tie` and `untie` do to the lists, that a review leaves out no proposal, and finding the subdomains to spare.
 3. **Same endings.** Where there's no local decision, the nearest imported rule settles a name, and one that no rule covers is allowed. A change to a domain's policy alters no name, and cuts no follow, outside that domain and its subdomains. Reading a name changes only its case and a final dot. *Only tested:* finding the name in a command, an edition or an account, and which names are refused.
 4. **Exactly those shown.** A request for confirmation begins with a line for each follow that would be cut, and ends with the code. Giving that code removes exactly those follows, or else changes nothing. Once the code is accepted, it does go ahead, unless its preview would now differ or be refused, or the save fails. No other change to the policy removes a follow, and none is ever left with a suspended domain. *Only tested:* the rest of the warning, including its counts, and the follows that a review lists before you accept.
 5. **Confirmation.** No decision, `forget`, `accept` or `reject` suspends a name until it's confirmed. That takes the right code, with no gap of two minutes between commands since it was shown. *Only tested:* that each command is given the clock's time, that blank lines, mistyped commands and pastes aren't commands, and what drops a confirmation.

@@ -31,6 +31,21 @@ fn Change.severity(self) -> Severity? {
   }
 }
 
+// Whether a policy has the local decisions that this change should leave. An acceptance leaves its
+// exemptions as they stood.
+spec fn Change.is_recorded(self, before: State, policy: Policy) -> Bool {
+  keeps_the_rest = policy.local.differs_only_at(before.policy.local, @domain())
+  match @action {
+    :decide(domain, severity, _) =>
+      policy.local.row(domain)?.severity == severity and keeps_the_rest
+    :forget(domain) => policy.local.row(domain) is none and keeps_the_rest
+    :reject(proposal, _) => policy.local.row(proposal.domain) is not none
+    :accept(proposal) => every name in exemptions(before, proposal) {
+      name == proposal.domain or policy.severity(name) == before.policy.severity(name)
+    }
+  }
+}
+
 pub data Preview {
   change: Change,
   before: Ruling?,          // the rule that governs the change's domain now
@@ -91,6 +106,7 @@ pub fn request(edit state: State, change: Change) -> Outcome {
   claim if change.action is :accept(_) { identical(state.policy.local, old state.policy.local) }
   claim state.policy.differs_only_under(old state.policy, change.domain())
 
+  claim if succeeds and result is :done(_) { change.is_recorded(old state, state.policy) }
   claim if preview(old state, change) fails _ { fails }
 
   // It does what its preview says, or else returns that preview and changes nothing.
@@ -140,6 +156,7 @@ pub fn confirm(edit state: State, shown: Preview) -> Outcome {
 
   claim if succeeds and result is :done(_) {
     state.policy.severity(shown.change.domain()) == shown.after
+      and shown.change.is_recorded(old state, state.policy)
   }
 
   claim if shown.change.action is :accept(_) {
@@ -176,6 +193,8 @@ fn policy_after(state: State, change: Change) -> Policy {
 
   // Accepting what the lists propose never touches a local decision.
   claim if succeeds and change.action is :accept(_) { identical(result.local, state.policy.local) }
+
+  claim if succeeds { change.is_recorded(state, result) }
 
   Change { admin, action } = change
   var policy = copy state.policy

@@ -132,6 +132,7 @@ pub spec fn Policy.has_no_hidden_rules(self) -> Bool {
 
 // The imported rules that it outranks are removed, so that every rule on record is in force.
 pub fn Policy.decide(edit self, domain: Domain, rule: Rule) {
+  claim @local.row(domain) == rule and @local.differs_only_at(old @local, domain)
   claim @severity(domain) == rule.severity
   claim if (old self).has_no_hidden_rules() { @has_no_hidden_rules() }
   claim rule.severity is :suspend or @suspends_no_more_than(old self)
@@ -146,6 +147,7 @@ pub fn Policy.decide(edit self, domain: Domain, rule: Rule) {
 
 // Decides that a domain and its subdomains stay just as they are.
 pub fn Policy.keep(edit self, domain: Domain, admin: Str, reason: Reason) {
+  claim @local.row(domain) is not none
   claim @differs_only_under(old self, domain)
   claim every name: Domain { @severity(name) == (old self).severity(name) }
   claim if (old self).has_no_hidden_rules() { @has_no_hidden_rules() }
@@ -168,6 +170,7 @@ pub fn Policy.keep(edit self, domain: Domain, admin: Str, reason: Reason) {
 
 // If no wider decision takes over, the domain stays as it is until a review changes it.
 pub fn Policy.forget(edit self, domain: Domain) {
+  claim @local.row(domain) is none and @local.differs_only_at(old @local, domain)
   claim @differs_only_under(old self, domain)
   claim if (old self).has_no_hidden_rules() { @has_no_hidden_rules() }
 
@@ -194,8 +197,13 @@ pub fn Policy.adopt(edit self, domain: Domain, rule: Rule, exempt: [Domain]) {
     name == domain or exempt.has(name) or @imported.row(name) == (old @imported).row(name)
   }
 
-  for name in exempt {
-    invariant @suspends_no_more_than(old self)
+  claim every name in exempt {
+    name == domain or @severity(name) == (old self).severity(name)
+  }
+
+  for at, name in exempt {
+    invariant every other: Domain { @severity(other) == (old self).severity(other) }
+    invariant every done in exempt[..at] { @imported.row(done) is not none }
 
     @imported.put(name, @ruling(name)?.rule else Rule { ..rule, severity: :allow })
   }
