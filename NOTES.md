@@ -6,7 +6,11 @@ SPEC.md is a short brief. These are the answers that the program assumes.
 - **How does the console reach the social server?** It doesn't. It keeps its own record of the follows, which administrators enter, and its own policy, which they can print.
 - **What makes a list a copy?** A large overlap, or an administrator's word. Overlap can't tell copying from honest agreement, so a doubtful pair counts once: too few votes can be mended, and a suspension can't.
 - **What of a copy that can't be recognized?** It counts as a second opinion until it's tied by hand. That's so for a copy of an edition that the console never saw or has forgotten, and for a padded or trimmed copy that shares fewer than ten domains. The alternative is to count a new list only once an administrator has vouched for it.
-- **How long is idle?** Two minutes without a command.
+- **Should a list that merges two others cancel their agreement?** It does, even at a trust of 0: both are tied to it, so they count once, and lifting their blocks may be proposed. Overlap can't tell that from two excerpts of one original. The alternative is to let an administrator say which list copies which.
+- **Should two copies count once on a name that their original doesn't have?** They count twice, unless they're tied to each other, so paste the original's new edition first. The alternative would discount all that they found themselves.
+- **Is `good.co.uk` unrelated to `co.uk`?** It's treated as a subdomain, so blocking `co.uk` reaches it. Refusing that takes a copy of the Public Suffix List, kept up to date.
+- **Should a mistyped command end the connection?** It doesn't. So if `paste` is mistyped or lacks its list, and the text is sent anyway, its lines are run as commands, though they can't know a suspension's code. Hanging up would stop that, at the cost of signing in after every slip.
+- **How long is idle?** Two minutes without a command. A refused one, such as a wrong code, still shows that the caller is there. The alternative is to count only those that succeed.
 - **Can many proposals be accepted at once?** No, since the brief has each one presented. That makes the first review of a long list slow.
 - **Does a local decision on a domain outrank a list's entry for one of its subdomains?** Yes, since the brief says "always".
 
@@ -22,6 +26,8 @@ SPEC.md is a short brief. These are the answers that the program assumes.
 ## Other rules
 - A domain has at least two labels, so a whole top-level domain can't be blocked. Case and a final dot don't matter, and a non-ASCII name has to be given in its `xn--` form. A name whose last label is a number has to be a whole IPv4 address, which covers only itself.
 - One bad or contradictory line refuses a whole paste. A masked name, such as `b*d.example`, is counted and left out. `*.bad.example` means `bad.example`, `limit` means `silence`, and `noop` means `allow`.
+- A CSV edition with no `severity` column suspends each of its domains.
+- `paste-follows` counts a follow as recorded each time it's given, but keeps it once.
 - A list's `allow` only withholds its own vote.
 - A tie lasts until `untie`, which is refused while the latest editions still look alike. Editions that were replaced before an `untie` never tie that pair again. Unsubscribing from a list ties its partners to each other, and leaves its accepted blocks in force until they're reviewed.
 - Accepting a proposal never takes a subdomain further than the lists ask, or the wrong way. Such a subdomain gets an imported rule that keeps it as it was.

@@ -78,7 +78,7 @@ These take the libraries for the store, the listener and tokens on trust. They'r
 1. **Local decisions.** Where a local decision covers a name, the nearest one settles how it stands, and nothing is proposed for it. A decision or a `forget` that's done has set or removed just its own domain's decision, and a rejection has made one. Accepting a proposal never alters a local decision. Subscribing, pasting an edition, changing a trust, tying, untying and unsubscribing leave the policy and the follows alone.
 2. **Copies.**
    - A proposed block has 100 trust behind it, from different lists that each ask for at least that by their nearest entry, and no two of which are tied.
-   - Votes that are joined by a chain of ties count once, and one that's tied to no other always counts.
+   - Votes on a name count once if they're tied, directly or through other votes on it, and one that's tied to no other always counts.
    - A paste leaves its list with just that edition's entries, and the other lists with theirs.
    - A paste ties its list to just those whose latest edition it looks like, and those that are found to have had such an edition. It undoes no tie. Removing a list keeps the others' ties, and ties its partners to each other.
    - Accepting a proposal leaves the subdomains that were found to need sparing as they stood.
