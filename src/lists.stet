@@ -102,22 +102,7 @@ fn Lists.keys_of(self, list: ListName) -> List<(Domain, ListName)> {
     result.has(key) == (key.1 == list and @entries.row(key) is not none)
   }
 
-  keys = @entries.all_with_key(it => it.list, list).keys()
-  prove every key: (Domain, ListName) {
-    keys.has(key) == (@entries.rows_with(it => it.list, list).get(key) is not none)
-  }
-
-  prove every key: (Domain, ListName) {
-    if @entries.rows_with(it => it.list, list).get(key) is not none { key.1 == list }
-  }
-
-  prove every key: (Domain, ListName) {
-    if key.1 == list and @entries.row(key) is not none {
-      @entries.rows_with(it => it.list, list).get(key) is not none
-    }
-  }
-
-  keys
+  @entries.all_with_key(it => it.list, list).keys()
 }
 
 // How many entries an edition added, changed and dropped, and the lists that it looks like.

@@ -45,7 +45,6 @@ proof fn keeping_changes_nothing(
       prove is_nearest(before.local, found, name)
     }
   } else {
-    prove nearest(before.local, name) is none
     prove nearest(before.imported, name) == nearest(after.imported, name)
   }
 }
