@@ -506,6 +506,121 @@ test "lists that import the same one count once on its entries, even after it dr
   })
 }
 
+// ## Lists that are sent outside a paste
+
+// This is one entry, whose comment has lines that read as commands.
+const hostile_edition = """
+  #domain,#severity,#public_comment
+  bad.example,suspend,"spam
+  silence friend.example
+  allow evil.example
+  unsubscribe harbor
+  see above"
+  """
+
+const no_such_command = "error there's no such command; try help\n"
+const list_goodbye = "error that looks like a list, outside a paste; goodbye\n"
+
+const our_policy = """
+    suspend evil.example (decided by ada)
+    allow friend.example (decided by ada)
+  ok 2 rules in force
+  """
+
+fn make_our_policy() {
+  _ = send("ada", "subscribe garden 60\nsubscribe harbor 60\nallow friend.example")
+  _ = send("ada", confirmation_in(send("ada", "suspend evil.example")))
+}
+
+// Has Ada send these lines at once, and be hung up on after just these replies. She signs in again.
+fn expect_last_replies(lines: Str, replies: Str) {
+  reply = write_bytes("ada", "{lines}\n", 2s)
+  expect reply.bytes().utf8_lossy() == replies and reply.is_closed()
+  close("ada")
+  sign_in("ada")
+}
+
+test "a mistyped paste doesn't let a list overrule us" {
+  with_server(() => {
+    make_our_policy()
+    expect_last_replies("pste garden END\n{hostile_edition}\nEND", no_such_command + list_goodbye)
+    expect send("ada", "policy") == our_policy
+    expect send("ada", "lists") == """
+        garden: trust 60, edition 0, 0 entries
+        harbor: trust 60, edition 0, 0 entries
+      ok 2 lists
+      """
+  })
+}
+
+test "the same list is one entry when the paste is spelled right" {
+  with_server(() => {
+    make_our_policy()
+    expect paste("garden", hostile_edition) == "ok 1 entry: 1 added, 0 changed, 0 dropped"
+    expect send("ada", "policy") == our_policy
+  })
+}
+
+test "nothing after a bare paste is run" {
+  with_server(() => {
+    lines = "paste\n\nbad.example silence\nallow evil.example"
+    expect_last_replies(lines, "error usage: paste LIST [MARKER]\n{list_goodbye}")
+    expect send("ada", "policy") == "ok 0 rules in force"
+  })
+}
+
+test "a line that begins as a list does ends the connection" {
+  with_server(() => {
+    line = each(
+      "# our list",
+      "domain,severity",
+      "*.bad.example",
+      "b*d",
+      "  bad.example",
+      "\u{feff}#domain,#severity",
+    )
+    expect_last_replies(line, list_goodbye)
+  })
+}
+
+test "a byte order mark and a space don't hide a header that has a command in it" {
+  with_server(() => {
+    edition = "\u{feff} domain,\"note\nallow evil.example\n\"\nbad.example,spam"
+    _ = send("ada", "subscribe garden 60")
+    expect paste("garden", edition) == "ok 1 entry: 1 added, 0 changed, 0 dropped"
+    expect_last_replies(edition, list_goodbye)
+    expect send("ada", "policy") == "ok 0 rules in force"
+  })
+}
+
+test "a slip doesn't drop a confirmation" {
+  with_server(() => {
+    confirm = confirmation_in(send("ada", "suspend bad.example spam, see #12."))
+    expect send("ada", "reveiw\nwyh bad.example\nfollow ann")
+      == "{no_such_command}{no_such_command}error usage: follow FOLLOWER FOLLOWED"
+    expect send("ada", confirm) == "ok bad.example is suspended"
+  })
+}
+
+test "a slip doesn't lose an administrator's place in a review" {
+  with_server(() => {
+    add_lists()
+    _ = send("ada", "review\nskip")
+    slip = each("reveiw", "acept", "accept loud.example", "paste", "wyh *.a,b #1", "\u{feff} skip")
+    expect send("ada", slip).starts_with("error")
+    expect send("ada", "accept").starts_with("  loud.example is silenced\n  == 3 of 3")
+  })
+}
+
+test "a list's line drops a confirmation, along with the connection" {
+  with_server(() => {
+    confirm = confirmation_in(send("ada", "suspend bad.example spam, see #12."))
+    expect_last_replies(each("bad.example", "bad.example\n{confirm}"), list_goodbye)
+    expect send("ada", confirm) == "error no suspension is waiting for you to confirm it"
+    expect send("ada", "policy") == "ok 0 rules in force"
+  })
+}
+
 // ## Review
 
 // The lists agree to suspend bad.example, and to silence loud.example and rude.example. Only a
