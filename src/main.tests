@@ -4,6 +4,7 @@ import server/scenarios {
   checkpoint, close, move_clock, power_loss, send_sigterm, set_disk_fault, start, wait, write_bytes,
 }
 import ./console { confirmation_in, paste, send, sign_in }
+import ./edition { Edition }
 
 with scenarios
 
@@ -618,6 +619,54 @@ test "a list's line drops a confirmation, along with the connection" {
     expect_last_replies(each("bad.example", "bad.example\n{confirm}"), list_goodbye)
     expect send("ada", confirm) == "error no suspension is waiting for you to confirm it"
     expect send("ada", "policy") == "ok 0 rules in force"
+  })
+}
+
+// Texts that have a command on a line of its own, in each place where an edition might allow one.
+fn texts_around(command: Str) -> List<Text> {
+  [
+    "{command}\nbad.example",
+    "bad.example\n{command}",
+    "b*d\n{command}",
+    "# our list\n{command}",
+    "domain,\"note\n{command}\n\"",
+    "#domain,\"note\n{command}\n\"",
+    "domain,note\n{command},spam",
+    "domain,note\n\"\n{command}\n\",spam",
+    "domain,note\nbad.example,\"spam\n{command}\n\"",
+    "note,domain\n\"spam\n{command}\n\",bad.example",
+    "\"note\n{command}\n\",domain",
+  ]
+}
+
+fn is_edition(text: Str) -> Bool {
+  _ = Edition.parse(text) catch _ { return false }
+  true
+}
+
+// Every pair of characters that a reader might pass over at the start of a text.
+fn lead_ins() -> List<Text> {
+  blanks: List<Text> = ["", " ", "\t", "\r", "\n", "\u{b}", "\u{c}", "\u{a0}", "\u{feff}"]
+  blanks.flat_map(first => blanks.map(second => first + second))
+}
+
+test "no edition runs a command, whatever became of the paste that was meant to take it" {
+  set_time_limit(120s)
+  slip = each("", "paste\n", "pste garden END\n")
+  texts = texts_around(each("help", "allow evil.example"))
+  editions = lead_ins().flat_map(lead => texts.map(text => lead + text)).filter(is_edition)
+  expect not editions.is_empty()
+  with_server(() => {
+    make_our_policy()
+    saved = all_that_is_saved("ada")
+    for edition in editions {
+      replies = send("ada", "{slip}{edition}\nEND").lines()
+      expect replies.all(reply => reply.starts_with("error"))
+      close("ada")
+      sign_in("ada")
+    }
+
+    expect all_that_is_saved("ada") == saved
   })
 }
 
