@@ -9,7 +9,6 @@ SPEC.md is a short brief. These are the answers that the program assumes.
 - **Should a list that merges two others cancel their agreement?** It does, even at a trust of 0: both are tied to it, so they count once, and lifting their blocks may be proposed. Overlap can't tell that from two excerpts of one original. The alternative is to let an administrator say which list copies which.
 - **Should two copies count once on a name that their original doesn't have?** They count twice, unless they're tied to each other, so paste the original's new edition first. The alternative would discount all that they found themselves.
 - **Is `good.co.uk` unrelated to `co.uk`?** It's treated as a subdomain, so blocking `co.uk` reaches it. Refusing that takes a copy of the Public Suffix List, kept up to date.
-- **Should a mistyped command end the connection?** It doesn't. So if `paste` is mistyped or lacks its list, and the text is sent anyway, its lines are run as commands, though they can't know a suspension's code. Hanging up would stop that, at the cost of signing in after every slip.
 - **How long is idle?** Two minutes without a command. A refused one, such as a wrong code, still shows that the caller is there. The alternative is to count only those that succeed.
 - **Can many proposals be accepted at once?** No, since the brief has each one presented. That makes the first review of a long list slow.
 - **Does a local decision on a domain outrank a list's entry for one of its subdomains?** Yes, since the brief says "always".
@@ -22,6 +21,8 @@ SPEC.md is a short brief. These are the answers that the program assumes.
 5. Nothing is suspended without a separate confirmation, and I can't give that once I've gone idle.
 6. Only an administrator can see or change anything.
 7. A change that I was told is done survives a crash, and no change is ever half done.
+8. No text that `paste` would take as an edition ever runs a command, even if the command before it was mistyped, incomplete or left out.
+9. A slip such as `reveiw` doesn't cost me my connection, my place in a review or a waiting confirmation.
 
 ## Other rules
 - A domain has at least two labels, so a whole top-level domain can't be blocked. Case and a final dot don't matter, and a non-ASCII name has to be given in its `xn--` form. A name whose last label is a number has to be a whole IPv4 address, which covers only itself.
@@ -40,3 +41,4 @@ SPEC.md is a short brief. These are the answers that the program assumes.
 - There's room for 100,000 follows, 32 lists and 20,000 entries in an edition. Counting dropped entries, which are remembered until `unsubscribe`, there's room for 100,000 in a list and 500,000 in all.
 - An earlier edition is remembered until `unsubscribe`, or until the list's later pastes have added and dropped over 100,000 domains in all.
 - A command over 1,024 bytes, or a paste over 8 MiB or 100,000 lines, ends the connection.
+- In telling a list from a command, a byte order mark or other blank that stands alone isn't the first word. A line that's too long, or comes before signing in, gets the goodbye for that, even if it looks like a list.

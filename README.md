@@ -64,6 +64,10 @@ A reply is any number of indented lines, and then one that begins with `ok` or `
 
 An edition is Mastodon's CSV export with its header, or lines of `DOMAIN [allow|silence|suspend]`, where the default is `suspend` and `#` begins a comment. A script may choose the marker that ends its paste. Make it one that the list's author can't guess, since the lines after it are run as commands.
 
+Outside a paste, a line whose first word holds a `.`, `,`, `#` or `*` gets `error that looks like a list, outside a paste; goodbye`, and the connection ends. Nothing sent after it is run, even if it has already arrived. Every edition begins with such a line, so none is run as commands if its `paste` is mistyped or left out. Those characters are fine in a command's later words, and any other mistyped command just gets an error.
+
+That rule has a limit: text that begins with a command is no valid edition, and can't be told from typing, so it's run. So is a list's first line, if you send it on the same line as a command that you haven't ended with Enter.
+
 ## How lists are combined
 
 - **Trust and agreement.** Each list has a trust from 0 to 100. A block is proposed when the trust of the lists that ask for it adds up to 100, and lifting it is proposed when it no longer does. A vote to suspend also backs silencing. Nothing that a list says takes effect until it's accepted in a review.
@@ -88,7 +92,8 @@ These take the libraries for the store, the listener and tokens on trust. They'r
 5. **Confirmation.** No decision, `forget`, `accept` or `reject` suspends a name until it's confirmed. That takes the right code, with no gap of two minutes between commands since it was shown. *Only tested:* that each command is given the clock's time, that blank lines, mistyped commands and pastes aren't commands, and what drops a confirmation.
 6. **Administrators only.** Saved data is read or changed only for a connection that has given a valid token, and it gets one try. *Only tested:* the limits on a connection's time and on the size of its lines.
 7. **Crashes.** A command that changes something succeeds only after the store has said that it's saved. *Only tested:* that a change survives a crash whole or not at all.
+8. **Stray lists.** Once a line has been found to look like a list, its connection runs no further command or paste. *Only tested:* which lines look like one, that every edition begins with such a line, and that the connection ends.
 
 That no follow is added with a suspended domain is also checked at every save.
 
-The rest is only tested, including the quotas and administrators who act at the same time. Random histories of changes are compared with a plain model, and test/largest.py runs the built server at its limits.
+The rest is only tested, including what a slip leaves in place, the quotas and administrators who act at the same time. Random histories of changes are compared with a plain model, and test/largest.py runs the built server at its limits.

@@ -5,8 +5,9 @@ import ./lists { ListName, Trust }
 import ./policy { Reason, Severity }
 import ./refusal { Refusal }
 
-// A paste goes on until a line that holds just its marker.
-pub type Request = command(Command) | paste(Paste, marker: Text?)
+// A paste goes on until a line that holds just its marker. A stray list is one that was sent
+// outside a paste, so the lines that follow it may be someone else's.
+pub type Request = command(Command) | paste(Paste, marker: Text?) | stray_list
 
 // A list's name is checked only after its paste has been read. If it were refused any sooner, the
 // pasted lines would be taken for commands.
@@ -79,8 +80,17 @@ pub fn parse(line: Str) -> Request {
   match words {
     ["paste", list, ..] => :paste(:edition(list), read_marker(words[2..]))
     ["paste-follows", ..] => :paste(:follows, read_marker(words[1..]))
-    else => :command(parse_command(words))
+    else => if looks_like_list(words) { :stray_list } else { :command(parse_command(words)) }
   }
+}
+
+// No command's name has one of these, and every edition's first word does.
+const list_characters = ascii_set(".,#*")
+
+fn looks_like_list(words: [Str]) -> Bool {
+  // An edition may begin with a byte order mark and then a space.
+  first = words.first_where(word => not word.is_blank()) else return false
+  first.bytes.any(c => list_characters.has(c))
 }
 
 fn parse_command(words: [Str]) -> Command {

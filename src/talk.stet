@@ -35,6 +35,10 @@ pub fn handle_connection(edit connection: listener.Connection, admins: config.To
   // Each command's reply is sent just as it was made.
   claim after Session.run(_, _, _) returned reply { listener.Connection.send(bytes: reply) called }
 
+  // **Stray lists.** Once a line has looked like a list, nothing more is run.
+  claim before Session.run(_, _, _) { protocol.parse never returned :stray_list }
+  claim before take_paste(_, _) { protocol.parse never returned :stray_list }
+
   admin = sign_in(edit connection, admins) else return
   connection.idle_timeout = signed_in_idle_timeout
   var session = Session(admin)
@@ -52,6 +56,10 @@ pub fn handle_connection(edit connection: listener.Connection, admins: config.To
         :paste(paste, marker) => {
           text = read_paste(edit connection, marker else new_marker())
           connection.send(take_paste(paste, text))
+        }
+        :stray_list => {
+          connection.send(screens.error("that looks like a list, outside a paste; goodbye"))
+          return
         }
       }
     } catch e {

@@ -122,6 +122,14 @@ def overrule_many_rules(console):
     console.ask("policy", "ok 0 rules")
 
 
+def send_list_without_paste():
+    """The goodbye has to arrive, though the server leaves nearly all of the list unread."""
+    console = Console()
+    lines = ["#" * 1024, *["unsubscribe list0".ljust(82)] * 99_999]
+    console.ask("\n".join(lines), "error that looks like a list")
+    assert console.lines.read() == ""
+
+
 server = start()
 try:
     console = Console()
@@ -133,6 +141,7 @@ try:
     console.paste("paste list31", [""] * 100_000, "ok 0 entries")
     Console().paste("paste list0", ["#" * 1023] * 8193, "error that's too long")
     Console().paste("paste list0", [""] * 100_001, "error that's too long")
+    send_list_without_paste()
 
     server.kill()
     server.wait()
