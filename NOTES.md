@@ -15,7 +15,7 @@ SPEC.md is a short brief. These are the answers that the program assumes.
 
 ## Rules that must always hold
 1. What we decided here is never overridden by somebody else's list.
-2. A list that copies another never counts as a second opinion.
+2. A list that copies another never counts as a second opinion, whatever was untied under an earlier subscription.
 3. Blocking a domain reaches it and its subdomains, and never another name with the same ending.
 4. The follows that are removed are exactly those that I was shown when I confirmed.
 5. Nothing is suspended without a separate confirmation, and I can't give that once I've gone idle.
@@ -30,7 +30,7 @@ SPEC.md is a short brief. These are the answers that the program assumes.
 - A CSV edition with no `severity` column suspends each of its domains.
 - `paste-follows` counts a follow as recorded each time it's given, but keeps it once.
 - A list's `allow` only withholds its own vote.
-- A tie lasts until `untie`, which is refused while the latest editions still look alike. Editions that were replaced before an `untie` never tie that pair again. Unsubscribing from a list ties its partners to each other, and leaves its accepted blocks in force until they're reviewed.
+- A tie lasts until `untie`, which is refused while the latest editions still look alike. Editions that were replaced before an `untie` don't tie that pair again, until either list is unsubscribed from. Unsubscribing from a list ties its partners to each other, and leaves its accepted blocks in force until they're reviewed.
 - Accepting a proposal never takes a subdomain further than the lists ask, or the wrong way. Such a subdomain gets an imported rule that keeps it as it was.
 - `reject` is a local decision that the domain and its subdomains stay as they are. Nothing more is proposed under a local decision.
 - A local decision deletes the imported rules that it outranks. After `forget`, a wider local decision takes over, with a confirmation if that suspends the domain. If there's none, the domain stays as it is, under an imported rule, until a review changes it.

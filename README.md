@@ -85,6 +85,7 @@ These take the libraries for the store, the listener and tokens on trust. They'r
    - Votes on a name count once if they're tied, directly or through other votes on it, and one that's tied to no other always counts.
    - A paste leaves its list with just that edition's entries, and the other lists with theirs.
    - A paste ties its list to just those whose latest edition it looks like, and those that are found to have had such an edition. It undoes no tie. Removing a list keeps the others' ties, and ties its partners to each other.
+   - Removing a list forgets its earlier editions and every `untie` that it was in, and no others.
    - Accepting a proposal leaves the subdomains that were found to need sparing as they stood.
    - *Only tested:* reading an edition, remembering and searching the earlier ones, what `trust`, `tie` and `untie` do to the lists, that a review leaves out no proposal, and finding the subdomains to spare.
 3. **Same endings.** Where there's no local decision, the nearest imported rule settles a name, and one that no rule covers is allowed. A change to a domain's policy alters no name, and cuts no follow, outside that domain and its subdomains. Reading a name changes only its case and a final dot. *Only tested:* finding the name in a command, an edition or an account, and which names are refused.

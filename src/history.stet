@@ -44,10 +44,34 @@ pub fn History.excuse(edit self, list: ListName, other: ListName, number: Size) 
 }
 
 pub fn History.remove_list(edit self, list: ListName) {
-  for key in @revisions.all().under(list).keys() { @revisions.remove(key) }
+  claim @has_forgotten(old self, list)
+
+  keys = @revisions.all().under(list).keys()
+  for done, key in keys {
+    invariant every it: (ListName, Size) {
+      @revisions.row(it) == if keys[..done].has(it) { none } else { (old @revisions).row(it) }
+    }
+
+    @revisions.remove(key)
+  }
+
   for pair in @untied_at.all().keys() {
     if pair.0 == list or pair.1 == list { @untied_at.remove(pair) }
   }
+}
+
+// Whether it's the history from `before`, without a list's editions or any untie that it was in.
+pub spec fn History.has_forgotten(self, before: History, list: ListName) -> Bool {
+  lost_editions = every key: (ListName, Size) {
+    @revisions.row(key) == if key.0 == list { none } else { before.revisions.row(key) }
+  }
+
+  lost_unties = every pair: (ListName, ListName) {
+    is_in_it = pair.0 == list or pair.1 == list
+    @untied_at.row(pair) == if is_in_it { none } else { before.untied_at.row(pair) }
+  }
+
+  lost_editions and lost_unties
 }
 
 // Whether a list's new edition looks like one of another's earlier ones. This works back from the

@@ -72,6 +72,9 @@ pub fn Lists.unsubscribe(edit self, list: ListName) {
   // Removing an original doesn't turn its copies into separate opinions.
   claim if succeeds { @ties.outlast(old @ties, list) }
 
+  // No untie outlives its list, to excuse the editions of another that's given the same name.
+  claim if succeeds { @history.has_forgotten(old @history, list) }
+
   _ = @subscription(list)
   for key in @keys_of(list) { @entries.remove(key) }
   @ties.remove_list(list)

@@ -461,6 +461,21 @@ test "a paste into the wrong list doesn't tie it again once it's been untied" {
   })
 }
 
+test "an untie doesn't excuse the editions of a new subscription with the same name" {
+  with_server(() => {
+    _ = send("ada", "subscribe garden 60\nsubscribe mirror 60")
+    for edition in ["x.example", "y.example"] { _ = paste("garden", edition) }
+    expect send("ada", "tie garden mirror\nuntie garden mirror") == "ok tied\nok untied"
+    _ = send("ada", "unsubscribe garden\nsubscribe garden 60")
+    last_week = "a.example\nb.example\nc.example"
+    _ = paste("garden", last_week)
+    _ = paste("garden", "{last_week}\nd.example")
+    expect paste("mirror", last_week)
+      .starts_with("  it looks like an earlier edition of garden, so the two are tied\n")
+    expect send("ada", "proposals") == "ok 0 proposals"
+  })
+}
+
 test "two copies stay tied when their original is removed" {
   with_server(() => {
     for list in ["garden", "east", "west"] { _ = send("ada", "subscribe {list} 60") }

@@ -238,6 +238,22 @@ test "a copy of any edition, however old, is no second opinion" (
   expect open_proposals(state) == []
 }
 
+test "nor is it one after an untie, if either list has since been subscribed to anew" (
+  editions: [(List<(Host, Severity)>, Padding); 5],
+) {
+  pastes = editions.map(((entries, padding)) => Edit.publish(:harbor, entries, padding))
+  renewed = each(Source.harbor, Source.orchard)
+  var edits: List<Edit> =
+    pastes + [:untie(:harbor, :orchard), :unsubscribe(renewed), :subscribe(renewed, :major)]
+  if renewed is :harbor { edits += pastes }
+  edits.push(:mirror_late(:orchard, :harbor, u8(each(0..5))))
+
+  var world = World()
+  for command in edits { world.edit_lists(command) }
+  expect open_proposals(world.state) == []
+  world.expect_agreement()
+}
+
 test "the store refuses a follow with a suspended domain, however it's added" {
   var before = State {}
   before.policy.decide("bad.example", Rule { severity: :suspend, admin: "ada" })
