@@ -66,7 +66,7 @@ An edition is Mastodon's CSV export with its header, or lines of `DOMAIN [allow|
 
 Outside a paste, a line whose first word holds a `.`, `,`, `#` or `*` gets `error that looks like a list, outside a paste; goodbye`, and the connection ends. Nothing sent after it is run, even if it has already arrived. Every edition begins with such a line, so none is run as commands if its `paste` is mistyped or left out. Those characters are fine in a command's later words, and any other mistyped command just gets an error.
 
-That rule has a limit: text that begins with a command is no valid edition, and can't be told from typing, so it's run. So is a list's first line, if you send it on the same line as a command that you haven't ended with Enter.
+That rule has a limit: text that begins with a command is no valid edition, and can't be told from typing, so it's run. So is a list's first line, if you send it on the same line as a command that you haven't ended with Enter. A list of follows is no edition either, and is only stopped at a line whose first word has one of those characters.
 
 ## How lists are combined
 
@@ -74,6 +74,13 @@ That rule has a limit: text that begins with a command is no valid edition, and 
 - **Subdomains.** An entry covers its subdomains, unless the list has a nearer one.
 - **Copies.** Two lists are *tied* once a new edition of one and any remembered edition of the other share 80% of the longer one's domains, or 80% of the shorter one's and at least ten. You can tie others by hand. Among the lists that cover a name, or once did, those that are tied directly or through each other count once, at their highest trust. So if two lists both import a third, subscribe to that too, with a trust of 0.
 - **Local decisions** outrank every list, on the domain and all its subdomains. Among them, the nearest wins.
+
+## Limits
+
+- **A copy that can't be recognized counts until it's tied by hand.** That's so for a copy of an edition that the console never saw or has forgotten, and for a padded or trimmed one that shares fewer than ten domains. If you know that one list copies another, `tie` them.
+- **A list that merges two others cancels their agreement,** even at a trust of 0. Both are tied to it, so they count once, and lifting their blocks may be proposed. The way out is to `unsubscribe` from it, and then `untie` the two.
+- **Two copies that aren't tied to each other count twice on a name that their original lacks.** So paste the original's new edition first.
+- **The console doesn't know public suffixes,** so blocking `co.uk` reaches all that's under it. Block the servers' own names instead, or first `allow` those that you want to spare. If the lists propose such a block, `skip` it, since `reject` would overrule them on every name under it.
 
 ## What's proved
 

@@ -1,7 +1,8 @@
 // These tests run the real main on a simulated network, disk and clock.
 import tasks
 import server/scenarios {
-  checkpoint, close, move_clock, power_loss, send_sigterm, set_disk_fault, start, wait, write_bytes,
+  checkpoint, close, move_clock, power_loss, send_sigterm, server_log, set_disk_fault, start, wait,
+  write_bytes,
 }
 import ./console { confirmation_in, paste, send, sign_in }
 import ./edition { Edition }
@@ -38,6 +39,13 @@ test "a token that's nearly right shows nothing that's saved, and gets no second
       each("ada", "ada:{token}", "{token}0", token.trim_suffix("9"), token.upper_ascii())
     reply = write_bytes("stranger", "login {guess}\nlogin {token}\nfollows\n", 1s)
     expect reply.bytes().cut('\n').1 == "error that token is wrong\n".bytes and reply.is_closed()
+  })
+}
+
+test "a short token gets a warning, and still works" {
+  scenarios.run(main, settings: ["--listen", "127.0.0.1:8090", "ADMINS=ada:x"], () => {
+    expect server_log(0).any(line => line.contains("ADMINS has a token under 16 bytes"))
+    expect send("ada", "login x").ends_with("ok hello, ada; help lists the commands")
   })
 }
 
@@ -504,21 +512,55 @@ test "a list votes once on a name, by its nearest entry" {
   })
 }
 
+// Ten lines of an edition.
+fn numbered(prefix: Str) -> Text { List.filled_by(10, i => "{prefix}{i}.example\n").join("") }
+
+// East and west each import core, and aren't tied to each other.
+fn add_importers() {
+  _ = send("ada", "subscribe core 0")
+  _ = paste("core", numbered("core"))
+  for list in ["east", "west"] {
+    _ = send("ada", "subscribe {list} 60")
+    _ = paste(list, "{numbered("core")}{numbered(list)}both.example")
+  }
+}
+
 test "lists that import the same one count once on its entries, even after it drops them" {
   with_server(() => {
-    core = List.filled_by(10, i => "core{i}.example\n").join("")
-    _ = send("ada", "subscribe core 0")
-    _ = paste("core", core)
-    for list in ["east", "west"] {
-      own = List.filled_by(10, i => "{list}{i}.example\n").join("")
-      _ = send("ada", "subscribe {list} 60")
-      _ = paste(list, "{core}{own}both.example")
-    }
-
+    add_importers()
     expect send("ada", "why both.example").contains("support: 120 to suspend")
     expect send("ada", "why core0.example").contains("support: 60 to suspend")
-    _ = paste("core", core.replace("core0.example", ""))
+    _ = paste("core", numbered("core").replace("core0.example", ""))
     expect send("ada", "why core0.example").contains("support: 60 to suspend")
+  })
+}
+
+test "a copy's new entry counts once if its original's new edition is pasted first" {
+  with_server(() => {
+    add_importers()
+    _ = paste("core", "{numbered("core")}new.example")
+    for list in ["east", "west"] {
+      _ = paste(list, "{numbered("core")}{numbered(list)}new.example")
+    }
+
+    expect send("ada", "why new.example").contains("support: 60 to suspend")
+  })
+}
+
+test "a list that merges two others cancels their agreement, until it's gone and they're untied" {
+  with_server(() => {
+    for list in ["east", "west"] {
+      _ = send("ada", "subscribe {list} 60")
+      _ = paste(list, "{numbered(list)}both.example")
+    }
+
+    agreed = "  suspend both.example (now allowed)\nok 1 proposal"
+    expect send("ada", "proposals") == agreed
+    _ = send("ada", "subscribe merged 0")
+    _ = paste("merged", "{numbered("east")}{numbered("west")}both.example")
+    expect send("ada", "proposals") == "ok 0 proposals"
+    expect send("ada", "unsubscribe merged\nproposals") == "ok unsubscribed\nok 0 proposals"
+    expect send("ada", "untie east west\nproposals") == "ok untied\n{agreed}"
   })
 }
 
