@@ -13,6 +13,9 @@ None.
 7. A change that I was told is done survives a crash, and no change is ever half done.
 8. No text that `paste` would take as an edition ever runs a command, even if the command before it was mistyped, incomplete or left out.
 9. A slip such as `reveiw` doesn't cost me my connection, my place in a review or a waiting confirmation.
+10. A batch goes ahead only once I've confirmed it in time, and then whole or not at all, even in a crash. The follows removed are exactly those that I was shown.
+11. `accept-harmless` never cuts a follow. A domain that I held, and its subdomains, stand as they did and lose no follow.
+12. A batch never alters or overrides a local decision, and never does what a review couldn't have done.
 
 ## Other rules
 - A domain has at least two labels, so a whole top-level domain can't be blocked. Case and a final dot don't matter, and a non-ASCII name has to be given in its `xn--` form. A name whose last label is a number has to be a whole IPv4 address, which covers only itself.
@@ -21,12 +24,14 @@ None.
 - `paste-follows` counts a follow as recorded each time it's given, but keeps it once.
 - A list's `allow` only withholds its own vote.
 - A tie lasts until `untie`, which is refused while the latest editions still look alike. Editions that were replaced before an `untie` don't tie that pair again, until either list is unsubscribed from. Unsubscribing from a list ties its partners to each other, and leaves its accepted blocks in force until they're reviewed.
-- Proposals are accepted one at a time.
+- A batch is cut to its first 20,000 proposals before its holds apply, so a `hold` makes no room for others.
+- `hold` is judged by the batch as it was last shown, and never adds a proposal to it. It shows those of the rest that still qualify, with the follows that they would cut by then. One that has come to qualify meanwhile is reported as a change at `confirm`.
+- A batch's counts include the proposals that an earlier one in it settles.
 - Accepting a proposal never takes a subdomain further than the lists ask, or the wrong way. Such a subdomain gets an imported rule that keeps it as it was.
 - `reject` is a local decision that the domain and its subdomains stay as they are. Nothing more is proposed under a local decision.
 - A local decision deletes the imported rules that it outranks. After `forget`, a wider local decision takes over, with a confirmation if that suspends the domain. If there's none, the domain stays as it is, under an imported rule, until a review changes it.
 - A suspension is confirmed even if it cuts nothing. If its follows, or the rule that it replaces, have changed by then, it's shown again with a new code.
-- A confirmation belongs to one connection, and is dropped by that caller's next change to the policy or move in a review. It expires after two minutes without a command. A refused one counts, as a wrong code does, but blank lines, mistyped commands and pastes don't.
+- A confirmation belongs to one connection, and is dropped by that caller's next change to the policy, move in a review or request for a batch. It expires after two minutes without a command. A refused one counts, as a wrong code does, but blank lines, mistyped commands and pastes don't.
 - Lifting a suspension restores no follows.
 - A token under 16 bytes gets a warning in the log when the server starts, and still works.
 - A caller has one try and one minute in all to sign in, and an administrator is hung up on after 30 silent minutes. All administrators have the same powers.
