@@ -10,7 +10,7 @@ limits src/main.stet
   only src/changes may use src/follows.Follows.cut
   only src/changes may use src/policy.Policy.decide, src/policy.Policy.keep
   only src/changes may use src/policy.Policy.forget, src/policy.Policy.adopt
-  only src/session may use src/changes.confirm
+  only src/session may use src/changes.confirm, src/changes.confirm_batch
 
   // The rules in src/state.stet are proved of every change.
   nobody may use saved_state.Tx.skip_proof

@@ -1,9 +1,10 @@
 // The one path by which the policy changes. A change is previewed first, and one that suspends
-// anything goes ahead only if it would still do just what its preview showed.
+// anything goes ahead only if it would still do just what its preview showed. So does any batch.
+import ./batch { Batch, Selection }
 import ./domain { covers, Domain }
 import ./follows { Follow }
 import ./policy { Policy, Reason, Rule, Ruling, Severity }
-import ./proposals { exemptions, Proposal, proposal_for }
+import ./proposals { exemptions, open_proposals, Proposal, proposal_for }
 import ./refusal { Refusal }
 import ./state { State }
 
@@ -54,7 +55,7 @@ pub data Preview {
   cut: List<Follow>,
 }
 
-pub type Outcome = done(Preview) | unconfirmed(Preview)
+pub type Outcome<T> = done(T) | unconfirmed(T)
 
 pub fn preview(state: State, change: Change) -> Preview {
   // A change is refused only if there's nothing to forget, or its proposal no longer stands.
@@ -94,7 +95,7 @@ fn compare(state: State, change: Change, policy: Policy) -> Preview {
 }
 
 // Makes a change, unless it needs to be confirmed.
-pub fn request(edit state: State, change: Change) -> Outcome {
+pub fn request(edit state: State, change: Change) -> Outcome<Preview> {
   // No follow is cut without a confirmation.
   claim identical(state.follows, old state.follows)
 
@@ -127,7 +128,7 @@ pub fn request(edit state: State, change: Change) -> Outcome {
 
 // Makes a change that has been confirmed. If it would now do something else, it has to be
 // confirmed again.
-pub fn confirm(edit state: State, shown: Preview) -> Outcome {
+pub fn confirm(edit state: State, shown: Preview) -> Outcome<Preview> {
   // **Exactly those shown.** The follows that were shown are removed, and no others.
   claim if succeeds and result is :done(_) {
     every follow: Follow {
@@ -217,4 +218,49 @@ fn policy_after(state: State, change: Change) -> Policy {
 
 fn check_still_proposed(state: State, proposal: Proposal) {
   if proposal_for(state, proposal.domain) != proposal { fail Refusal.outdated_proposal }
+}
+
+// ## Batches
+
+pub fn preview_batch(state: State, selection: Selection) -> Batch { plan_batch(state, selection).0 }
+
+// Accepts a batch that has been confirmed. If it would now have other proposals or cut other
+// follows, it has to be confirmed again.
+pub fn confirm_batch(edit state: State, shown: Batch) -> Outcome<Batch> {
+  (current, policy) = plan_batch(state, shown.selection)
+  if current.proposals != shown.proposals or current.cut != shown.cut {
+    return :unconfirmed(current)
+  }
+
+  state.policy = policy
+  state.follows.cut(shown.cut)
+  :done(current)
+}
+
+// Returns a batch, and the policy that it would leave.
+fn plan_batch(state: State, selection: Selection) -> (Batch, Policy) {
+  open = open_proposals(state)
+  proposals = selection.choose(open)
+  policy = policy_after_all(state, selection.admin, proposals)
+  batch = Batch {
+    selection,
+    proposals,
+    cut: state.follows.all().filter(follow => policy.suspends(follow.host)),
+    left_out: open.size - proposals.size,
+    has_follows_on_record: not state.follows.is_empty(),
+  }
+
+  (batch, policy)
+}
+
+// Accepts each proposal as it stands by then, as a review would, unless an earlier one settled it.
+fn policy_after_all(state: State, admin: Str, proposals: [Proposal]) -> Policy {
+  var draft = copy state
+  for listed in proposals {
+    proposal = proposal_for(draft, listed.domain) else continue
+    exempt = exemptions(draft, proposal)
+    draft.policy.adopt(proposal.domain, Rule { severity: proposal.to, admin }, exempt)
+  }
+
+  draft.policy
 }

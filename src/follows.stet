@@ -51,6 +51,8 @@ pub fn Follows.new() -> Follows { Follows {} }
 
 pub spec fn Follows.has(self, follow: Follow) -> Bool { @rows.row(follow) is not none }
 
+pub fn Follows.is_empty(self) -> Bool { @rows.size() == 0 }
+
 // In order of member.
 pub fn Follows.all(self) -> List<Follow> { @rows.all().keys() }
 

@@ -817,6 +817,249 @@ test "when two reviewers answer at once, the slower one is told" {
   })
 }
 
+// ## Batches
+
+const batch_edition = """
+  bad.example
+  chat.bad.example
+  ok.bad.example allow
+  loud.example silence
+  worse.loud.example
+  spam.example
+  """
+
+// Runs a scene that begins with two rules, six proposals and six follows.
+fn with_proposals(scene: fn()) {
+  with_server(() => {
+    _ = send("ada", "subscribe garden 100")
+    _ = paste("garden", "old.example")
+    _ = send("ada", confirmation_in(send("ada", "review\naccept")))
+    _ = send("ada", "allow friend.bad.example")
+    _ = paste("garden", batch_edition)
+    _ = send(
+      "ada",
+      """
+        follow ann bob@chat.bad.example
+        follow ann dee@friend.bad.example
+        follow ann eve@ok.bad.example
+        follow bea gus@loud.example
+        follow bea fay@notbad.example
+        follow cy@worse.loud.example bea
+        """,
+    )
+    scene()
+  })
+}
+
+fn totals(admin: Str) -> Text {
+  send(admin, "policy\nproposals\nfollows")
+    .lines()
+    .filter(line => line.starts_with("ok"))
+    .join(", ")
+}
+
+const totals_at_first = "ok 2 rules in force, ok 6 proposals, ok 6 follows"
+const totals_after_all = "ok 6 rules in force, ok 0 proposals, ok 4 follows"
+
+const batch_prompt = "nothing is accepted yet; type cancel, hold DOMAIN, or"
+const has_changed = "error this has changed since you saw it;"
+const nothing_waits = "error no suspension is waiting for you to confirm it"
+const wrong_code = "error that isn't the code that was shown"
+const has_expired = "error the confirmation expired while you were idle, so nothing was suspended"
+
+test "a batch shows its proposals and follows, and accepts them all with one confirmation" {
+  with_proposals(() => {
+    reply = send("ada", "accept-all")
+    expect reply == """
+        suspend bad.example (now allowed)
+        suspend chat.bad.example (now allowed)
+        silence loud.example (now allowed)
+        suspend worse.loud.example (now allowed)
+        allow old.example (now suspended)
+        suspend spam.example (now allowed)
+        ann follows bob@chat.bad.example
+        bea is followed by cy@worse.loud.example
+        Accepting 6 proposals: 4 to suspend, 1 to silence, 1 to allow; 0 left out.
+        This cuts 2 follows of 2 members. No cut can be undone.
+        This expires if you're idle for 2 minutes.
+      ok nothing is accepted yet; type cancel, hold DOMAIN, or {confirmation_in(reply)}
+      """
+    expect totals("ada") == totals_at_first
+
+    summary = "accepted 6 proposals; cut 2 follows of 2 members"
+    expect send("ada", confirmation_in(reply)) == "ok {summary}"
+    expect server_log(0).any(line => line.contains("ada") and line.contains(summary))
+    expect send("ada", confirmation_in(reply)) == nothing_waits
+
+    power_loss()
+    start([])
+    sign_in("ben")
+    expect send("ben", "follows\nproposals\npolicy") == """
+        ann follows dee@friend.bad.example
+        ann follows eve@ok.bad.example
+        bea follows gus@loud.example
+        bea follows fay@notbad.example
+      ok 4 follows
+      ok 0 proposals
+        allow friend.bad.example (decided by ada)
+        suspend bad.example (imported by ada)
+        silence loud.example (imported by ada)
+        allow ok.bad.example (imported by ada)
+        suspend spam.example (imported by ada)
+        suspend worse.loud.example (imported by ada)
+      ok 6 rules in force
+      """
+  })
+}
+
+test "a batch waits to be confirmed even if it suspends nothing" {
+  with_proposals(() => {
+    reply = send("ada", "accept-all OLD.example.")
+    expect reply.lines()[..3] == [
+      "  allow old.example (now suspended)",
+      "  Accepting 1 proposal: 0 to suspend, 0 to silence, 1 to allow; 5 left out.",
+      "  This cuts no follows. No cut can be undone.",
+    ]
+    expect totals("ada") == totals_at_first
+    expect send("ada", confirmation_in(reply)) == "ok accepted 1 proposal; cut no follows"
+  })
+}
+
+test "asking for a batch, even an empty one, ends a review and drops a confirmation" {
+  with_proposals(() => {
+    confirm = confirmation_in(send("ada", each("review\naccept", "accept-all")))
+    expect send("ada", "accept-all am.example") == "ok nothing to accept; 6 left out"
+    expect send("ada", confirm) == nothing_waits
+    expect send("ada", "accept") == "error no proposal is in front of you; type review"
+  })
+}
+
+test "a batch is dropped as a suspension is, and belongs to its connection" {
+  with_proposals(() => {
+    confirm = confirmation_in(send("ada", "accept-all"))
+    sign_in("ben")
+    expect send("ben", confirm) == nothing_waits
+    _ = send("ada", each("cancel", "review", "allow friend.bad.example"))
+    expect send("ada", confirm) == nothing_waits
+    expect totals("ada") == totals_at_first
+  })
+}
+
+test "a batch outlasts slips, and lasts while its caller keeps looking into it" {
+  with_proposals(() => {
+    confirm = confirmation_in(send("ada", "accept-all"))
+    for command in ["why bad.example", "confirm wrong", "accept"] {
+      wait(119s)
+      _ = send("ada", "accept-al\naccept-all com\n{command}")
+    }
+
+    expect send("ada", confirm) == "ok accepted 6 proposals; cut 2 follows of 2 members"
+  })
+}
+
+test "a batch expires once its caller is idle" {
+  with_proposals(() => {
+    confirm = confirmation_in(send("ada", "accept-all"))
+    wait(2m)
+    expect send("ada", confirm) == has_expired
+    expect totals("ada") == totals_at_first
+  })
+}
+
+test "a batch whose proposals or follows have changed has to be confirmed again" {
+  with_proposals(() => {
+    confirm = confirmation_in(send("ada", "accept-all"))
+    (meanwhile, summary) = each(
+      ("follow ann hal@spam.example", "6 proposals; cut 3 follows of 2 members"),
+      ("unfollow ann bob@chat.bad.example", "6 proposals; cut 1 follow of 1 member"),
+      (
+        "unfollow ann bob@chat.bad.example\nfollow bea bob@chat.bad.example",
+        "6 proposals; cut 2 follows of 1 member",
+      ),
+      ("silence spam.example\nforget spam.example", "6 proposals; cut 2 follows of 2 members"),
+      ("allow loud.example", "4 proposals; cut 1 follow of 1 member"),
+      ("subscribe new 100\npaste new .\nz.example\n.", "7 proposals; cut 2 follows of 2 members"),
+    )
+    sign_in("ben")
+    _ = send("ben", meanwhile)
+    saved = all_that_is_saved("ben")
+
+    reply = send("ada", confirm)
+    expect reply.ends_with("\n{has_changed} {batch_prompt} {confirmation_in(reply)}")
+    expect send("ada", confirm) == wrong_code
+    expect all_that_is_saved("ben") == saved
+    expect send("ada", confirmation_in(reply)) == "ok accepted {summary}"
+  })
+}
+
+test "a change that alters neither its proposals nor its follows doesn't stop a batch" {
+  with_proposals(() => {
+    confirm = confirmation_in(send("ada", "accept-all bad.example"))
+    sign_in("ben")
+    _ = send("ben", "allow spam.example\nallow new.bad.example\nfollow ann hal@new.bad.example")
+    expect send("ada", confirm) == "ok accepted 2 proposals; cut 1 follow of 1 member"
+    expect totals("ada") == "ok 6 rules in force, ok 3 proposals, ok 6 follows"
+  })
+}
+
+test "a batch that a local decision has emptied does nothing" {
+  with_proposals(() => {
+    confirm = confirmation_in(send("ada", "accept-all spam.example"))
+    sign_in("ben")
+    _ = send("ben", "allow spam.example")
+    expect send("ada", confirm) == "{has_changed} nothing to accept; 5 left out"
+    expect send("ada", confirm) == nothing_waits
+    expect send("ada", "why spam.example").ends_with("ok spam.example is allowed")
+  })
+}
+
+test "a follow that races a batch is refused or shown, and never cut unseen" {
+  with_proposals(() => {
+    sign_in("ben")
+    confirm = confirmation_in(send("ada", "accept-all spam.example"))
+    (confirmed, followed) = simulate(only: [], () => {
+      tasks.all(() => send("ada", confirm), () => send("ben", "follow ann hal@spam.example"))
+    })
+
+    if followed == "ok recorded" {
+      expect confirmed.contains("  ann follows hal@spam.example\n")
+      expect follow_count() == "ok 7 follows"
+    } else {
+      expect followed == "error that account's domain is suspended"
+      expect confirmed == "ok accepted 1 proposal; cut no follows"
+    }
+  })
+}
+
+test "when two administrators confirm the same batch at once, the slower one is told" {
+  with_proposals(() => {
+    sign_in("ben")
+    adas = confirmation_in(send("ada", "accept-all"))
+    bens = confirmation_in(send("ben", "accept-all"))
+    (to_ada, to_ben) =
+      simulate(only: [], () => { tasks.all(() => send("ada", adas), () => send("ben", bens)) })
+
+    expect [to_ada, to_ben].sorted() == [
+      "{has_changed} nothing to accept; 0 left out",
+      "ok accepted 6 proposals; cut 2 follows of 2 members",
+    ]
+    expect totals("ada") == totals_after_all
+  })
+}
+
+test "whatever fails, a batch happens whole or not at all, and a reported one is kept" {
+  with_proposals(() => {
+    confirm = confirmation_in(send("ada", "accept-all"))
+    reply = simulate(() => send("ada", confirm))
+
+    power_loss()
+    start([])
+    sign_in("ben")
+    seen = totals("ben")
+    expect seen == totals_after_all or (seen == totals_at_first and not reply.starts_with("ok"))
+  })
+}
+
 // ## Crashes
 
 fn all_that_is_saved(admin: Str) -> Text {

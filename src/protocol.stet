@@ -30,6 +30,7 @@ pub type Command =
   | accept
   | reject(Reason)
   | skip
+  | batch(under: Domain?)
   | decide(Domain, Severity, Reason)
   | forget(Domain)
   | confirm(code: Text)
@@ -39,7 +40,7 @@ pub type Command =
 
 pub spec fn Command.is_change(self) -> Bool {
   match self {
-    :help | :quit | :review(_) | :skip | :cancel | :why(_) => false
+    :help | :quit | :review(_) | :skip | :batch(_) | :cancel | :why(_) => false
     :show_follows(_) | :show_lists | :show_proposals(_) | :show_policy => false
     else => true
   }
@@ -59,11 +60,12 @@ pub const manual: List<(Text, Text)> = [
   ("accept", "make the proposed change"),
   ("reject [REASON]", "decide locally that the domain stays as it is"),
   ("skip", "leave it for another day"),
+  ("accept-all [DOMAIN]", "accept the proposals as a batch, with one confirmation"),
   ("allow DOMAIN [REASON]", "decide locally not to block a domain and its subdomains"),
   ("silence DOMAIN [REASON]", "decide locally to silence them, which keeps their follows"),
   ("suspend DOMAIN [REASON]", "decide locally to suspend them, which cuts their follows"),
   ("forget DOMAIN", "withdraw a local decision"),
-  ("confirm CODE", "go ahead with the suspension that you were just shown"),
+  ("confirm CODE", "go ahead with the suspension or the batch that you were just shown"),
   ("cancel", "drop it"),
   ("policy", "show the rules in force"),
   ("why DOMAIN", "explain how a domain stands"),
@@ -114,6 +116,8 @@ fn parse_command(words: [Str]) -> Command {
     ["accept"] => :accept
     ["reject", ..] => :reject(read_reason(words[1..]))
     ["skip"] => :skip
+    ["accept-all"] => :batch(none)
+    ["accept-all", name] => :batch(read_domain(name))
     ["allow", name, ..] => :decide(read_domain(name), :allow, read_reason(words[2..]))
     ["silence", name, ..] => :decide(read_domain(name), :silence, read_reason(words[2..]))
     ["suspend", name, ..] => :decide(read_domain(name), :suspend, read_reason(words[2..]))

@@ -1,5 +1,6 @@
 // What an administrator sees. A reply is any number of indented lines, and then one that begins
 // with "ok" or "error".
+import ./batch { Batch }
 import ./changes { Preview }
 import ./confirmation { idle_minutes }
 import ./domain { Domain }
@@ -121,7 +122,13 @@ fn ruling_line(ruling: Ruling) -> Text {
 // ## Proposals
 
 pub fn proposal_list(proposals: [Proposal]) -> Text {
-  ok(proposals.size.with_noun("proposal", "proposals"), proposals.map(proposal_line))
+  proposal_lines(proposals) + ok(proposal_count(proposals))
+}
+
+fn proposal_lines(proposals: [Proposal]) -> Text { indented(proposals.map(proposal_line)) }
+
+fn proposal_count(proposals: [Proposal]) -> Text {
+  proposals.size.with_noun("proposal", "proposals")
 }
 
 pub fn proposal_under_review(
@@ -169,14 +176,19 @@ pub fn confirmation_request(preview: Preview, code: Str) -> Text {
 pub fn repeated_confirmation_request(preview: Preview, code: Str) -> Text {
   claim asks_to_confirm(result, preview.cut, code)
 
-  warning(preview) + error("this has changed since you saw it; {how_to_confirm(code)}")
+  warning(preview) + changed(how_to_confirm(code))
 }
+
+fn changed(summary: Str) -> Text { error("this has changed since you saw it; {summary}") }
 
 fn warning(preview: Preview) -> Text {
   var text = follow_lines(preview.cut)
   if preview.before is some(ruling) { text += "  In force now: {ruling_line(ruling)}\n" }
-  text += "  Suspending {preview.change.domain()} cuts {losses(preview.cut)}. "
-  text + "No cut can be undone.\n  This expires if you're idle for {idle_minutes} minutes.\n"
+  text + "  Suspending {preview.change.domain()} cuts {losses(preview.cut)}. {cautions()}"
+}
+
+fn cautions() -> Text {
+  "No cut can be undone.\n  This expires if you're idle for {idle_minutes} minutes.\n"
 }
 
 fn how_to_confirm(code: Str) -> Text { "nothing is suspended yet; type cancel, or confirm {code}" }
@@ -185,4 +197,54 @@ fn losses(cut: [Follow]) -> Text {
   if cut.is_empty() { return "no follows" }
   members = Set.of(cut.map(follow => follow.member))
   "{cut.size.with_noun("follow", "follows")} of {members.size.with_noun("member", "members")}"
+}
+
+// ## Batches
+
+// Whether a reply lists just a batch's proposals and then its follows, goes straight on to its
+// warning and ends with the code.
+pub spec fn asks_to_confirm_batch(reply: [u8], batch: Batch, code: [u8]) -> Bool {
+  follows = if batch.has_follows_on_record {
+    listing(batch.cut)
+  } else {
+    "  No follows are on record.\n".bytes
+  }
+
+  (batch.has_follows_on_record or batch.cut.is_empty())
+    and (proposal_lines(batch.proposals).bytes + follows + "  Accepting ".bytes).is_prefix_of(reply)
+    and reply.ends_with(" confirm ".bytes + code + ['\n'])
+}
+
+pub fn batch_request(batch: Batch, code: Str, has_changed: Bool) -> Text {
+  claim asks_to_confirm_batch(result, batch, code)
+
+  follows = if batch.has_follows_on_record {
+    follow_lines(batch.cut)
+  } else {
+    "  No follows are on record.\n"
+  }
+
+  prompt = "nothing is accepted yet; type cancel, hold DOMAIN, or confirm {code}"
+  proposal_lines(batch.proposals) + follows + batch_warning(batch) + last_line(prompt, has_changed)
+}
+
+pub fn empty_batch(batch: Batch, has_changed: Bool) -> Text {
+  last_line("nothing to accept; {batch.left_out.with_commas()} left out", has_changed)
+}
+
+pub fn batch_summary(done: Batch) -> Text {
+  "accepted {proposal_count(done.proposals)}; cut {losses(done.cut)}"
+}
+
+fn batch_warning(batch: Batch) -> Text {
+  counts = [Severity.suspend, :silence, :allow].map(severity => {
+    "{batch.proposals.count(proposal => proposal.to == severity).with_commas()} to {severity.name}"
+  })
+
+  "  Accepting {proposal_count(batch.proposals)}: {counts.join(", ")}; "
+    + "{batch.left_out.with_commas()} left out.\n  This cuts {losses(batch.cut)}. {cautions()}"
+}
+
+fn last_line(summary: Str, has_changed: Bool) -> Text {
+  if has_changed { changed(summary) } else { ok(summary) }
 }

@@ -3,6 +3,7 @@
 import cores
 import server/rules
 import server/saved_state
+import ./batch { Batch, Selection }
 import ./changes { Action, Change, Preview }
 import ./confirmation { Confirmation, new_code }
 import ./edition { Edition }
@@ -15,11 +16,16 @@ import ./review { Review }
 import ./screens
 import ./state { database, State }
 
-// A suspension that has been shown to the administrator.
-data Pending { shown: Preview, confirmation: Confirmation }
+type Plan = suspension(Preview) | batch(Batch)
+
+// What has been shown to the administrator, and waits to be confirmed.
+data Pending { shown: Plan, confirmation: Confirmation }
 
 spec fn Pending.is_shown_in(self, reply: [u8]) -> Bool {
-  screens.asks_to_confirm(reply, @shown.cut, @confirmation.code)
+  match @shown {
+    :suspension(preview) => screens.asks_to_confirm(reply, preview.cut, @confirmation.code)
+    :batch(batch) => screens.asks_to_confirm_batch(reply, batch, @confirmation.code)
+  }
 }
 
 // Whether it's the earlier one, with a command noted at `now` unless it had expired.
@@ -36,7 +42,7 @@ pub fn Session.new(admin: Str) -> Session { Session { admin } }
 
 // Returns the reply.
 pub fn Session.run(edit self, command: Command, now: MonotonicTime) -> Text {
-  // **Shown first.** A suspension that's waiting was either waiting already, or is in this reply.
+  // **Shown first.** Whatever is waiting was either waiting already, or is in this reply.
   claim if @pending is some(pending) {
     (old @pending is some(earlier) and pending.continues(earlier, now))
       or (succeeds and pending.is_shown_in(result))
@@ -55,8 +61,9 @@ pub fn Session.run(edit self, command: Command, now: MonotonicTime) -> Text {
     save never called
   }
 
-  // Only `confirm CODE` goes ahead with a waiting suspension.
+  // Only `confirm CODE` goes ahead with a waiting suspension or batch.
   claim never uses changes.confirm except [Session.confirm]
+  claim never uses changes.confirm_batch except [Session.confirm]
   claim if command is :confirm(_) { Session.confirm called }
   claim before Session.confirm(session, code, time) {
     command == :confirm(code)
@@ -112,6 +119,7 @@ pub fn Session.run(edit self, command: Command, now: MonotonicTime) -> Text {
     :accept => @request(:accept(@shown_proposal()))
     :reject(reason) => @request(:reject(@shown_proposal(), reason))
     :skip => @show_next_proposal(["skipped {@shown_proposal().domain}"])
+    :batch(under) => @request_batch(Selection { admin: @admin, under })
     :decide(domain, severity, reason) => @request(:decide(domain, severity, reason))
     :forget(domain) => @request(:forget(domain))
     :confirm(code) => @confirm(code, now)
@@ -170,7 +178,8 @@ fn Session.request(edit self, action: Action) -> Text {
   change = Change { admin: @admin, action }
   match save(state => changes.request(edit state, change)) {
     :done(preview) => @report(preview)
-    :unconfirmed(preview) => screens.confirmation_request(preview, @await_confirmation(preview))
+    :unconfirmed(preview) =>
+      screens.confirmation_request(preview, @await_confirmation(:suspension(preview)))
   }
 }
 
@@ -178,7 +187,15 @@ fn Session.confirm(edit self, code: Str, now: MonotonicTime) -> Text {
   claim before changes.confirm(_, confirmed) {
     Confirmation.verify(code: code, now: now) returned _
       and old @pending is some(pending)
-      and identical(pending.shown, confirmed)
+      and identical(pending.shown, Plan.suspension(confirmed))
+      and code == pending.confirmation.code
+      and now - pending.confirmation.last_active < 2m
+  }
+
+  claim before changes.confirm_batch(_, confirmed) {
+    Confirmation.verify(code: code, now: now) returned _
+      and old @pending is some(pending)
+      and identical(pending.shown, Plan.batch(confirmed))
       and code == pending.confirmation.code
       and now - pending.confirmation.last_active < 2m
   }
@@ -190,20 +207,29 @@ fn Session.confirm(edit self, code: Str, now: MonotonicTime) -> Text {
     saved_state.Database.change called
   }
 
-  claim if succeeds { changes.confirm returned _ }
+  claim if succeeds {
+    changes.confirm returned _ or changes.confirm_batch returned _
+  }
 
   Pending { shown, confirmation } = copy @pending else fail Refusal.nothing_to_confirm
   confirmation.verify(code, now)
   @pending = none
+  match shown {
+    :suspension(preview) => @confirm_suspension(preview)
+    :batch(batch) => @confirm_batch(batch)
+  }
+}
+
+fn Session.confirm_suspension(edit self, shown: Preview) -> Text {
   match save(state => changes.confirm(edit state, shown)) {
     :done(preview) => @report(preview)
     :unconfirmed(preview) =>
-      screens.repeated_confirmation_request(preview, @await_confirmation(preview))
+      screens.repeated_confirmation_request(preview, @await_confirmation(:suspension(preview)))
   }
 }
 
 // Returns the code that confirms it.
-fn Session.await_confirmation(edit self, shown: Preview) -> Text {
+fn Session.await_confirmation(edit self, shown: Plan) -> Text {
   claim @pending is some(pending)
     and any Clock.monotonic() returned now { pending.confirmation.last_active == now }
 
@@ -221,6 +247,31 @@ fn Session.report(edit self, done: Preview) -> Text {
       screens.change_made(done)  // It's saved, so the reply mustn't be an error.
     }
   }
+}
+
+// ## Batches
+
+fn Session.request_batch(edit self, selection: Selection) -> Text {
+  @review = Review([])
+  @pending = none
+  @offer(survey(state => changes.preview_batch(state, selection)), has_changed: false)
+}
+
+fn Session.confirm_batch(edit self, shown: Batch) -> Text {
+  match save(state => changes.confirm_batch(edit state, shown)) {
+    :done(batch) => {
+      summary = screens.batch_summary(batch)
+      Log.line("{@admin} confirmed a batch: {summary}")
+      screens.ok(summary)
+    }
+    :unconfirmed(batch) => @offer(batch, has_changed: true)
+  }
+}
+
+// Shows a batch, which then waits to be confirmed unless it's empty.
+fn Session.offer(edit self, batch: Batch, has_changed: Bool) -> Text {
+  if batch.proposals.is_empty() { return screens.empty_batch(batch, has_changed) }
+  screens.batch_request(batch, @await_confirmation(:batch(batch)), has_changed)
 }
 
 // ## The store

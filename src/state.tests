@@ -1,4 +1,5 @@
 // Random histories in a small world, checked after each step against a model of NOTES.md's rules.
+import ./batch { Selection }
 import ./changes { Action, Change }
 import ./domain { Domain }
 import ./edition { Edition }
@@ -6,6 +7,7 @@ import ./lists { Trust }
 import ./model { Contents, Host, Model, Padding, Source }
 import ./policy { Rule, Severity }
 import ./proposals { open_proposals, Proposal }
+import ./review { Review }
 
 // These add up to just under, just on and well over what a block needs.
 table Standing | trust: Trust {
@@ -33,6 +35,7 @@ type Step =
   | forget(Host)
   | accept(u8)
   | reject(u8)
+  | batch(under: Host?)
 
 type World {
   state: State,
@@ -99,7 +102,28 @@ fn World.step(edit self, step: Step) {
         if has_rule and is_under(host, proposal.domain) { @decisions[host] = before.severity(host) }
       }
     }
+    :batch(under) => @accept_batch(under)
   }
+}
+
+// A batch has to leave just what a review of its proposals does.
+fn World.accept_batch(edit self, under: Host?) {
+  top: Domain? = if under is some(host) { host.domain } else { none }
+  due = open_proposals(@state, top)
+  shown = changes.preview_batch(@state, Selection { admin: "ada", under: top })
+  expect shown.proposals == due and shown.left_out == open_proposals(@state).size - due.size
+
+  follows = @state.follows.all()
+  var batched = copy @state, review = Review(due).advanced(@state)
+  expect changes.confirm_batch(edit batched, shown) == :done(shown)
+  while review.shown is some(proposal) {
+    @make(:accept(proposal))
+    review = review.advanced(@state)
+  }
+
+  expect batched.policy.rulings() == @state.policy.rulings()
+  expect batched.follows.all() == @state.follows.all()
+  expect shown.cut == follows.filter(follow => not @state.follows.all().has(follow))
 }
 
 fn is_under(host: Host, domain: Domain) -> Bool { host.lineage().any(it => it.domain == domain) }
