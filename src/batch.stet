@@ -6,7 +6,7 @@ import ./proposals { Proposal }
 const max_proposals = 20_000
 
 // What an administrator asked for. It's kept, so that the batch can be chosen afresh.
-pub data Selection { admin: Text, under: Domain? }
+pub data Selection { admin: Text, under: Domain?, holds: List<Domain> = [] }
 
 // A batch as it's shown. `left_out` counts all the other open proposals.
 pub data Batch {
@@ -22,5 +22,10 @@ pub fn Selection.choose(self, open: [Proposal]) -> List<Proposal> {
   var chosen = copy open
   if @under is some(top) { chosen.retain(proposal => covers(top, proposal.domain)) }
   chosen.truncate(max_proposals)
-  chosen
+  chosen.filter(proposal => not @holds.any(held => holds_back(held, proposal)))
+}
+
+// A proposal on a domain above the held one would reach it too.
+pub fn holds_back(held: Domain, proposal: Proposal) -> Bool {
+  covers(held, proposal.domain) or covers(proposal.domain, held)
 }

@@ -1,6 +1,6 @@
 // The one path by which the policy changes. A change is previewed first, and one that suspends
 // anything goes ahead only if it would still do just what its preview showed. So does any batch.
-import ./batch { Batch, Selection }
+import ./batch { Batch, holds_back, Selection }
 import ./domain { covers, Domain }
 import ./follows { Follow }
 import ./policy { Policy, Reason, Rule, Ruling, Severity }
@@ -224,6 +224,14 @@ fn check_still_proposed(state: State, proposal: Proposal) {
 
 pub fn preview_batch(state: State, selection: Selection) -> Batch { plan_batch(state, selection).0 }
 
+// Returns the rest of a batch, once a domain is held. Nothing joins it, since whoever has read the
+// batch once wouldn't look for that.
+pub fn preview_hold(state: State, shown: Batch, held: Domain) -> Batch {
+  if not shown.proposals.any(proposal => holds_back(held, proposal)) { fail Refusal.nothing_held }
+  selection = Selection { ..shown.selection, holds: shown.selection.holds + [held] }
+  plan_batch(state, selection, among: Set.of(shown.proposals)).0
+}
+
 // Accepts a batch that has been confirmed. If it would now have other proposals or cut other
 // follows, it has to be confirmed again.
 pub fn confirm_batch(edit state: State, shown: Batch) -> Outcome<Batch> {
@@ -238,9 +246,10 @@ pub fn confirm_batch(edit state: State, shown: Batch) -> Outcome<Batch> {
 }
 
 // Returns a batch, and the policy that it would leave.
-fn plan_batch(state: State, selection: Selection) -> (Batch, Policy) {
+fn plan_batch(state: State, selection: Selection, among: Set<Proposal>? = none) -> (Batch, Policy) {
   open = open_proposals(state)
-  proposals = selection.choose(open)
+  var proposals = selection.choose(open)
+  if among is some(seen) { proposals.retain(proposal => seen.has(proposal)) }
   policy = policy_after_all(state, selection.admin, proposals)
   batch = Batch {
     selection,

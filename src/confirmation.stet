@@ -13,7 +13,7 @@ pub fn Confirmation.new(code: Str, now: MonotonicTime) -> Confirmation {
 // The code can't be known before the preview has been sent, so it can't be typed ahead.
 pub fn new_code() -> Text { random_id(1_000_000).zero_pad(6) }
 
-fn Confirmation.has_expired(self, now: MonotonicTime) -> Bool {
+pub fn Confirmation.has_expired(self, now: MonotonicTime) -> Bool {
   now - @last_active >= 1m * idle_minutes
 }
 

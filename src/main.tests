@@ -948,7 +948,7 @@ test "a batch is dropped as a suspension is, and belongs to its connection" {
 test "a batch outlasts slips, and lasts while its caller keeps looking into it" {
   with_proposals(() => {
     confirm = confirmation_in(send("ada", "accept-all"))
-    for command in ["why bad.example", "confirm wrong", "accept"] {
+    for command in ["why bad.example", "confirm wrong", "accept", "hold notspam.example"] {
       wait(119s)
       _ = send("ada", "accept-al\naccept-all com\n{command}")
     }
@@ -961,6 +961,10 @@ test "a batch expires once its caller is idle" {
   with_proposals(() => {
     confirm = confirmation_in(send("ada", "accept-all"))
     wait(2m)
+    if each(true, false) {
+      expect send("ada", "hold {each("spam.example", "notspam.example")}") == has_expired
+    }
+
     expect send("ada", confirm) == has_expired
     expect totals("ada") == totals_at_first
   })
@@ -1010,6 +1014,94 @@ test "a batch that a local decision has emptied does nothing" {
     expect send("ada", confirm) == "{has_changed} nothing to accept; 5 left out"
     expect send("ada", confirm) == nothing_waits
     expect send("ada", "why spam.example").ends_with("ok spam.example is allowed")
+  })
+}
+
+test "holds drop proposals from a batch, add up, and end with it" {
+  with_proposals(() => {
+    first = confirmation_in(send("ada", "accept-all"))
+    reply = send("ada", "hold chat.bad.example")
+    expect reply == """
+        silence loud.example (now allowed)
+        suspend worse.loud.example (now allowed)
+        allow old.example (now suspended)
+        suspend spam.example (now allowed)
+        bea is followed by cy@worse.loud.example
+        Accepting 4 proposals: 2 to suspend, 1 to silence, 1 to allow; 2 left out.
+        This cuts 1 follow of 1 member. No cut can be undone.
+        This expires if you're idle for 2 minutes.
+      ok {batch_prompt} {confirmation_in(reply)}
+      """
+    expect send("ada", first) == wrong_code
+
+    latest = send("ada", "hold loud.example")
+    expect latest.lines()[..3] == [
+      "  allow old.example (now suspended)",
+      "  suspend spam.example (now allowed)",
+      "  Accepting 2 proposals: 1 to suspend, 0 to silence, 1 to allow; 4 left out.",
+    ]
+    expect send("ada", "hold notspam.example") == "error that holds back nothing in this batch"
+    expect send("ada", confirmation_in(latest)) == "ok accepted 2 proposals; cut no follows"
+    expect send("ada", "policy") == """
+        allow friend.bad.example (decided by ada)
+        suspend spam.example (imported by ada)
+      ok 2 rules in force
+      """
+    expect send("ada", "accept-all").lines().filter(line => line.contains("(now ")) == [
+      "  suspend bad.example (now allowed)",
+      "  suspend chat.bad.example (now allowed)",
+      "  silence loud.example (now allowed)",
+      "  suspend worse.loud.example (now allowed)",
+    ]
+  })
+}
+
+test "nothing waits once a hold has emptied a batch" {
+  with_proposals(() => {
+    _ = send("ada", "review")
+    reply = send("ada", "accept-all loud.example")
+    expect reply.lines()[..4] == [
+      "  silence loud.example (now allowed)",
+      "  suspend worse.loud.example (now allowed)",
+      "  bea is followed by cy@worse.loud.example",
+      "  Accepting 2 proposals: 1 to suspend, 1 to silence, 0 to allow; 4 left out.",
+    ]
+    expect send("ada", "hold worse.loud.example") == "ok nothing to accept; 6 left out"
+    expect send("ada", confirmation_in(reply)) == nothing_waits
+    expect send("ada", "hold spam.example") == "error no batch is waiting"
+    expect send("ada", "accept") == "error no proposal is in front of you; type review"
+  })
+}
+
+test "a single suspension is no batch, and a hold leaves it waiting" {
+  with_server(() => {
+    confirm = confirmation_in(send("ada", "suspend bad.example"))
+    expect send("ada", "hold bad.example") == "error no batch is waiting"
+    expect send("ada", confirm) == "ok bad.example is suspended"
+  })
+}
+
+test "a hold also keeps out later proposals, unless it was refused" {
+  with_proposals(() => {
+    _ = send("ada", "accept-all")
+    confirm = confirmation_in(send("ada", "hold spam.example"))
+    _ = send("ada", "hold z.example")
+    _ = paste("garden", "{batch_edition}\nmore.spam.example\nz.example")
+    reply = send("ada", confirm)
+    expect reply.contains("  suspend z.example (now allowed)\n") and not reply.contains("spam")
+
+    _ = paste("garden", "{batch_edition}\nother.spam.example\nz.example")
+    expect send("ada", confirmation_in(reply)).starts_with("ok accepted 6 proposals")
+  })
+}
+
+test "a hold slips no new proposal into a batch" {
+  with_proposals(() => {
+    _ = send("ada", "accept-all")
+    _ = paste("garden", "{batch_edition}\nz.example")
+    reply = send("ada", "hold spam.example")
+    expect reply.contains("Accepting 5 proposals") and not reply.contains("z.example")
+    expect send("ada", confirmation_in(reply)).contains(has_changed)
   })
 }
 

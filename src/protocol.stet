@@ -31,6 +31,7 @@ pub type Command =
   | reject(Reason)
   | skip
   | batch(under: Domain?)
+  | hold(Domain)
   | decide(Domain, Severity, Reason)
   | forget(Domain)
   | confirm(code: Text)
@@ -40,7 +41,7 @@ pub type Command =
 
 pub spec fn Command.is_change(self) -> Bool {
   match self {
-    :help | :quit | :review(_) | :skip | :batch(_) | :cancel | :why(_) => false
+    :help | :quit | :review(_) | :skip | :batch(_) | :hold(_) | :cancel | :why(_) => false
     :show_follows(_) | :show_lists | :show_proposals(_) | :show_policy => false
     else => true
   }
@@ -61,6 +62,7 @@ pub const manual: List<(Text, Text)> = [
   ("reject [REASON]", "decide locally that the domain stays as it is"),
   ("skip", "leave it for another day"),
   ("accept-all [DOMAIN]", "accept the proposals as a batch, with one confirmation"),
+  ("hold DOMAIN", "keep a domain and its subdomains out of the batch"),
   ("allow DOMAIN [REASON]", "decide locally not to block a domain and its subdomains"),
   ("silence DOMAIN [REASON]", "decide locally to silence them, which keeps their follows"),
   ("suspend DOMAIN [REASON]", "decide locally to suspend them, which cuts their follows"),
@@ -118,6 +120,7 @@ fn parse_command(words: [Str]) -> Command {
     ["skip"] => :skip
     ["accept-all"] => :batch(none)
     ["accept-all", name] => :batch(read_domain(name))
+    ["hold", name] => :hold(read_domain(name))
     ["allow", name, ..] => :decide(read_domain(name), :allow, read_reason(words[2..]))
     ["silence", name, ..] => :decide(read_domain(name), :silence, read_reason(words[2..]))
     ["suspend", name, ..] => :decide(read_domain(name), :suspend, read_reason(words[2..]))

@@ -20,6 +20,8 @@ pub type Refusal =
   | nothing_to_confirm
   | wrong_code
   | expired
+  | no_batch
+  | nothing_held
   | busy
   | full(limit: Int, things: Text)
 
@@ -46,6 +48,8 @@ pub fn Refusal.message(self) -> Text {
     :nothing_to_confirm => "no suspension is waiting for you to confirm it"
     :wrong_code => "that isn't the code that was shown"
     :expired => "the confirmation expired while you were idle, so nothing was suspended"
+    :no_batch => "no batch is waiting"
+    :nothing_held => "that holds back nothing in this batch"
     :busy => "the server is busy or shutting down; try again"
     :full(limit, things) => "there's only room for {limit.with_commas()} {things}"
   }

@@ -6,6 +6,7 @@ import server/saved_state
 import ./batch { Batch, Selection }
 import ./changes { Action, Change, Preview }
 import ./confirmation { Confirmation, new_code }
+import ./domain { Domain }
 import ./edition { Edition }
 import ./follows { parse_follows }
 import ./lists { Lists }
@@ -120,6 +121,7 @@ pub fn Session.run(edit self, command: Command, now: MonotonicTime) -> Text {
     :reject(reason) => @request(:reject(@shown_proposal(), reason))
     :skip => @show_next_proposal(["skipped {@shown_proposal().domain}"])
     :batch(under) => @request_batch(Selection { admin: @admin, under })
+    :hold(domain) => @hold(domain, now)
     :decide(domain, severity, reason) => @request(:decide(domain, severity, reason))
     :forget(domain) => @request(:forget(domain))
     :confirm(code) => @confirm(code, now)
@@ -255,6 +257,14 @@ fn Session.request_batch(edit self, selection: Selection) -> Text {
   @review = Review([])
   @pending = none
   @offer(survey(state => changes.preview_batch(state, selection)), has_changed: false)
+}
+
+fn Session.hold(edit self, held: Domain, now: MonotonicTime) -> Text {
+  some(Pending { shown: :batch(shown), confirmation }) = @pending else fail Refusal.no_batch
+  if confirmation.has_expired(now) { fail Refusal.expired }
+  rest = survey(state => changes.preview_hold(state, shown, held))
+  @pending = none
+  @offer(rest, has_changed: false)
 }
 
 fn Session.confirm_batch(edit self, shown: Batch) -> Text {

@@ -35,7 +35,7 @@ type Step =
   | forget(Host)
   | accept(u8)
   | reject(u8)
-  | batch(under: Host?)
+  | batch(under: Host?, holds: [Host?; 2])
 
 type World {
   state: State,
@@ -102,18 +102,30 @@ fn World.step(edit self, step: Step) {
         if has_rule and is_under(host, proposal.domain) { @decisions[host] = before.severity(host) }
       }
     }
-    :batch(under) => @accept_batch(under)
+    :batch(under, holds) => @accept_batch(under, holds.filter_map(it => it))
   }
 }
 
 // A batch has to leave just what a review of its proposals does.
-fn World.accept_batch(edit self, under: Host?) {
+fn World.accept_batch(edit self, under: Host?, holds: [Host]) {
   top: Domain? = if under is some(host) { host.domain } else { none }
-  due = open_proposals(@state, top)
-  shown = changes.preview_batch(@state, Selection { admin: "ada", under: top })
+  var due = open_proposals(@state, top), spared = List<Host>()
+  var shown = changes.preview_batch(@state, Selection { admin: "ada", under: top })
+  for held in holds {
+    below = Host.all.filter(host => is_under(host, held.domain))
+    rest = due.filter(it => not (below + held.lineage()).any(host => host.domain == it.domain))
+    if rest == due {
+      expect changes.preview_hold(@state, shown, held.domain) fails :nothing_held
+    } else {
+      shown = changes.preview_hold(@state, shown, held.domain)
+      due = rest
+      spared.append(below)
+    }
+  }
+
   expect shown.proposals == due and shown.left_out == open_proposals(@state).size - due.size
 
-  follows = @state.follows.all()
+  before = copy self
   var batched = copy @state, review = Review(due).advanced(@state)
   expect changes.confirm_batch(edit batched, shown) == :done(shown)
   while review.shown is some(proposal) {
@@ -123,7 +135,8 @@ fn World.accept_batch(edit self, under: Host?) {
 
   expect batched.policy.rulings() == @state.policy.rulings()
   expect batched.follows.all() == @state.follows.all()
-  expect shown.cut == follows.filter(follow => not @state.follows.all().has(follow))
+  expect shown.cut == before.follows.difference(@follows).map(follow_with).sorted()
+  expect spared.all(host => @severity(host) == before.severity(host))
 }
 
 fn is_under(host: Host, domain: Domain) -> Bool { host.lineage().any(it => it.domain == domain) }
