@@ -248,7 +248,7 @@ pub fn confirm_batch(edit state: State, shown: Batch) -> Outcome<Batch> {
 // Returns a batch, and the policy that it would leave.
 fn plan_batch(state: State, selection: Selection, among: Set<Proposal>? = none) -> (Batch, Policy) {
   open = open_proposals(state)
-  var proposals = selection.choose(open)
+  var proposals = selection.choose(state, open)
   if among is some(seen) { proposals.retain(proposal => seen.has(proposal)) }
   policy = policy_after_all(state, selection.admin, proposals)
   batch = Batch {

@@ -1017,6 +1017,61 @@ test "a batch that a local decision has emptied does nothing" {
   })
 }
 
+test "the harmless proposals can be accepted together, and cut no follow" {
+  with_proposals(() => {
+    reply = send("ada", "accept-harmless")
+    expect reply == """
+        silence loud.example (now allowed)
+        allow old.example (now suspended)
+        suspend spam.example (now allowed)
+        Accepting 3 proposals: 1 to suspend, 1 to silence, 1 to allow; 3 left out.
+        This cuts no follows. No cut can be undone.
+        This expires if you're idle for 2 minutes.
+      ok {batch_prompt} {confirmation_in(reply)}
+      """
+    expect send("ada", confirmation_in(reply)) == "ok accepted 3 proposals; cut no follows"
+    expect follow_count() == "ok 6 follows"
+    expect send("ada", "proposals") == """
+        suspend bad.example (now allowed)
+        suspend chat.bad.example (now allowed)
+        suspend worse.loud.example (now silenced)
+      ok 3 proposals
+      """
+    expect send("ada", "accept-harmless") == "ok nothing to accept; 3 left out"
+  })
+}
+
+test "a harmless batch can be limited to a domain" {
+  with_proposals(() => {
+    expect send("ada", "accept-harmless loud.example").lines()[..2] == [
+      "  silence loud.example (now allowed)",
+      "  Accepting 1 proposal: 0 to suspend, 1 to silence, 0 to allow; 5 left out.",
+    ]
+  })
+}
+
+test "a proposal that's no longer harmless leaves the batch, which is shown again" {
+  with_proposals(() => {
+    confirm = confirmation_in(send("ada", "accept-harmless"))
+    sign_in("ben")
+    _ = send("ben", "follow ann hal@spam.example")
+    reply = send("ada", confirm)
+    expect reply == """
+        silence loud.example (now allowed)
+        allow old.example (now suspended)
+        Accepting 2 proposals: 0 to suspend, 1 to silence, 1 to allow; 4 left out.
+        This cuts no follows. No cut can be undone.
+        This expires if you're idle for 2 minutes.
+      {has_changed} {batch_prompt} {confirmation_in(reply)}
+      """
+    expect totals("ben") == "ok 2 rules in force, ok 6 proposals, ok 7 follows"
+
+    _ = send("ben", "follow ann ivy@far.example")
+    expect send("ada", confirmation_in(reply)) == "ok accepted 2 proposals; cut no follows"
+    expect follow_count() == "ok 8 follows"
+  })
+}
+
 test "holds drop proposals from a batch, add up, and end with it" {
   with_proposals(() => {
     first = confirmation_in(send("ada", "accept-all"))

@@ -1,6 +1,6 @@
 // Where the lists disagree with the policy in force. Proposals are worked out when they're asked
 // for, and never stored.
-import ./domain { covers, Domain, tree_key }
+import ./domain { covering_domains, covers, Domain, tree_key }
 import ./policy { Severity }
 import ./state { State }
 
@@ -50,4 +50,21 @@ pub fn exemptions(state: State, proposal: Proposal) -> List<Domain> {
     is_on_the_way = min(current, wanted) <= Int(proposal.to) <= max(current, wanted)
     not is_on_the_way and not state.policy.is_decided_locally(name)
   })
+}
+
+// The domains on which accepting a suspension would cut a follow. A preview of each would take too
+// long, so this climbs from each follow until a rule or an exemption would shield it.
+pub fn exposed_domains(state: State) -> Set<Domain> {
+  var exposed = Set<Domain>()
+  for follow in state.follows.all() {
+    if state.policy.is_decided_locally(follow.host) { continue }
+    for domain in covering_domains(follow.host) {
+      has_rule = state.policy.imported.has(domain)
+      if not has_rule and not state.lists.names(domain) { continue }  // It can have no proposal.
+      if not exposed.add(domain) { break }  // An earlier follow has climbed from here.
+      if has_rule or state.lists.verdict(domain) is not :suspend { break }
+    }
+  }
+
+  exposed
 }

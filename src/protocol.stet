@@ -1,4 +1,5 @@
 // Parses a line into a command.
+import ./batch { Scope }
 import ./domain { Domain, parse_domain }
 import ./follows { Follow }
 import ./lists { ListName, Trust }
@@ -30,7 +31,7 @@ pub type Command =
   | accept
   | reject(Reason)
   | skip
-  | batch(under: Domain?)
+  | batch(Scope, under: Domain?)
   | hold(Domain)
   | decide(Domain, Severity, Reason)
   | forget(Domain)
@@ -41,7 +42,7 @@ pub type Command =
 
 pub spec fn Command.is_change(self) -> Bool {
   match self {
-    :help | :quit | :review(_) | :skip | :batch(_) | :hold(_) | :cancel | :why(_) => false
+    :help | :quit | :review(_) | :skip | :batch(_, _) | :hold(_) | :cancel | :why(_) => false
     :show_follows(_) | :show_lists | :show_proposals(_) | :show_policy => false
     else => true
   }
@@ -62,6 +63,7 @@ pub const manual: List<(Text, Text)> = [
   ("reject [REASON]", "decide locally that the domain stays as it is"),
   ("skip", "leave it for another day"),
   ("accept-all [DOMAIN]", "accept the proposals as a batch, with one confirmation"),
+  ("accept-harmless [DOMAIN]", "do the same for just those that cut no follow"),
   ("hold DOMAIN", "keep a domain and its subdomains out of the batch"),
   ("allow DOMAIN [REASON]", "decide locally not to block a domain and its subdomains"),
   ("silence DOMAIN [REASON]", "decide locally to silence them, which keeps their follows"),
@@ -118,8 +120,10 @@ fn parse_command(words: [Str]) -> Command {
     ["accept"] => :accept
     ["reject", ..] => :reject(read_reason(words[1..]))
     ["skip"] => :skip
-    ["accept-all"] => :batch(none)
-    ["accept-all", name] => :batch(read_domain(name))
+    ["accept-all"] => :batch(:every_proposal, none)
+    ["accept-all", name] => :batch(:every_proposal, read_domain(name))
+    ["accept-harmless"] => :batch(:harmless, none)
+    ["accept-harmless", name] => :batch(:harmless, read_domain(name))
     ["hold", name] => :hold(read_domain(name))
     ["allow", name, ..] => :decide(read_domain(name), :allow, read_reason(words[2..]))
     ["silence", name, ..] => :decide(read_domain(name), :silence, read_reason(words[2..]))

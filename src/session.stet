@@ -120,7 +120,7 @@ pub fn Session.run(edit self, command: Command, now: MonotonicTime) -> Text {
     :accept => @request(:accept(@shown_proposal()))
     :reject(reason) => @request(:reject(@shown_proposal(), reason))
     :skip => @show_next_proposal(["skipped {@shown_proposal().domain}"])
-    :batch(under) => @request_batch(Selection { admin: @admin, under })
+    :batch(scope, under) => @request_batch(Selection { admin: @admin, scope, under })
     :hold(domain) => @hold(domain, now)
     :decide(domain, severity, reason) => @request(:decide(domain, severity, reason))
     :forget(domain) => @request(:forget(domain))

@@ -1,5 +1,5 @@
 // Random histories in a small world, checked after each step against a model of NOTES.md's rules.
-import ./batch { Selection }
+import ./batch { Scope, Selection }
 import ./changes { Action, Change }
 import ./domain { Domain }
 import ./edition { Edition }
@@ -35,7 +35,7 @@ type Step =
   | forget(Host)
   | accept(u8)
   | reject(u8)
-  | batch(under: Host?, holds: [Host?; 2])
+  | batch(Scope, under: Host?, holds: [Host?; 2])
 
 type World {
   state: State,
@@ -102,15 +102,21 @@ fn World.step(edit self, step: Step) {
         if has_rule and is_under(host, proposal.domain) { @decisions[host] = before.severity(host) }
       }
     }
-    :batch(under, holds) => @accept_batch(under, holds.filter_map(it => it))
+    :batch(scope, under, holds) => @accept_batch(scope, under, holds.filter_map(it => it))
   }
 }
 
 // A batch has to leave just what a review of its proposals does.
-fn World.accept_batch(edit self, under: Host?, holds: [Host]) {
+fn World.accept_batch(edit self, scope: Scope, under: Host?, holds: [Host]) {
   top: Domain? = if under is some(host) { host.domain } else { none }
   var due = open_proposals(@state, top), spared = List<Host>()
-  var shown = changes.preview_batch(@state, Selection { admin: "ada", under: top })
+  if scope is :harmless {
+    due.retain(
+      it => changes.preview(@state, Change { admin: "ada", action: :accept(it) }).cut == []
+    )
+  }
+
+  var shown = changes.preview_batch(@state, Selection { admin: "ada", scope, under: top })
   for held in holds {
     below = Host.all.filter(host => is_under(host, held.domain))
     rest = due.filter(it => not (below + held.lineage()).any(host => host.domain == it.domain))
@@ -245,6 +251,29 @@ test "no history breaks a rule, and accepting everything ends where the lists as
 
 test "nor does a long one, in which the lists keep changing" (rounds: [(Edit, Edit, Step); 200]) {
   run_history(rounds.flat_map(((a, b, step)) => [Step.edit_lists(a), :edit_lists(b), step]))
+}
+
+// A host's rule, whether that's a local decision, its entry in a list, and whether it has a follow.
+data Situation { rule: Severity?, is_local: Bool, entry: Severity?, is_followed: Bool }
+
+// Histories seldom leave several proposals open on one branch, so this starts from there.
+test "a batch does what a review would, however a branch stands" (
+  trials: [([Situation; 5], Scope, Host?); 100],
+) {
+  for (situations, scope, held) in trials {
+    var world = World { state: State {} }, entries = List<(Host, Severity)>()
+    for at, host in Host.all {
+      Situation { rule, is_local, entry, is_followed } = situations[at]
+      if rule is some(severity) { world.step(:decide(host, severity)) }
+      if not is_local { world.step(:forget(host)) }
+      if entry is some(severity) { entries.push((host, severity)) }
+      if is_followed { world.step(:follow(host)) }
+    }
+
+    world.edit_lists(:subscribe(:garden, :full))
+    world.edit_lists(:publish(:garden, entries, :bare))
+    world.step(:batch(scope, none, [held, none]))
+  }
 }
 
 test "an excerpt is tied, and stays so, just when the model says" {
