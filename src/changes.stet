@@ -4,7 +4,7 @@ import ./batch { Batch, holds_back, Selection }
 import ./domain { covers, Domain }
 import ./follows { Follow }
 import ./policy { Policy, Reason, Rule, Ruling, Severity }
-import ./proposals { exemptions, open_proposals, Proposal, proposal_for }
+import ./proposals { ExemptionFinder, exemptions, open_proposals, Proposal, proposal_for }
 import ./refusal { Refusal }
 import ./state { State }
 
@@ -262,12 +262,12 @@ fn plan_batch(state: State, selection: Selection, among: Set<Proposal>? = none) 
   (batch, policy)
 }
 
-// Accepts each proposal as it stands by then, as a review would, unless an earlier one settled it.
+// Accepts open proposals in turn, as a review would, apart from those that an earlier one settles.
 fn policy_after_all(state: State, admin: Str, proposals: [Proposal]) -> Policy {
-  var draft = copy state
-  for listed in proposals {
-    proposal = proposal_for(draft, listed.domain) else continue
-    exempt = exemptions(draft, proposal)
+  var draft = copy state, finder = ExemptionFinder(proposals)
+  for proposal in proposals {
+    if draft.policy.severity(proposal.domain) == proposal.to { continue }
+    exempt = finder.find(draft, proposal)
     draft.policy.adopt(proposal.domain, Rule { severity: proposal.to, admin }, exempt)
   }
 

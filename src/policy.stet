@@ -34,11 +34,12 @@ pub fn Policy.new() -> Policy { Policy {} }
 
 // Returns the rule that governs a name.
 pub fn Policy.ruling(self, name: Domain) -> Ruling? {
-  if nearest(@local, name) is some((domain, rule)) {
+  domains = covering_domains(name)
+  if first_ruled(@local, domains) is some((domain, rule)) {
     return Ruling { domain, rule, is_local: true }
   }
 
-  (domain, rule) = try nearest(@imported, name)
+  (domain, rule) = try first_ruled(@imported, domains)
   Ruling { domain, rule, is_local: false }
 }
 
@@ -95,7 +96,11 @@ fn nearest(rules: Rules, name: Domain) -> (Domain, Rule)? {
     }
   }
 
-  for domain in covering_domains(name) {
+  first_ruled(rules, covering_domains(name))
+}
+
+fn first_ruled(rules: Rules, domains: [Domain]) -> (Domain, Rule)? {
+  for domain in domains {
     if rules.get(domain) is some(rule) { return (domain, rule) }
   }
 

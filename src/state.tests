@@ -1,4 +1,5 @@
 // Random histories in a small world, checked after each step against a model of NOTES.md's rules.
+import random
 import ./batch { Scope, Selection }
 import ./changes { Action, Change }
 import ./domain { Domain }
@@ -253,26 +254,23 @@ test "nor does a long one, in which the lists keep changing" (rounds: [(Edit, Ed
   run_history(rounds.flat_map(((a, b, step)) => [Step.edit_lists(a), :edit_lists(b), step]))
 }
 
-// A host's rule, whether that's a local decision, its entry in a list, and whether it has a follow.
-data Situation { rule: Severity?, is_local: Bool, entry: Severity?, is_followed: Bool }
-
-// Histories seldom leave several proposals open on one branch, so this starts from there.
-test "a batch does what a review would, however a branch stands" (
-  trials: [([Situation; 5], Scope, Host?); 100],
-) {
-  for (situations, scope, held) in trials {
+// Histories seldom leave several proposals open on one branch, so this starts from there. It draws
+// from a seed, since the items of a generated array are too much alike.
+test "a batch does what a review would, however a branch stands" (seed: u32) {
+  var rng = random.new(seed)
+  for _ in 0..50 {
     var world = World { state: State {} }, entries = List<(Host, Severity)>()
-    for at, host in Host.all {
-      Situation { rule, is_local, entry, is_followed } = situations[at]
-      if rule is some(severity) { world.step(:decide(host, severity)) }
-      if not is_local { world.step(:forget(host)) }
-      if entry is some(severity) { entries.push((host, severity)) }
-      if is_followed { world.step(:follow(host)) }
+    for host in Host.all {
+      if Severity.all.get(rng.below(6)) is some(severity) { world.step(:decide(host, severity)) }
+      if rng.chance(0.8) { world.step(:forget(host)) }
+      if Severity.all.get(rng.below(4)) is some(severity) { entries.push((host, severity)) }
+      if rng.chance(0.4) { world.step(:follow(host)) }
     }
 
     world.edit_lists(:subscribe(:garden, :full))
     world.edit_lists(:publish(:garden, entries, :bare))
-    world.step(:batch(scope, none, [held, none]))
+    scope = Scope.all[rng.below(2)]
+    world.step(:batch(scope, none, [Host.all.get(rng.below(10)), none]))
   }
 }
 
