@@ -1,58 +1,6 @@
 #!/usr/bin/env python3
 """Fills the built server to its limits, runs each heavy command, and kills and restarts it."""
-import os
-import socket
-import subprocess
-import time
-
-PORT = int(os.environ["PORT"])
-TOKEN = os.urandom(16).hex()
-
-
-def start():
-    server = subprocess.Popen(
-        [os.environ["PROGRAM"], "--listen", f"127.0.0.1:{PORT}"],
-        env={**os.environ, "ADMINS": f"ada:{TOKEN}"},
-        stdout=subprocess.PIPE,
-    )
-    assert server.stdout.readline().startswith(b"listening")
-    return server
-
-
-class Console:
-    def __init__(self):
-        self.socket = socket.create_connection(("127.0.0.1", PORT), timeout=300)
-        self.lines = self.socket.makefile("r")
-        self.read_reply()
-        self.ask(f"login {TOKEN}", "ok hello")
-
-    def read_reply(self):
-        reply = [self.lines.readline()]
-        while reply[-1].startswith(" "):
-            reply.append(self.lines.readline())
-        return reply
-
-    def ask(self, text, expected):
-        began = time.monotonic()
-        self.socket.sendall(f"{text}\n".encode())
-        reply = self.read_reply()
-        print(f"{time.monotonic() - began:6.2f} s  {reply[-1][:70].strip()}", flush=True)
-        assert reply[-1].startswith(expected), expected
-        return reply
-
-    def paste(self, command, lines, expected):
-        self.ask(f"{command} END", "ok paste")
-        self.ask("\n".join([*lines, "END"]), expected)
-
-
-def longest_name(n):
-    name = f"{n:063}.{'b' * 63}.{'c' * 63}.{'d' * 49}.bad.example"
-    assert len(name) == 253
-    return name
-
-
-def longest_follow(n):
-    return f"{n % 500:064} {'u' * 64}@{longest_name(n)}"
+from console import Console, longest_follow, longest_name, start
 
 
 def fill_and_remove_one_list(console):

@@ -1,0 +1,96 @@
+#!/usr/bin/env python3
+"""Runs the largest batches through the built server, which has 10 seconds for each reply."""
+import time
+
+from console import Console, longest_follow, longest_name, start
+
+WAITING = "ok nothing is accepted yet"
+
+
+def ask_in_time(console, text, expected):
+    began = time.monotonic()
+    reply = console.ask(text, expected)
+    assert time.monotonic() - began < 10, text
+    return reply
+
+
+def confirm(console, reply, summary):
+    ask_in_time(console, f"confirm {reply[-1].split()[-1]}", f"ok accepted {summary}\n")
+
+
+def accept_one_too_many(console):
+    console.ask("accept-all", "ok nothing to accept; 0 left out\n")
+    names = [f"d{n:05}.example" for n in range(20_000)]
+    console.ask("subscribe garden 100", "ok")
+    console.paste("paste garden", names, "ok 20,000 entries")
+    console.ask("subscribe harbor 100", "ok")
+    console.paste("paste harbor", ["z.example"], "ok 1 entry")
+
+    # The limit counts just the harmless proposals, and a hold makes no room under it.
+    console.ask("follow ann bob@d00000.example", "ok")
+    assert "  suspend z.example (now allowed)\n" in ask_in_time(console, "accept-harmless", WAITING)
+    console.ask("unfollow ann bob@d00000.example", "ok")
+    ask_in_time(console, "accept-all", WAITING)
+    assert ask_in_time(console, "hold d00000.example", WAITING)[-4].endswith("; 2 left out.\n")
+
+    reply = ask_in_time(console, "accept-all", WAITING)
+    assert reply[:-3] == [
+        *(f"  suspend {name} (now allowed)\n" for name in names),
+        "  No follows are on record.\n",
+        "  Accepting 20,000 proposals: 20,000 to suspend, 0 to silence, 0 to allow; 1 left out.\n",
+    ]
+    confirm(console, reply, "20,000 proposals; cut no follows")
+    assert console.ask("proposals", "ok 1 proposal")[0] == "  suspend z.example (now allowed)\n"
+
+    console.ask("unsubscribe garden", "ok")
+    ask_in_time(console, "accept-all", WAITING)
+    reply = ask_in_time(console, "hold d00000.example", WAITING)
+    confirm(console, reply, "19,999 proposals; cut no follows")
+
+
+def accept_deep_chains(console):
+    """No proposal settles another here, and each has up to 99 under it."""
+    severities = ["suspend", "silence"]
+    entries = (
+        f"{'a.' * depth}{chain}.deep.example {severities[depth % 2]}"
+        for chain in range(200)
+        for depth in range(100)
+    )
+    console.ask("subscribe deep 100", "ok")
+    console.paste("paste deep", entries, "ok 20,000 entries")
+    reply = ask_in_time(console, "accept-all deep.example", WAITING)
+    confirm(console, reply, "20,000 proposals; cut no follows")
+    console.ask("proposals deep.example", "ok 0 proposals")
+    console.ask("unsubscribe deep", "ok")
+    console.ask("allow deep.example", "ok")
+
+
+def cut_every_follow(console):
+    for first in range(0, 100_000, 20_000):
+        follows = (longest_follow(n, user=first) for n in range(20_000))
+        console.paste("paste-follows", follows, "ok recorded")
+    console.ask("subscribe long 100", "ok")
+    console.paste("paste long", map(longest_name, range(20_000)), "ok 20,000 entries")
+
+    ask_in_time(console, "accept-harmless bad.example", "ok nothing to accept; 20,002 left out\n")
+    assert len(ask_in_time(console, "accept-all bad.example", WAITING)) == 120_004
+    assert len(ask_in_time(console, f"hold {longest_name(0)}", WAITING)) == 119_998
+    reply = ask_in_time(console, "accept-all bad.example", WAITING)
+    confirm(console, reply, "20,000 proposals; cut 100,000 follows of 500 members")
+
+
+server = start()
+try:
+    console = Console()
+    accept_one_too_many(console)
+    accept_deep_chains(console)
+    cut_every_follow(console)
+
+    server.kill()
+    server.wait()
+    server = start()
+    console = Console()
+    console.ask("follows", "ok 0 follows")
+    console.ask("proposals bad.example", "ok 0 proposals")
+finally:
+    server.kill()
