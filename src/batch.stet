@@ -23,6 +23,11 @@ pub data Batch {
 
 // `open` is all the open proposals, in order.
 pub fn Selection.choose(self, state: State, open: [Proposal]) -> List<Proposal> {
+  claim result.size <= 20_000
+  claim every proposal in result {
+    open.has(proposal) and every held in @holds { not holds_back(held, proposal) }
+  }
+
   var chosen = copy open
   if @under is some(top) { chosen.retain(proposal => covers(top, proposal.domain)) }
   if @scope is :harmless {

@@ -34,6 +34,13 @@ pub fn Policy.new() -> Policy { Policy {} }
 
 // Returns the rule that governs a name.
 pub fn Policy.ruling(self, name: Domain) -> Ruling? {
+  claim match result {
+    some(found) if found.is_local => nearest(@local, name) == (found.domain, found.rule)
+    some(found) =>
+      nearest(@local, name) is none and nearest(@imported, name) == (found.domain, found.rule)
+    none => nearest(@local, name) is none and nearest(@imported, name) is none
+  }
+
   domains = covering_domains(name)
   if first_ruled(@local, domains) is some((domain, rule)) {
     return Ruling { domain, rule, is_local: true }

@@ -1,7 +1,7 @@
 // Where the lists disagree with the policy in force. Proposals are worked out when they're asked
 // for, and never stored.
 import ./domain { covering_domains, covers, Domain, tree_key }
-import ./policy { Severity }
+import ./policy { Policy, Severity }
 import ./state { State }
 
 pub data Proposal { domain: Domain, from: Severity, to: Severity }
@@ -78,8 +78,16 @@ pub fn ExemptionFinder.new(batch: [Proposal]) -> ExemptionFinder {
   ExemptionFinder { known }
 }
 
+pub spec fn ExemptionFinder.knows_decisions_of(self, policy: Policy) -> Bool {
+  every name, standing in @known { standing.is_local == policy.is_decided_locally(name) }
+}
+
 // Returns the next proposal's `exemptions`, apart from those that have rules of their own already.
 pub fn ExemptionFinder.find(edit self, state: State, proposal: Proposal) -> List<Domain> {
+  proved require @knows_decisions_of(state.policy)
+  claim @knows_decisions_of(state.policy)
+  claim every name in result { not state.policy.is_decided_locally(name) }
+
   state.lists.domains_under(proposal.domain).filter(name => {
     not state.policy.imported.has(name)
       and @known.get_or_insert_by(name, () => Standing(state, name)).is_exempt_from(proposal)

@@ -260,6 +260,20 @@ fn Session.request_batch(edit self, selection: Selection) -> Text {
 }
 
 fn Session.hold(edit self, held: Domain, now: MonotonicTime) -> Text {
+  // A hold brings a new code, so it mustn't revive a batch that has expired.
+  claim if succeeds {
+    old @pending is some(pending) and now - pending.confirmation.last_active < 2m
+  }
+
+  // Holds add up, and one that's refused leaves the batch and its code as they were.
+  claim if fails { identical(@pending, old @pending) }
+  claim if succeeds and @pending is some(pending) {
+    old @pending is some(earlier)
+      and earlier.shown is :batch(whole)
+      and pending.shown is :batch(batch)
+      and batch.selection.holds == whole.selection.holds + [held]
+  }
+
   some(Pending { shown: :batch(shown), confirmation }) = @pending else fail Refusal.no_batch
   if confirmation.has_expired(now) { fail Refusal.expired }
   rest = survey(state => changes.preview_hold(state, shown, held))
