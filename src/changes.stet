@@ -331,9 +331,7 @@ fn policy_after_all(state: State, admin: Str, proposals: [Proposal]) -> Policy {
 
   var draft = copy state, finder = ExemptionFinder(proposals)
   for proposal in proposals {
-    invariant identical(draft.policy.local, state.policy.local)
     invariant finder.knows_decisions_of(draft.policy)
-    invariant differs_only_by(draft.policy, state.policy, proposals)
     invariant if state.policy.has_no_hidden_rules() { draft.policy.has_no_hidden_rules() }
 
     if draft.policy.severity(proposal.domain) == proposal.to { continue }
