@@ -24,7 +24,7 @@ None.
 - `paste-follows` counts a follow as recorded each time it's given, but keeps it once.
 - A list's `allow` only withholds its own vote.
 - A tie lasts until `untie`, which is refused while the latest editions still look alike. Editions that were replaced before an `untie` don't tie that pair again, until either list is unsubscribed from. Unsubscribing from a list ties its partners to each other, and leaves its accepted blocks in force until they're reviewed.
-- A batch is cut to its first 20,000 proposals before its holds apply, so a `hold` makes no room for others.
+- A batch is limited to its first 20,000 proposals before its holds apply, so a `hold` makes no room for others.
 - `hold` is judged by the batch as it was last shown, and never adds a proposal to it. It shows those of the rest that still qualify, with the follows that they would cut by then. One that has come to qualify meanwhile is reported as a change at `confirm`.
 - A batch's counts include the proposals that an earlier one in it settles.
 - Accepting a proposal never takes a subdomain further than the lists ask, or the wrong way. Such a subdomain gets an imported rule that keeps it as it was.

@@ -57,8 +57,9 @@ A reply is any number of indented lines, and then one that begins with `ok` or `
 |-|-|
 | Lists | `subscribe LIST TRUST`, `paste LIST [MARKER]`, `trust LIST TRUST`, `unsubscribe LIST`, `tie LIST LIST`, `untie LIST LIST`, `lists` |
 | Review | `proposals [DOMAIN]`, `review [DOMAIN]`, `accept`, `reject [REASON]`, `skip` |
+| Batches | `accept-all [DOMAIN]`, `accept-harmless [DOMAIN]`, `hold DOMAIN` |
 | Local decisions | `allow`, `silence` or `suspend DOMAIN [REASON]`, `forget DOMAIN` |
-| Suspension | `confirm CODE`, `cancel` |
+| Confirmation | `confirm CODE`, `cancel` |
 | The policy | `policy`, `why DOMAIN` |
 | Follows | `follow` or `unfollow FOLLOWER FOLLOWED`, `paste-follows [MARKER]`, `follows [DOMAIN]` |
 
@@ -68,9 +69,28 @@ Outside a paste, a line whose first word holds a `.`, `,`, `#` or `*` gets `erro
 
 That rule has a limit: text that begins with a command is no valid edition, and can't be told from typing, so it's run. So is a list's first line, if you send it on the same line as a command that you haven't ended with Enter. A list of follows is no edition either, and is only stopped at a line whose first word has one of those characters.
 
+## Accepting many proposals at once
+
+`accept-all [DOMAIN]` makes a *batch* of what `proposals [DOMAIN]` lists. `accept-harmless [DOMAIN]` takes just those that would cut no follow if accepted alone. If over 20,000 qualify, the batch is the first 20,000.
+
+    > accept-all
+      suspend bad.example (now allowed)
+      silence loud.example (now allowed)
+      ann follows bob@chat.bad.example
+      Accepting 2 proposals: 1 to suspend, 1 to silence, 0 to allow; 0 left out.
+      This cuts 1 follow of 1 member. No cut can be undone.
+      This expires if you're idle for 2 minutes.
+    ok nothing is accepted yet; type cancel, hold DOMAIN, or confirm 482913
+    > confirm 482913
+    ok accepted 2 proposals; cut 1 follow of 1 member
+
+While a batch waits, `hold DOMAIN` drops its proposals on that domain, on its subdomains and on the domains above it, and shows the rest with a new code. Holds add up, end with their batch, and decide nothing locally.
+
+Confirming leaves what a review would, if you accepted the batch's proposals in order and skipped the rest. But first the batch is chosen afresh. If its proposals or its follows differ from those you saw, nothing changes, and it's shown again.
+
 ## How lists are combined
 
-- **Trust and agreement.** Each list has a trust from 0 to 100. A block is proposed when the trust of the lists that ask for it adds up to 100, and lifting it is proposed when it no longer does. A vote to suspend also backs silencing. Nothing that a list says takes effect until it's accepted in a review.
+- **Trust and agreement.** Each list has a trust from 0 to 100. A block is proposed when the trust of the lists that ask for it adds up to 100, and lifting it is proposed when it no longer does. A vote to suspend also backs silencing. Nothing that a list says takes effect until it's accepted in a review or a batch.
 - **Subdomains.** An entry covers its subdomains, unless the list has a nearer one.
 - **Copies.** Two lists are *tied* once a new edition of one and any remembered edition of the other share 80% of the longer one's domains, or 80% of the shorter one's and at least ten. You can tie others by hand. Among the lists that cover a name, or once did, those that are tied directly or through each other count once, at their highest trust. So if two lists both import a third, subscribe to that too, with a trust of 0.
 - **Local decisions** outrank every list, on the domain and all its subdomains. Among them, the nearest wins.
@@ -96,12 +116,16 @@ These take the libraries for the store, the listener and tokens on trust. They'r
    - Accepting a proposal leaves the subdomains that were found to need sparing as they stood.
    - *Only tested:* reading an edition, remembering and searching the earlier ones, what `trust`, `tie` and `untie` do to the lists, that a review leaves out no proposal, and finding the subdomains to spare.
 3. **Same endings.** Where there's no local decision, the nearest imported rule settles a name, and one that no rule covers is allowed. A change to a domain's policy alters no name, and cuts no follow, outside that domain and its subdomains. Reading a name changes only its case and a final dot. *Only tested:* finding the name in a command, an edition or an account, and which names are refused.
-4. **Exactly those shown.** A request for confirmation begins with a line for each follow that would be cut, and ends with the code. Giving that code removes exactly those follows, or else changes nothing. Once the code is accepted, it does go ahead, unless its preview would now differ or be refused, or the save fails. No other change to the policy removes a follow, and none is ever left with a suspended domain. *Only tested:* the rest of the warning, including its counts, and the follows that a review lists before you accept.
+4. **Exactly those shown.** A request to confirm one suspension begins with a line for each follow that would be cut, and ends with the code. Giving that code removes exactly those follows, or else changes nothing. Once the code is accepted, it does go ahead, unless its preview would now differ or be refused, or the save fails. Apart from a batch, no other change to the policy removes a follow, and none is ever left with a suspended domain. *Only tested:* the rest of the warning, including its counts, and the follows that a review lists before you accept.
 5. **Confirmation.** No decision, `forget`, `accept` or `reject` suspends a name until it's confirmed. That takes the right code, with no gap of two minutes between commands since it was shown. *Only tested:* that each command is given the clock's time, that blank lines, mistyped commands and pastes aren't commands, and what drops a confirmation.
 6. **Administrators only.** Saved data is read or changed only for a connection that has given a valid token, and it gets one try. *Only tested:* the limits on a connection's time and on the size of its lines.
 7. **Crashes.** A command that changes something succeeds only after the store has said that it's saved. *Only tested:* that a change survives a crash whole or not at all.
 8. **Stray lists.** Once a line has been found to look like a list, its connection runs no further command or paste. *Only tested:* which lines look like one, that every edition begins with such a line, and that the connection ends.
+9. **Slips.** *Only tested:* what a slip leaves in place.
+10. **Batches.** A batch's reply has a line for each follow that it would cut, and ends with the code. It goes ahead only with that code, given in time, and only if the same proposals and follows would be shown now. It then removes exactly those follows, and otherwise it changes nothing. A `hold` never revives a batch that has expired. *Only tested:* which proposals are chosen, the rest of the reply, and that a batch survives a crash whole or not at all.
+11. **Holds and harmless batches.** Holds add up. A held domain and its subdomains stand as they did, and lose no follow. That `accept-harmless` cuts no follow is checked each time that its batch is shown or confirmed. *Only tested:* that it takes just the harmless proposals.
+12. **No more than a review.** A batch alters no local decision, nor any name that one covers. Its proposals are all open when it goes ahead. It changes only names under them, and suspends only names under those that propose a suspension. *Only tested:* that it leaves just the rules and follows that a review would, and so spares the same subdomains.
 
 That no follow is added with a suspended domain is also checked at every save.
 
-The rest is only tested, including what a slip leaves in place, the quotas and administrators who act at the same time. Random histories of changes are compared with a plain model, and test/largest.py runs the built server at its limits.
+The rest is only tested, including the quotas and administrators who act at the same time. Random histories of changes are compared with a plain model, and test/largest.py and test/batches.py run the built server at its limits.
