@@ -1207,6 +1207,137 @@ test "whatever fails, a batch happens whole or not at all, and a reported one is
   })
 }
 
+// ## Exporting
+
+const csv_header = "#domain,#severity,#reject_media,#reject_reports,#public_comment,#obfuscate"
+const empty_export = "  {csv_header}\nok 0 rows"
+
+const garden_export = """
+    {csv_header}
+    zed.club,suspend,false,false,,false
+    loud.example,silence,false,false,,false
+    worse.loud.example,suspend,false,false,,false
+    spam.example,suspend,false,false,,false
+  ok 4 rows
+  """
+
+// Runs a scene that begins with four proposals.
+fn with_garden(scene: fn()) {
+  with_server(() => {
+    _ = send("ada", "subscribe garden 100")
+    _ = paste("garden", "spam.example\nloud.example silence\nworse.loud.example\nzed.club")
+    scene()
+  })
+}
+
+fn send_and_confirm(command: Str) {
+  expect send("ada", confirmation_in(send("ada", command))).starts_with("ok")
+}
+
+test "export is in the help, takes no argument, and is only for administrators" {
+  with_server(() => {
+    expect send("ada", "export") == empty_export
+    expect send("ada", "export spam.example") == "error usage: export"
+    expect send("ada", "help").contains("\n  export ")
+    reply = write_bytes("stranger", "export\n", 1s)
+    expect reply.bytes().cut('\n').1 == "error sign in first\n".bytes and reply.is_closed()
+  })
+}
+
+test "a batch is exported only once it's confirmed, and the same after a restart" {
+  with_garden(() => {
+    confirm = confirmation_in(send("ada", "accept-all"))
+    expect send("ada", "export") == empty_export
+    expect send("ada", confirm) == "ok accepted 4 proposals; cut no follows"
+    expect send("ada", "export") == garden_export
+
+    power_loss()
+    start([])
+    sign_in("ben")
+    expect send("ben", "export") == garden_export
+  })
+}
+
+test "an export leaves out names, reasons and what's simply allowed, and changes nothing" {
+  with_garden(() => {
+    send_and_confirm("accept-all")
+    _ = send("ada", `silence spam.example ann said "wait", so we wait`)
+    _ = send("ada", "allow zed.club\nallow pal.example")
+    saved = all_that_is_saved("ada")
+    expect send("ada", "export") == """
+        {csv_header}
+        loud.example,silence,false,false,,false
+        worse.loud.example,suspend,false,false,,false
+        spam.example,silence,false,false,,false
+      ok 3 rows
+      """
+    expect all_that_is_saved("ada") == saved and saved.contains("ok 5 rules in force")
+  })
+}
+
+test "an export keeps an administrator's place in a review, and their confirmation" {
+  with_garden(() => {
+    _ = send("ada", "review")
+    expect send("ada", "export") == empty_export
+    confirm = confirmation_in(send("ada", "accept"))
+    expect send("ada", "export") == empty_export
+    expect send("ada", confirm).lines()[..2]
+      == ["  zed.club is suspended", "  == 2 of 4: silence loud.example (now allowed)"]
+    expect send("ada", "export") == """
+        {csv_header}
+        zed.club,suspend,false,false,,false
+      ok 1 row
+      """
+  })
+}
+
+test "an export counts against going idle, but revives no confirmation" {
+  with_garden(() => {
+    (pause, answer) = each((119s, "ok accepted 4 proposals; cut no follows"), (2m, has_expired))
+    confirm = confirmation_in(send("ada", "accept-all"))
+    wait(pause)
+    expect send("ada", "export") == empty_export
+    wait(119s)
+    expect send("ada", confirm) == answer
+  })
+}
+
+test "a block is exported even if a wider one says the same" {
+  with_server(() => {
+    send_and_confirm("suspend Chat.Bad.Example.")
+    send_and_confirm("suspend bad.example")
+    expect send("ada", "export") == """
+        {csv_header}
+        bad.example,suspend,false,false,,false
+        chat.bad.example,suspend,false,false,,false
+      ok 2 rows
+      """
+  })
+}
+
+test "a block that has outlived its list is exported until it's lifted" {
+  with_garden(() => {
+    send_and_confirm("accept-all")
+    _ = send("ada", "unsubscribe garden")
+    expect send("ada", "export") == garden_export
+    send_and_confirm("accept-all")
+    expect send("ada", "export") == empty_export
+  })
+}
+
+test "an export that races a batch has all of it or none" {
+  with_garden(() => {
+    sign_in("ben")
+    confirm = confirmation_in(send("ada", "accept-all"))
+    (_, exported) = simulate(only: [], () => {
+      tasks.all(() => send("ada", confirm), () => send("ben", "export"))
+    })
+
+    expect exported == empty_export or exported == garden_export
+    expect send("ben", "export") == garden_export
+  })
+}
+
 // ## Crashes
 
 fn all_that_is_saved(admin: Str) -> Text {

@@ -38,12 +38,13 @@ pub type Command =
   | confirm(code: Text)
   | cancel
   | show_policy
+  | export
   | why(Domain)
 
 pub spec fn Command.is_change(self) -> Bool {
   match self {
     :help | :quit | :review(_) | :skip | :batch(_, _) | :hold(_) | :cancel | :why(_) => false
-    :show_follows(_) | :show_lists | :show_proposals(_) | :show_policy => false
+    :show_follows(_) | :show_lists | :show_proposals(_) | :show_policy | :export => false
     else => true
   }
 }
@@ -72,6 +73,7 @@ pub const manual: List<(Text, Text)> = [
   ("confirm CODE", "go ahead with the suspension or the batch that you were just shown"),
   ("cancel", "drop it"),
   ("policy", "show the rules in force"),
+  ("export", "show our blocks as CSV, for the social server to import"),
   ("why DOMAIN", "explain how a domain stands"),
   ("follow FOLLOWER FOLLOWED", "record a follow, such as: follow ann bob@far.example"),
   ("unfollow FOLLOWER FOLLOWED", "record that a follow has ended"),
@@ -132,6 +134,7 @@ fn parse_command(words: [Str]) -> Command {
     ["confirm", code] => :confirm(code)
     ["cancel"] => :cancel
     ["policy"] => :show_policy
+    ["export"] => :export
     ["why", name] => :why(read_domain(name))
     [verb, ..] => fail misuse_of(verb)
     [] => fail Refusal.unknown_command

@@ -119,6 +119,16 @@ fn ruling_line(ruling: Ruling) -> Text {
   "{rule.severity.name} {domain} ({origin} by {rule.admin}{reason})"
 }
 
+// ## Exporting
+
+const csv_header = "#domain,#severity,#reject_media,#reject_reports,#public_comment,#obfuscate"
+
+// No domain has a character that would need quoting.
+pub fn csv_export(rows: [Ruling]) -> Text {
+  lines = rows.map(row => "{row.domain},{row.rule.severity.name},false,false,,false")
+  "  {csv_header}\n" + ok(rows.size.with_noun("row", "rows"), lines)
+}
+
 // ## Proposals
 
 pub fn proposal_list(proposals: [Proposal]) -> Text {

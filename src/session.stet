@@ -8,6 +8,7 @@ import ./changes { Action, Change, Preview }
 import ./confirmation { Confirmation, new_code }
 import ./domain { Domain }
 import ./edition { Edition }
+import ./export { exported_rules }
 import ./follows { parse_follows }
 import ./lists { Lists }
 import ./proposals { open_proposals, Proposal }
@@ -130,6 +131,7 @@ pub fn Session.run(edit self, command: Command, now: MonotonicTime) -> Text {
       screens.ok("canceled")
     }
     :show_policy => screens.policy_list(database.state().policy)
+    :export => survey(state => screens.csv_export(exported_rules(state.policy)))
     :why(name) => screens.explanation(database.state(), name)
   }
 }
