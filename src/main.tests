@@ -1325,6 +1325,30 @@ test "a block that has outlived its list is exported until it's lifted" {
   })
 }
 
+test "an export spares the exceptions to a suspension, whose follows nobody was shown" {
+  with_proposals(() => {
+    send_and_confirm("accept-all bad.example")
+    expect send("ada", "export") == """
+        {csv_header}
+        bad.example,suspend,false,false,,false
+        friend.bad.example,noop,false,false,,false
+        ok.bad.example,noop,false,false,,false
+        old.example,suspend,false,false,,false
+      ok 4 rows
+      """
+  })
+}
+
+test "our exception to a silence is exported just if a list would override it" {
+  with_garden(() => {
+    send_and_confirm("accept-all")
+    _ = send("ada", "allow pal.loud.example")
+    expect send("ada", "export").contains("\n  pal.loud.example,noop,false,false,,false\n")
+    _ = send("ada", "silence loud.example")
+    expect not send("ada", "export").contains("pal.loud.example")
+  })
+}
+
 test "an export that races a batch has all of it or none" {
   with_garden(() => {
     sign_in("ben")

@@ -123,10 +123,14 @@ fn ruling_line(ruling: Ruling) -> Text {
 
 const csv_header = "#domain,#severity,#reject_media,#reject_reports,#public_comment,#obfuscate"
 
-// No domain has a character that would need quoting.
 pub fn csv_export(rows: [Ruling]) -> Text {
-  lines = rows.map(row => "{row.domain},{row.rule.severity.name},false,false,,false")
-  "  {csv_header}\n" + ok(rows.size.with_noun("row", "rows"), lines)
+  "  {csv_header}\n" + ok(rows.size.with_noun("row", "rows"), rows.map(csv_line))
+}
+
+// No domain has a character that would need quoting.
+fn csv_line(row: Ruling) -> Text {
+  severity = if row.rule.severity is :allow { "noop" } else { row.rule.severity.name }
+  "{row.domain},{severity},false,false,,false"
 }
 
 // ## Proposals
