@@ -1,0 +1,46 @@
+#!/usr/bin/env python3
+"""Exports 100,000 rules from the built server, which has 10 seconds for each reply."""
+import sys
+import time
+
+from console import Console, start
+
+HEADER = "  #domain,#severity,#reject_media,#reject_reports,#public_comment,#obfuscate\n"
+PARENTS = [f"p{n}.x" for n in range(5)]
+
+# Either brings a name to 253 bytes.
+PREFIX = "a." * 122 if "--deep" in sys.argv else f"{'a' * 60}." * 4
+
+
+def export_in_time(parent_severity, child_severity, child_row):
+    server = start()
+    try:
+        console = Console()
+        rows = []
+        for parent in PARENTS:
+            names = [f"{PREFIX}{n:04x}.{parent}" for n in range(19_999)]
+            entries = [f"{parent} {parent_severity}", *(f"{n} {child_severity}" for n in names)]
+            console.ask(f"allow {parent}", "ok")  # This clears what the last round left.
+            console.ask(f"forget {parent}", "ok")
+            console.ask("subscribe garden 100", "ok")
+            console.paste("paste garden", entries, "ok 20,000 entries")
+            code = console.ask(f"accept-all {parent}", "ok")[-1].split()[-1]
+            console.ask(f"confirm {code}", "ok accepted")
+            console.ask("unsubscribe garden", "ok")
+            rows.append(f"{parent},{parent_severity}")
+            if child_row:
+                rows += (f"{name},{child_row}" for name in names)
+        console.ask("policy", "ok 100,000 rules in force\n")
+
+        began = time.monotonic()
+        reply = console.ask("export", f"ok {len(rows):,} rows\n")
+        assert time.monotonic() - began < 10
+        assert reply[:-1] == [HEADER, *(f"  {row},false,false,,false\n" for row in rows)]
+    finally:
+        server.kill()
+        server.wait()
+
+
+export_in_time("suspend", "silence", "silence")
+export_in_time("suspend", "allow", "noop")
+export_in_time("silence", "allow", None)
