@@ -1,29 +1,117 @@
 // Chooses the rules that are exported to the social server. It reads them as an edition, so each
 // name there stands as the nearest row that covers it says.
-import ./domain { covering_domains, Domain, tree_key }
+import ./domain { covering_domains, covers, Domain, tree_key }
 import ./policy { Policy, Ruling }
+
+part proofs/export
 
 type Rows = Map<Domain, Ruling>
 
 // Each domain comes just before its subdomains.
 pub fn exported_rules(policy: Policy) -> List<Ruling> {
+  // Each row is a rule in force, and no domain has two.
+  claim every row in result { policy.holds(row) }
+  claim result.all_distinct(row => row.domain)
+
+  // **Every block** is there. State.rules proves that there are never hidden rules.
+  claim if policy.has_no_hidden_rules() {
+    every ruling: Ruling {
+      if policy.holds(ruling) and is_block(ruling) { result.has(ruling) }
+    }
+  }
+
+  // An allow is there only as an exception to a block.
+  claim if policy.has_no_hidden_rules() {
+    every row in result { has_block_over(result, row.domain) }
+  }
+
+  // **No harm** comes to any name from the row that settles it.
+  claim every name: Domain {
+    every row in result {
+      if policy.has_no_hidden_rules() and settles(result, row, name) {
+        is_safe_for(row, name, policy)
+      }
+    }
+  }
+
+  rows = choose_rows(policy)
+  sorted = rows.values().sorted_by(row => tree_key(row.domain))
+  prove every row in sorted { rows.get(row.domain) == row }
+  prove every domain: Domain {
+    if rows.get(domain) is some(row) { sorted.has(row) }
+  }
+
+  prove every row in sorted {
+    if policy.has_no_hidden_rules() { has_block_over(sorted, row.domain) }
+  } by {
+    block_is_listed(rows, sorted, row.domain)
+  }
+
+  prove every name: Domain {
+    every row in sorted {
+      if policy.has_no_hidden_rules() and settles(sorted, row, name) {
+        is_safe_for(row, name, policy)
+      }
+    }
+  } by {
+    nearest_row_is_safe(policy, rows, row, name)
+  }
+
+  sorted
+}
+
+fn is_block(ruling: Ruling) -> Bool { ruling.rule.severity is not :allow }
+
+spec fn has_block_over(rows: [Ruling], name: Domain) -> Bool {
+  any row in rows { is_block(row) and covers(row.domain, name) }
+}
+
+spec fn settles(rows: [Ruling], row: Ruling, name: Domain) -> Bool {
+  covers(row.domain, name) and every other in rows {
+    if covers(other.domain, name) { other.domain.size <= row.domain.size }
+  }
+}
+
+// A row mustn't suspend a name that we haven't, or let a list block one that we've decided on.
+spec fn is_safe_for(row: Ruling, name: Domain, policy: Policy) -> Bool {
+  (row.rule.severity is not :suspend or policy.suspends(name))
+    and (not is_block(row) or row.is_local or not policy.is_decided_locally(name))
+}
+
+fn choose_rows(policy: Policy) -> Rows {
+  claim every domain, row in result { row.domain == domain and policy.holds(row) }
+  claim if policy.has_no_hidden_rules() {
+    every domain, _ in result { is_under_block(result, domain) }
+  }
+
+  claim every ruling: Ruling {
+    if policy.holds(ruling) { is_served(ruling, result) }
+  }
+
   // The wider rules go first, since their rows decide which allows need one.
   var rulings = policy.rulings()
   rulings.sort_by_int(ruling => ruling.domain.size)
 
   var rows = Rows()
-  for ruling in rulings {
-    if needs_row(ruling, rows) { rows[ruling.domain] = ruling }
+  for at, ruling in rulings {
+    invariant every domain, row in rows { row.domain == domain and policy.holds(row) }
+    invariant if policy.has_no_hidden_rules() {
+      every domain, _ in rows { is_under_block(rows, domain) }
+    }
+
+    invariant every done in rulings[..at] { is_served(done, rows) }
+
+    if needs_row(ruling, nearest_row(rows, ruling.domain)) { rows[ruling.domain] = ruling }
   }
 
-  rows.values().sorted_by(row => tree_key(row.domain))
+  rows
 }
 
 // An allow is left out, unless a wider row would then cut follows that nobody was shown, or let a
 // list override our decision.
-fn needs_row(ruling: Ruling, rows: Rows) -> Bool {
-  if ruling.rule.severity is not :allow { return true }
-  wider = nearest_row(rows, ruling.domain) else return false
+fn needs_row(ruling: Ruling, above: Ruling?) -> Bool {
+  if is_block(ruling) { return true }
+  wider = above else return false
   match wider.rule.severity {
     :suspend => true
     :silence => ruling.is_local and not wider.is_local
@@ -32,6 +120,12 @@ fn needs_row(ruling: Ruling, rows: Rows) -> Bool {
 }
 
 fn nearest_row(rows: Rows, name: Domain) -> Ruling? {
+  claim every domain: Domain {
+    if is_nearest(rows, domain, name) { result == rows.get(domain) }
+  }
+
+  claim result is none or any domain: Domain { covers(domain, name) and result == rows.get(domain) }
+
   for domain in covering_domains(name) {
     if rows.get(domain) is some(row) { return row }
   }

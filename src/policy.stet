@@ -79,9 +79,16 @@ pub fn Policy.is_decided_locally(self, name: Domain) -> Bool {
   nearest(@local, name) is not none
 }
 
+pub spec fn Policy.holds(self, ruling: Ruling) -> Bool {
+  rules = if ruling.is_local { @local } else { @imported }
+  rules.row(ruling.domain) == ruling.rule
+}
+
 pub fn Policy.rulings(self) -> List<Ruling> {
-  @local.all().map(row => Ruling { domain: row.key(), rule: row.value(), is_local: true })
-    + @imported.all().map(row => Ruling { domain: row.key(), rule: row.value(), is_local: false })
+  claim every ruling: Ruling { result.has(ruling) == @holds(ruling) }
+
+  @local.all().to_list().map(((domain, rule)) => Ruling { domain, rule, is_local: true })
+    + @imported.all().to_list().map(((domain, rule)) => Ruling { domain, rule, is_local: false })
 }
 
 spec fn reaches(rules: Rules, name: Domain) -> Bool {

@@ -63,6 +63,12 @@ pub fn Session.run(edit self, command: Command, now: MonotonicTime) -> Text {
     save never called
   }
 
+  // **Exporting changes nothing,** and keeps the caller's review and what's waiting.
+  claim if command is :export { saved_state.Database.change never called }
+  claim if command is :export {
+    identical(@review, old @review) and (@pending is none) == (old @pending is none)
+  }
+
   // Only `confirm CODE` goes ahead with a waiting suspension or batch.
   claim never uses changes.confirm except [Session.confirm]
   claim never uses changes.confirm_batch except [Session.confirm]

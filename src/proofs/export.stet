@@ -1,0 +1,57 @@
+// Why the allows that an export leaves out do no harm.
+part of export
+
+spec fn is_under_block(rows: Rows, name: Domain) -> Bool {
+  any domain: Domain {
+    covers(domain, name) and rows.get(domain) is some(row) and is_block(row)
+  }
+}
+
+// Whether a rule has a row, or needs none.
+spec fn is_served(ruling: Ruling, rows: Rows) -> Bool {
+  rows.has(ruling.domain)
+    or (ruling.rule.severity is :allow and every domain: Domain {
+      if is_nearest(rows, domain, ruling.domain) { not needs_row(ruling, rows.get(domain)) }
+    })
+}
+
+spec fn is_nearest(rows: Rows, domain: Domain, name: Domain) -> Bool {
+  covers(domain, name) and rows.has(domain) and every other: Domain {
+    if covers(other, name) and other.size > domain.size { not rows.has(other) }
+  }
+}
+
+proof fn block_is_listed(rows: Rows, listed: [Ruling], name: Domain) {
+  require every domain: Domain {
+    if rows.get(domain) is some(row) { row.domain == domain and listed.has(row) }
+  }
+
+  claim if is_under_block(rows, name) { has_block_over(listed, name) }
+}
+
+proof fn nearest_row_is_safe(policy: Policy, rows: Rows, row: Ruling, name: Domain) {
+  require every ruling: Ruling {
+    if policy.holds(ruling) { is_served(ruling, rows) }
+  }
+
+  claim if policy.has_no_hidden_rules()
+      and policy.holds(row)
+      and rows.get(row.domain) == row
+      and is_nearest(rows, row.domain, name) {
+    is_safe_for(row, name, policy)
+  }
+
+  // The rule that governs the name is that row, or else lies under it and needed none.
+  if policy.has_no_hidden_rules()
+      and policy.holds(row)
+      and rows.get(row.domain) == row
+      and is_nearest(rows, row.domain, name) {
+    prove policy.ruling(name) is not none
+    if policy.ruling(name) is some(ruling) {
+      prove policy.holds(ruling) and is_served(ruling, rows)
+      prove ruling.domain.size >= row.domain.size
+      prove is_nearest(rows, row.domain, ruling.domain)
+      prove ruling == row or not needs_row(ruling, row)
+    }
+  }
+}
