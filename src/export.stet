@@ -60,7 +60,7 @@ pub fn exported_rules(policy: Policy) -> List<Ruling> {
   sorted
 }
 
-fn is_block(ruling: Ruling) -> Bool { ruling.rule.severity is not :allow }
+spec fn is_block(ruling: Ruling) -> Bool { ruling.rule.severity is not :allow }
 
 spec fn has_block_over(rows: [Ruling], name: Domain) -> Bool {
   any row in rows { is_block(row) and covers(row.domain, name) }
@@ -110,7 +110,7 @@ fn choose_rows(policy: Policy) -> Rows {
 // An allow is left out, unless a wider row would then cut follows that nobody was shown, or let a
 // list override our decision.
 fn needs_row(ruling: Ruling, above: Ruling?) -> Bool {
-  if is_block(ruling) { return true }
+  if ruling.rule.severity is not :allow { return true }
   wider = above else return false
   match wider.rule.severity {
     :suspend => true
