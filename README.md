@@ -60,7 +60,7 @@ A reply is any number of indented lines, and then one that begins with `ok` or `
 | Batches | `accept-all [DOMAIN]`, `accept-harmless [DOMAIN]`, `hold DOMAIN` |
 | Local decisions | `allow`, `silence` or `suspend DOMAIN [REASON]`, `forget DOMAIN` |
 | Confirmation | `confirm CODE`, `cancel` |
-| The policy | `policy`, `why DOMAIN` |
+| The policy | `policy`, `why DOMAIN`, `export` |
 | Follows | `follow` or `unfollow FOLLOWER FOLLOWED`, `paste-follows [MARKER]`, `follows [DOMAIN]` |
 
 An edition is Mastodon's CSV export with its header, or lines of `DOMAIN [allow|silence|suspend]`, where the default is `suspend` and `#` begins a comment. A script may choose the marker that ends its paste. Make it one that the list's author can't guess, since the lines after it are run as commands.
@@ -87,6 +87,26 @@ That rule has a limit: text that begins with a command is no valid edition, and 
 While a batch waits, `hold DOMAIN` drops its proposals on that domain, on its subdomains and on the domains above it, and shows the rest with a new code. Holds add up, end with their batch, and decide nothing locally.
 
 Confirming leaves what a review would, if you accepted the batch's proposals in order and skipped the rest. But first the batch is chosen afresh. If its proposals or its follows differ from those you saw, nothing changes, and it's shown again.
+
+## Exporting to the social server
+
+`export` prints each rule in force that silences or suspends, in Mastodon's CSV and in the order of `proposals`. Names and reasons stay in the console.
+
+    > export
+      #domain,#severity,#reject_media,#reject_reports,#public_comment,#obfuscate
+      bad.example,suspend,false,false,,false
+      friend.bad.example,noop,false,false,,false
+      loud.example,silence,false,false,,false
+    ok 3 rows
+
+To make a file, keep the indented lines without their indent. The `grep` checks that the whole reply arrived.
+
+    printf 'login %s\nexport\nquit\n' "$token" | nc 127.0.0.1 7000 > reply.txt
+    grep -E '^ok [0-9,]+ rows?$' reply.txt && sed -n 's/^  //p' reply.txt > blocks.csv
+
+A rule that allows is left out, with two exceptions, since a row also covers its subdomains. It gets a `noop` row if it would otherwise be suspended, or if it's our own decision and an imported rule would silence it. **Keep those rows,** or the social server may cut follows that nobody was shown.
+
+So the social server does silence our allow under our own silence, and an imported allow under an imported silence. NOTES.md asks whether those should have rows too.
 
 ## How lists are combined
 
@@ -125,7 +145,9 @@ These take the libraries for the store, the listener and tokens on trust. They'r
 10. **Batches.** A batch's reply has a line for each follow that it would cut, and ends with the code. It goes ahead only with that code, given in time, and only if the same proposals and follows would be shown now. It then removes exactly those follows, and otherwise it changes nothing. A `hold` never revives a batch that has expired. *Only tested:* which proposals are chosen, the rest of the reply, and that a batch survives a crash whole or not at all.
 11. **Holds and harmless batches.** Holds add up. A held domain and its subdomains stand as they did, and lose no follow. That `accept-harmless` cuts no follow is checked each time that its batch is shown or confirmed. *Only tested:* that it takes just the harmless proposals.
 12. **No more than a review.** A batch alters no local decision, nor any name that one covers. Its proposals are all open when it goes ahead. It changes only names under them, and suspends only names under those that propose a suspension. *Only tested:* that it leaves just the rules and follows that a review would, and so spares the same subdomains.
+13. **Exports.** The rows that are chosen hold every block in force, once, at its own severity. Any other row is an allow in force that lies under a block. If each name goes by its nearest row, none is suspended that isn't suspended here, and none that a local decision covers is blocked by an imported rule. *Only tested:* the rows' order, how they're printed and read back, and that each `noop` row is needed.
+14. **Exporting changes nothing.** It saves nothing, and keeps the caller's review and any waiting confirmation. *Only tested:* that it answers within 10 seconds.
 
 That no follow is added with a suspended domain is also checked at every save.
 
-The rest is only tested, including the quotas and administrators who act at the same time. Random histories of changes are compared with a plain model, and test/largest.py and test/batches.py run the built server at its limits.
+The rest is only tested, including the quotas and administrators who act at the same time. Random histories of changes are compared with a plain model, and test/largest.py, test/batches.py and test/export.py run the built server at its limits. So does slow/export.sh, which is run by hand.
