@@ -67,7 +67,9 @@ An edition is Mastodon's CSV export with its header, or lines of `DOMAIN [allow|
 
 Outside a paste, a line whose first word holds a `.`, `,`, `#` or `*` gets `error that looks like a list, outside a paste; goodbye`, and the connection ends. Nothing sent after it is run, even if it has already arrived. Every edition begins with such a line, so none is run as commands if its `paste` is mistyped or left out. Those characters are fine in a command's later words, and any other mistyped command just gets an error.
 
-That rule has a limit: text that begins with a command is no valid edition, and can't be told from typing, so it's run. So is a list's first line, if you send it on the same line as a command that you haven't ended with Enter. A list of follows is no edition either, and is only stopped at a line whose first word has one of those characters.
+That rule has a limit: text that begins with a command is no valid edition, and can't be told from typing, so it's run. A list of follows is no edition either, and is only stopped at a line whose first word has one of those characters.
+
+**Press Enter before you paste.** Otherwise the list's first line becomes part of your command, and a hostile list can then run commands in your name. That's an open bug, which REVIEWS.md describes.
 
 ## Accepting many proposals at once
 
@@ -124,28 +126,28 @@ So the social server does silence our allow under our own silence, and an import
 
 ## What's proved
 
-These take the libraries for the store, the listener and tokens on trust. They're numbered as the rules in NOTES.md are. Some rest on facts that are proved of a new server and of every change, but aren't checked when saved data is loaded.
+The rules are numbered as in NOTES.md. The proofs are about the console's own records, so they say nothing of a follow that only the social server has. They trust the libraries for the store, the listener and tokens, and assume that only this program wrote the saved data. Turning a typed line into the right action, on the right domain or list, is only tested.
 
-1. **Local decisions.** Where a local decision covers a name, the nearest one settles how it stands, and nothing is proposed for it. A decision or a `forget` that's done has set or removed just its own domain's decision, and a rejection has made one. Accepting a proposal never alters a local decision. Subscribing, pasting an edition, changing a trust, tying, untying and unsubscribing leave the policy and the follows alone.
+1. **Local decisions.** Where a local decision covers a name, the nearest one settles how it stands, and nothing is proposed for it. `allow`, `silence`, `suspend` and `forget` set or remove their own domain's decision, and no other. `reject` leaves a decision on its domain. Accepting a proposal never alters a local decision. Subscribing, pasting an edition, changing a trust, tying, untying and unsubscribing leave the policy and the follows alone.
 2. **Copies.**
-   - A proposed block has 100 trust behind it, from different lists that each ask for at least that by their nearest entry, and no two of which are tied.
+   - A proposed block has 100 trust behind it, from lists of which no two are tied. Each one's nearest entry asks for that block, or a harsher one.
    - Votes on a name count once if they're tied, directly or through other votes on it, and one that's tied to no other always counts.
    - A paste leaves its list with just that edition's entries, and the other lists with theirs.
-   - A paste ties its list to just those whose latest edition it looks like, and those that are found to have had such an edition. It undoes no tie. Removing a list keeps the others' ties, and ties its partners to each other.
+   - A paste ties its list to another just if it looks like the other's latest edition, or like an earlier one that the search finds. It undoes no tie. Removing a list keeps the others' ties, and ties its partners to each other.
    - Removing a list forgets its earlier editions and every `untie` that it was in, and no others.
-   - Accepting a proposal leaves the subdomains that were found to need sparing as they stood.
+   - In a review, `accept` leaves alone the subdomains that it has picked out to spare. Those should be the ones that it would take further than the lists ask, or the wrong way.
    - *Only tested:* reading an edition, remembering and searching the earlier ones, what `trust`, `tie` and `untie` do to the lists, that a review leaves out no proposal, and finding the subdomains to spare.
-3. **Same endings.** Where there's no local decision, the nearest imported rule settles a name, and one that no rule covers is allowed. A change to a domain's policy alters no name, and cuts no follow, outside that domain and its subdomains. Reading a name changes only its case and a final dot. *Only tested:* finding the name in a command, an edition or an account, and which names are refused.
-4. **Exactly those shown.** A request to confirm one suspension begins with a line for each follow that would be cut, and ends with the code. Giving that code removes exactly those follows, or else changes nothing. Once the code is accepted, it does go ahead, unless its preview would now differ or be refused, or the save fails. Apart from a batch, no other change to the policy removes a follow, and none is ever left with a suspended domain. *Only tested:* the rest of the warning, including its counts, and the follows that a review lists before you accept.
-5. **Confirmation.** No decision, `forget`, `accept` or `reject` suspends a name until it's confirmed. That takes the right code, with no gap of two minutes between commands since it was shown. *Only tested:* that each command is given the clock's time, that blank lines, mistyped commands and pastes aren't commands, and what drops a confirmation.
+3. **Same endings.** Where there's no local decision, the nearest imported rule settles a name, and one that no rule covers is allowed. A change to a domain's policy alters no name, and cuts no follow, outside that domain and its subdomains. Reading a name changes only its case and a final dot. *Only tested:* finding the name in an edition or an account, and which names are refused.
+4. **Exactly those shown.** A request to confirm one suspension begins with a line for each follow that would be cut, and ends with the code. Giving that code removes exactly those follows, or else changes nothing. With the right code in time, the suspension does go ahead, unless what it would do has changed meanwhile, or the save fails. Apart from a batch, no other change to the policy removes a follow. No follow with a suspended domain is ever left on record. *Only tested:* the rest of the warning, including its counts, and the follows that a review lists before you accept.
+5. **Confirmation.** No decision, `forget`, `accept` or `reject` suspends a name until it's confirmed. That takes the right code, with no gap of two minutes between commands since it was shown. It doesn't follow that anyone read the warning, since a caller may try any number of codes. *Only tested:* that each command is given the clock's time, that blank lines, mistyped commands and pastes aren't commands, and what drops a confirmation.
 6. **Administrators only.** Saved data is read or changed only for a connection that has given a valid token, and it gets one try. *Only tested:* the limits on a connection's time and on the size of its lines.
 7. **Crashes.** A command that changes something succeeds only after the store has said that it's saved. *Only tested:* that a change survives a crash whole or not at all.
-8. **Stray lists.** Once a line has been found to look like a list, its connection runs no further command or paste. *Only tested:* which lines look like one, that every edition begins with such a line, and that the connection ends.
-9. **Slips.** *Only tested:* what a slip leaves in place.
+8. **Stray lists.** Once a line has been found to look like a list, its connection runs no further command or paste. That's only part of the rule that no edition runs a command, which **fails if you paste before pressing Enter**. *Only tested:* which lines look like one, that every edition begins with such a line, and that the connection ends.
+9. **Slips.** Nothing is proved. *Only tested:* that a mistyped command keeps your connection, your review and your confirmation.
 10. **Batches.** A batch's reply has a line for each follow that it would cut, and ends with the code. It goes ahead only with that code, given in time, and only if the same proposals and follows would be shown now. It then removes exactly those follows, and otherwise it changes nothing. A `hold` never revives a batch that has expired. *Only tested:* which proposals are chosen, the rest of the reply, and that a batch survives a crash whole or not at all.
-11. **Holds and harmless batches.** Holds add up. A held domain and its subdomains stand as they did, and lose no follow. That `accept-harmless` cuts no follow is checked each time that its batch is shown or confirmed. *Only tested:* that it takes just the harmless proposals.
+11. **Holds and harmless batches.** Each `hold` adds to the batch's holds. Confirming leaves those domains and their subdomains as they stood, with all their follows. That `accept-harmless` cuts no follow is checked each time that its batch is shown or confirmed. *Only tested:* that it takes just the harmless proposals, and that a batch keeps its holds when `confirm` finds a change and shows it again.
 12. **No more than a review.** A batch alters no local decision, nor any name that one covers. Its proposals are all open when it goes ahead. It changes only names under them, and suspends only names under those that propose a suspension. *Only tested:* that it leaves just the rules and follows that a review would, and so spares the same subdomains.
-13. **Exports.** The rows that are chosen hold every block in force, once, at its own severity. Any other row is an allow in force that lies under a block. If each name goes by its nearest row, none is suspended that isn't suspended here, and none that a local decision covers is blocked by an imported rule. *Only tested:* the rows' order, how they're printed and read back, and that each `noop` row is needed.
+13. **Exports.** Every block in force is chosen as a row, once, at its own severity. Any other row is an allow in force that lies under a block. A server that goes by each name's nearest row suspends nothing that isn't suspended here, and lets no imported rule block a name that we've decided on. **It may still silence a name that's allowed here,** as the section on exporting says. *Only tested:* the rows' order, how they're printed and read back, and that each `noop` row is needed.
 14. **Exporting changes nothing.** It saves nothing, and keeps the caller's review and any waiting confirmation. *Only tested:* that it answers within 10 seconds.
 
 That no follow is added with a suspended domain is also checked at every save.
