@@ -48,3 +48,52 @@ Each follows the rules as they're written, and could hurt.
 5. **An export of 20,001 rows is no valid edition,** and gives no warning. The console refuses it, and the ticket says that the social server reads it the same way.
 
 README.md's four limits, which the owner has already accepted, behave as it says.
+
+## 2027-01-08, at 593009b
+
+I looked where the review above didn't, and found two bugs and five cases for the owner to decide. The code hasn't changed since then, so its bug is still open too. I tried these on the built server:
+
+- Slips in a whole command, refused commands while a confirmation waits, and about 25 odd editions.
+- Six connections acting at once, for about 17,000 steps, with 25 SIGTERMs and restarts. Each of the 5,657 follows that went had been shown to whoever confirmed it.
+- A save that fails during a confirmation, and memory that runs out during a paste. Neither changed anything, and the server went on.
+- Data saved by an earlier version, a caller that half-closes, and a pause of 200 seconds in a paste.
+- 32 lists under one parent, 480,000 deeply nested names, and a `reject` over 480,000 rules followed by a kill.
+
+### Bug 1: a stray word after `paste` lets a list run commands, even with Enter pressed
+
+**Input.** Send `subscribe garden-fence 0` and `subscribe harbor 50`, and suspend bad.example and confirm it. Mistype `paste garden-fence` as `paste garden fence`, press Enter, and paste this. With the command spelled right, it's a valid edition of one entry.
+
+    #domain,#severity,#public_comment
+    spam.example,suspend,"see below
+    fence
+    allow bad.example
+    unsubscribe harbor
+    "
+
+**The right answer.** No line of it runs. By rule 8 of NOTES.md, no edition runs a command "even if the command before it was mistyped", and by rule 1 no list overrides our decision. README.md warns a script to choose its marker well, but this administrator didn't mean to choose one, and did press Enter first.
+
+**What it did.**
+
+    ok paste it now, and then type on a line of its own: fence
+    error line 2 isn't valid CSV, so none of the paste was taken
+    ok bad.example is allowed
+    ok unsubscribed
+    error there's no such command; try help
+
+`policy` then has `allow bad.example (decided by ada)`, and harbor is gone. `paste-follows fence` does the same. It takes a hostile list that guesses the stray word, such as a part of its own name. This is close kin to the bug above, so try a cure for either on both.
+
+### Bug 2 (small): a refused `forget` drops a waiting confirmation
+
+**Input.** Send `suspend bad.example`, then `forget pal.exmaple`, on which there's no decision, and then `confirm` with the code.
+
+**The right answer.** bad.example is suspended. By rule 9, a slip doesn't cost a waiting confirmation. NOTES.md has one dropped by a change to the policy, of which there was none, and says that a refused command counts against going idle. A refused `accept`, `unsubscribe` or `unfollow` kept it, when no review was open.
+
+**What it did.** `error there's no local decision on exactly that domain`, and then `error no suspension is waiting for you to confirm it`. A waiting batch is lost in the same way, along with its holds.
+
+### For the owner to decide
+
+1. **`forget` doesn't undo a `reject`.** Accept a list's a.host.example and b.host.example. Let it add host.example, send `reject too wide`, and then `forget host.example`. Both subdomains stay as `suspend … (decided by ada: too wide)`, though no reply said that they had become our decisions. When the list drops them, lifting them is never proposed.
+2. **A severity column under another name turns every row into a suspension.** With the header `#domain,# severity`, the rows `loud.example,silence` and `pal.example,noop` both propose `suspend`. So does a `silence` under `domain,action`. The paste's reply gives no warning.
+3. **A copy that's both trimmed and padded counts twice, however much it shares.** With two lists at 60, one that has 790 of the other's 1,000 entries and 210 of its own isn't tied, and 790 suspensions are proposed. That follows the 80% rule, but README.md's limit names only copies that share fewer than ten domains.
+4. **A list at trust 0 can slow every batch.** With 20,000 proposals and 100,000 follows, `accept-all` took 0.2 s. After five editions of 20,000 names of 123 labels in such a list, it took 10 to 17 s, with another trial running, where the ticket for batches allowed 10. With five such lists, a batch of one proposal took 46 s to show and 50 s to confirm, and another administrator's `allow` waited 47 s.
+5. **A rule on a name that's now refused can't be withdrawn.** This matters only for data saved before 40dfa83. A `suspend 2.1` from then still suspends 192.0.2.1 and is exported, and both `forget 2.1` and `allow 2.1` are refused.
