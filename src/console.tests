@@ -24,7 +24,14 @@ pub fn confirmation_in(reply: Str) -> Text {
   "confirm {code else panic("no confirmation was asked for")}"
 }
 
+pub const own_marker = "end-0123456789ab"
+
+// A whole paste, as a script would send it.
+pub fn scripted(command: Str, lines: Str) -> Text {
+  "{command} {own_marker}\n{lines}\n{own_marker}"
+}
+
 // Has Ada paste an edition, and returns the reply that follows it.
 pub fn paste(list: Str, lines: Str) -> Text {
-  send("ada", "paste {list} END\n{lines}\nEND").cut('\n').1 else panic("the paste didn't end")
+  send("ada", scripted("paste {list}", lines)).cut('\n').1 else panic("the paste didn't end")
 }

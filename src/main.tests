@@ -4,7 +4,7 @@ import server/scenarios {
   checkpoint, close, move_clock, power_loss, send_sigterm, server_log, set_disk_fault, start, wait,
   write_bytes,
 }
-import ./console { confirmation_in, paste, send, sign_in }
+import ./console { confirmation_in, own_marker, paste, scripted, send, sign_in }
 import ./edition { Edition }
 
 with scenarios
@@ -144,9 +144,9 @@ test "a follow can be found by its domain, and ended" {
 test "follows can be pasted, apart from those with suspended domains" {
   with_server(() => {
     _ = send("ada", confirmation_in(send("ada", "suspend bad.example")))
-    expect send("ada", "paste-follows .\nann cy@far.example\nann\n.")
+    expect send("ada", scripted("paste-follows", "ann cy@far.example\nann"))
       .ends_with("error line 2 isn't a follow, so none of the paste was taken")
-    expect send("ada", "paste-follows .\nann bob@far.example\n\nbob@bad.example ann\n.")
+    expect send("ada", scripted("paste-follows", "ann bob@far.example\n\nbob@bad.example ann"))
       .ends_with("ok recorded 1 follow; left out 1 with suspended domains")
     expect send("ada", "follows") == "  ann follows bob@far.example\nok 1 follow"
   })
@@ -293,7 +293,14 @@ test "a confirmation expires once its caller is idle, and nothing revives it" {
     wait(1m)
 
     // A blank line could be a client's keep-alive, and the others could be stray input.
-    stray = each("", "folow", "why", "why com", "paste garden .\n.", "paste-follows .\n.")
+    stray: Text = each(
+      "",
+      "folow",
+      "why",
+      "why com",
+      scripted("paste garden", ""),
+      scripted("paste-follows", ""),
+    )
     _ = send("ada", stray)
     move_clock(-1h)
     wait(1m)
@@ -307,8 +314,8 @@ test "neither another administrator nor a slow paste keeps a confirmation alive"
   with_server(() => {
     sign_in("ben")
     confirm = confirmation_in(send("ada", "suspend bad.example"))
-    _ = send("ada", "paste-follows .")
-    for line in ["ann bob@far.example", "."] {
+    _ = send("ada", "paste-follows {own_marker}")
+    for line in ["ann bob@far.example", own_marker] {
       wait(1m)
       _ = send("ben", "why bad.example")
       _ = send("ada", line)
@@ -982,7 +989,10 @@ test "a batch whose proposals or follows have changed has to be confirmed again"
       ),
       ("silence spam.example\nforget spam.example", "6 proposals; cut 2 follows of 2 members"),
       ("allow loud.example", "4 proposals; cut 1 follow of 1 member"),
-      ("subscribe new 100\npaste new .\nz.example\n.", "7 proposals; cut 2 follows of 2 members"),
+      (
+        "subscribe new 100\n" + scripted("paste new", "z.example"),
+        "7 proposals; cut 2 follows of 2 members",
+      ),
     )
     sign_in("ben")
     _ = send("ben", meanwhile)
@@ -1370,9 +1380,9 @@ fn all_that_is_saved(admin: Str) -> Text {
 
 // Each of these edits several rows.
 const wide_changes: List<Text> = [
-  "paste harbor .\nnew.example\nloud.example\nrude.example\nrumor.example\nbad.example\n.",
-  "paste garden .\nnew.example\nbad.example silence\n.",
-  "paste-follows .\nann bob@far.example\nann cy@far.example\n.",
+  scripted("paste harbor", "new.example\nloud.example\nrude.example\nrumor.example\nbad.example"),
+  scripted("paste garden", "new.example\nbad.example silence"),
+  scripted("paste-follows", "ann bob@far.example\nann cy@far.example"),
   "unsubscribe garden",
   "tie garden harbor",
   "forget kind.bad.example",

@@ -6,6 +6,7 @@ import time
 
 PORT = int(os.environ["PORT"])
 TOKEN = os.urandom(16).hex()
+MARKER = f"end-{os.urandom(6).hex()}"
 
 
 def start():
@@ -40,8 +41,8 @@ class Console:
         return reply
 
     def paste(self, command, lines, expected):
-        self.ask(f"{command} END", "ok paste")
-        self.ask("\n".join([*lines, "END"]), expected)
+        self.ask(f"{command} {MARKER}", "ok paste")
+        self.ask("\n".join([*lines, MARKER]), expected)
 
 
 def longest_name(n):
