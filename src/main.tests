@@ -734,6 +734,116 @@ test "no edition runs a command, whatever became of the paste that was meant to 
   })
 }
 
+// ## Slips in a paste command
+
+// Runs a scene in which we've suspended bad.example, and expects it to leave the lists empty.
+fn with_guarded_server(scene: fn()) {
+  with_server(() => {
+    _ = send("ada", "subscribe garden 0\nsubscribe harbor 50")
+    send_and_confirm("suspend bad.example")
+    scene()
+    expect send("ada", "lists") == """
+        garden: trust 0, edition 0, 0 entries
+        harbor: trust 50, edition 0, 0 entries
+      ok 2 lists
+      """
+  })
+}
+
+const guarded_policy = "  suspend bad.example (decided by ada)\nok 1 rule in force"
+
+const fenced_edition = """
+  #domain,#severity,#public_comment
+  spam.example,suspend,"see below
+  fence
+  allow bad.example
+  unsubscribe harbor
+  "
+  """
+
+const bad_marker = "a marker is one word: end- and at least 12 ASCII letters or digits"
+const bad_list_name = "a list's name is up to 32 letters, digits, dots, dashes and underscores"
+
+// Has Ada send lines whose only reply is this error, and then the marker that it gives her.
+fn expect_thrown_away(lines: Str, problem: Str) {
+  reply = send("ada", lines)
+  marker = reply.trim_prefix("error {problem}; to go on, type on a line of its own: ")
+  expect marker.starts_with("end-") and marker.size == 16 and not lines.contains(marker)
+  expect send("ada", marker) == "ok nothing was taken"
+}
+
+test "a paste with a marker that a list could guess is thrown away, and costs no confirmation" {
+  with_guarded_server(() => {
+    confirm = confirmation_in(send("ada", "suspend other.example"))
+    command = each(
+      "paste garden fence",
+      "paste-follows fence",
+      "paste garden END",
+      "paste garden end-0123456789a",
+      "paste garden end-0123456789ab now",
+      "paste garden END-0123456789ab",
+      "paste garden end-of-the-long-list",
+      "paste garden end-0123456789aé",
+    )
+    expect_thrown_away("{command}\n{fenced_edition}", bad_marker)
+    expect send("ada", "policy") == guarded_policy
+    expect send("ada", confirm) == "ok other.example is suspended"
+  })
+}
+
+test "a paste that's thrown away costs no place in a review" {
+  with_server(() => {
+    add_lists()
+    _ = send("ada", "review\nskip")
+    expect_thrown_away("paste garden fence\nskip", bad_marker)
+    expect send("ada", "accept").starts_with("  loud.example is silenced\n  == 3 of 3")
+  })
+}
+
+test "a marker of one's own may have any 12 letters and digits, or more" {
+  with_server(() => {
+    _ = send("ada", "subscribe garden 0")
+    marker = each("end-0123456789ab", "end-TheLastLineOfThisPaste")
+    expect send("ada", "paste Garden {marker}\n{fenced_edition}\n{marker}") == """
+      ok paste it now, and then type on a line of its own: {marker}
+      ok 1 entry: 1 added, 0 changed, 0 dropped
+      """
+  })
+}
+
+test "a list that's pasted before Enter can't supply its own marker" {
+  with_guarded_server(() => {
+    edition = """
+      domain,severity, end-0123456789ab
+      spam.example,suspend,"x
+      end-0123456789ab
+      allow bad.example
+      "
+      """
+    expect_thrown_away("paste garden{edition}", bad_list_name)
+    expect_thrown_away("paste garden {edition}", bad_marker)
+    repeated = fenced_edition.replace("fence", "#domain,#severity,#public_comment")
+    expect_thrown_away("paste garden {repeated}", bad_marker)
+    expect send("ada", "policy") == guarded_policy
+  })
+}
+
+test "a header that runs past the end of its line is refused" {
+  with_guarded_server(() => {
+    expect paste("garden", "domain,severity,\"x\nallow bad.example\n\"\nspam.example,suspend,y")
+      == "error line 1 isn't valid CSV, so none of the paste was taken"
+    expect send("ada", "policy") == guarded_policy
+  })
+}
+
+test "a quote and a space don't hide the first row of a list whose header joined a slip" {
+  with_guarded_server(() => {
+    edition = "domain,severity,note\n\" spam.example\",suspend,\"x\nallow bad.example\n\""
+    expect_last_replies("pste garden{edition}", no_such_command + list_goodbye)
+    expect send("ada", "policy") == guarded_policy
+  })
+}
+
 // ## Review
 
 // The lists agree to suspend bad.example, and to silence loud.example and rude.example. Only a
