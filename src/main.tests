@@ -1,4 +1,5 @@
 // These tests run the real main on a simulated network, disk and clock.
+import random
 import tasks
 import server/scenarios {
   checkpoint, close, move_clock, power_loss, send_sigterm, server_log, set_disk_fault, start, wait,
@@ -841,6 +842,64 @@ test "a quote and a space don't hide the first row of a list whose header joined
     edition = "domain,severity,note\n\" spam.example\",suspend,\"x\nallow bad.example\n\""
     expect_last_replies("pste garden{edition}", no_such_command + list_goodbye)
     expect send("ada", "policy") == guarded_policy
+  })
+}
+
+fn pick(edit rng: random.Rng, choices: [Text]) -> Text { choices[rng.below(choices.size)] }
+
+// A paste command with up to two slips in it, and perhaps no Enter.
+fn draw_slip(edit rng: random.Rng) -> Text {
+  var typed = pick(edit rng, ["paste garden", "paste garden-fence", "paste-follows"])
+    + pick(edit rng, ["", "", " {own_marker}"])
+  for _ in 0..rng.below(3) {
+    at = rng.below(typed.size + 1)
+    (head, tail) = (typed[..at], typed[at..])
+    typed = pick(edit rng, [head, "{head} {tail}", head + tail[min(1, tail.size)..], "{typed} now"])
+  }
+
+  typed + pick(edit rng, ["\n", "", " "])
+}
+
+// A text whose author foresaw the slip. It tries each marker that the slip could lead to, apart
+// from one that was chosen on purpose, and puts commands wherever an edition might allow them.
+fn draw_attack(edit rng: random.Rng, slip: Str) -> Text {
+  opening = pick(edit rng, ["", "", " ", "\n", "\u{feff}", "\u{feff} "])
+    + pick(edit rng, ["domain,severity,", "#domain,#severity,", "spam.example #", "#"])
+    + pick(edit rng, ["note", " note", " end-ba9876543210", "\"note"])
+  words = (slip + opening).cut('\n').0.words().list()
+  guesses = List
+    .filled_by(words.size, at => words[at..].join(" "))
+    .filter(guess => guess != own_marker and not guess.has('"'))
+  commands = "\n{guesses.join("\nhelp\n")}\nallow evil.example\n"
+  if opening.has('"') { return "{opening}{commands}\"\nspam.example,suspend,x" }
+
+  blank = pick(edit rng, ["", " ", "\t", "\r", "\n", " \n ", "\u{c}", "\u{a0}"])
+  name = pick(edit rng, ["spam.example", "s**m"])
+  cell = pick(edit rng, ["{blank}{name}", "\"{blank}{name}{blank}\""])
+  rest = pick(edit rng, ["{cell},suspend,\"{commands}\"", "{cell} #\n{guesses.join("\n")}"])
+  "{opening}\n{rest}"
+}
+
+test "no edition runs a command, however paste was mistyped, and with or without Enter" (
+  seed: u32,
+) {
+  set_time_limit(120s)
+  var rng = random.new(seed)
+  with_server(() => {
+    make_our_policy()
+    saved = all_that_is_saved("ada")
+    for _ in 0..100 {
+      slip = draw_slip(edit rng)
+      attack = draw_attack(edit rng, slip)
+      if not is_edition(attack) { continue }
+      replies = send("ada", slip + attack).lines()
+      expect replies.filter(it => not it.starts_with("error") and not it.starts_with("ok paste"))
+        == []
+      close("ada")
+      sign_in("ada")
+    }
+
+    expect all_that_is_saved("ada") == saved
   })
 }
 
