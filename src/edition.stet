@@ -15,8 +15,10 @@ pub data Edition { entries: Map<Domain, Severity> = Map(), masked: Int = 0 }
 pub fn Edition.parse(pasted: Str) -> Edition {
   text = pasted.trim_prefix("\u{feff}")
   if not text.trim_start().trim_prefix("#").starts_with("domain,") { return parse_lines(text) }
-  parse_csv(text) catch csv.ParseError(e) { fail Refusal.bad_line(e.line, "isn't valid CSV") }
+  parse_csv(text) catch csv.ParseError(e) { fail invalid_csv(e.line) }
 }
+
+fn invalid_csv(line: Int) -> Refusal { :bad_line(line, "isn't valid CSV") }
 
 fn parse_lines(text: Str) -> Edition {
   var edition = Edition {}
@@ -35,6 +37,10 @@ fn parse_lines(text: Str) -> Edition {
 
 fn parse_csv(text: Str) -> Edition {
   var edition = Edition {}, reader = csv.named_reader(text, ',')
+
+  // If the header's first line joined a mistyped command, the rest of it would be run.
+  if reader.names.any(name => name.has('\n')) { fail invalid_csv(reader.line) }
+
   reader.rename_columns(name => name.trim().trim_prefix("#").lower_ascii())
   while reader.next() {
     severity = reader.get("severity") else "suspend"

@@ -32,6 +32,14 @@ test "so does a bad row" {
   expect Edition.parse("domain,severity\na.example,suspend\n{row}\n") fails :bad_line(3, _)
 }
 
+test "so does a header that runs past the end of its line, which is named" {
+  column = each("\"x\ny\"", "\"x\n\"", "\"\r\nx\"")
+  expect Edition.parse("\n\r\ndomain,severity,{column}\na.example,suspend,\n") fails :bad_line(
+    3,
+    "isn't valid CSV",
+  )
+}
+
 test "a bulleted list is refused, and isn't read as an edition of masked names" {
   expect Edition.parse("* a.example\n* b.example\n") fails :bad_line(1, _)
 }

@@ -649,9 +649,9 @@ test "a line that begins as a list does ends the connection" {
   })
 }
 
-test "a byte order mark and a space don't hide a header that has a command in it" {
+test "a byte order mark and a space don't hide the header of a list that has a command in it" {
   with_server(() => {
-    edition = "\u{feff} domain,\"note\nallow evil.example\n\"\nbad.example,spam"
+    edition = "\u{feff} domain,severity,note\nbad.example,suspend,\"\nallow evil.example\n\""
     _ = send("ada", "subscribe garden 60")
     expect paste("garden", edition) == "ok 1 entry: 1 added, 0 changed, 0 dropped"
     expect_last_replies(edition, list_goodbye)
