@@ -12,7 +12,7 @@
 5. Nothing is suspended without a separate confirmation, and I can't give that once I've gone idle.
 6. Only an administrator can see or change anything.
 7. A change that I was told is done survives a crash, and no change is ever half done.
-8. No text that `paste` would take as an edition ever runs a command, even if the command before it was mistyped, incomplete or left out.
+8. No text that `paste` would take as an edition ever runs a command, even if the command before it was mistyped, incomplete or left out, and whether or not I pressed Enter.
 9. A slip such as `reveiw` doesn't cost me my connection, my place in a review or a waiting confirmation.
 10. A batch goes ahead only once I've confirmed it in time, and then whole or not at all, even in a crash. The follows removed are exactly those that I was shown.
 11. `accept-harmless` never cuts a follow. A domain that I held, and its subdomains, stand as they did and lose no follow.
@@ -25,6 +25,7 @@
 - One bad or contradictory line refuses a whole paste. A masked name, such as `b*d.example`, is counted and left out. `*.bad.example` means `bad.example`, `limit` means `silence`, and `noop` means `allow`.
 - A CSV's header has to end on its own line, though a row may run over several.
 - A CSV edition with no `severity` column suspends each of its domains.
+- With no marker, a `paste` into an ill-formed or unknown list is read as usual, and refused at its end.
 - `paste-follows` counts a follow as recorded each time it's given, but keeps it once.
 - A list's `allow` only withholds its own vote.
 - A tie lasts until `untie`, which is refused while the latest editions still look alike. Editions that were replaced before an `untie` don't tie that pair again, until either list is unsubscribed from. Unsubscribing from a list ties its partners to each other, and leaves its accepted blocks in force until they're reviewed.

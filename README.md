@@ -63,7 +63,9 @@ A reply is any number of indented lines, and then one that begins with `ok` or `
 | The policy | `policy`, `why DOMAIN`, `export` |
 | Follows | `follow` or `unfollow FOLLOWER FOLLOWED`, `paste-follows [MARKER]`, `follows [DOMAIN]` |
 
-An edition is Mastodon's CSV export with its header, or lines of `DOMAIN [allow|silence|suspend]`, where the default is `suspend` and `#` begins a comment. A script may choose the marker that ends its paste. Make it one that the list's author can't guess, since the lines after it are run as commands.
+An edition is Mastodon's CSV export with its header, or lines of `DOMAIN [allow|silence|suspend]`, where the default is `suspend` and `#` begins a comment.
+
+A script may choose the marker that ends its paste, which has to be one word: `end-` and at least 12 ASCII letters or digits. Make it one that the list's author can't guess, since the lines after it are run as commands. Any other marker, or one after an ill-formed list name, gets an error that ends with a marker that the console draws. Everything up to that is thrown away, and you keep your review and your confirmation.
 
 Outside a paste, a line whose first word holds a `.`, `,`, `#` or `*` gets `error that looks like a list, outside a paste; goodbye`, and the connection ends. Nothing sent after it is run, even if it has already arrived. Every edition begins with such a line, so none is run as commands if its `paste` is mistyped or left out. Those characters are fine in a command's later words, and any other mistyped command just gets an error.
 

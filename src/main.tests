@@ -801,6 +801,16 @@ test "a paste that's thrown away costs no place in a review" {
   })
 }
 
+test "a paste that's thrown away doesn't keep a confirmation alive" {
+  with_server(() => {
+    confirm = confirmation_in(send("ada", "suspend bad.example"))
+    wait(1m)
+    expect_thrown_away("paste garden fence", bad_marker)
+    wait(1m)
+    expect send("ada", confirm) == has_expired
+  })
+}
+
 test "a marker of one's own may have any 12 letters and digits, or more" {
   with_server(() => {
     _ = send("ada", "subscribe garden 0")

@@ -6,13 +6,25 @@ import ./lists { ListName, Trust }
 import ./policy { Reason, Severity }
 import ./refusal { Refusal }
 
-// A paste goes on until a line that holds just its marker. A stray list is one that was sent
+// A paste goes on until a line that holds just its marker. A botched one is refused only after it
+// has been read, or its lines would be taken for commands. A stray list is one that was sent
 // outside a paste, so the lines that follow it may be someone else's.
-pub type Request = command(Command) | paste(Paste, marker: Text?) | stray_list
+pub type Request =
+  | command(Command)
+  | paste(Paste, marker: Marker?)
+  | botched_paste(Refusal)
+  | stray_list
 
-// A list's name is checked only after its paste has been read. If it were refused any sooner, the
-// pasted lines would be taken for commands.
+// If the console draws the marker, a list's name is checked only after its paste has been read.
 pub type Paste = edition(list: Text) | follows
+
+// Neither a stray word nor any part of an edition's first word has this form.
+pub type Marker = Text where is_marker(it)
+
+fn is_marker(word: Str) -> Bool {
+  rest = word.strip_prefix("end-") else return false
+  rest.size >= 12 and rest.bytes.all(c => c is 'a'..='z' | 'A'..='Z' | '0'..='9')
+}
 
 pub type Command =
   | help
@@ -86,10 +98,23 @@ pub const manual: List<(Text, Text)> = [
 pub fn parse(line: Str) -> Request {
   words = line.words().list()
   match words {
-    ["paste", list, ..] => :paste(:edition(list), read_marker(words[2..]))
-    ["paste-follows", ..] => :paste(:follows, read_marker(words[1..]))
+    ["paste", list, ..] => parse_paste(:edition(list), words[2..])
+    ["paste-follows", ..] => parse_paste(:follows, words[1..])
     else => if looks_like_list(words) { :stray_list } else { :command(parse_command(words)) }
   }
+}
+
+// `rest` is the words that should be the marker, if there are any.
+fn parse_paste(take paste: Paste, rest: [Str]) -> Request {
+  if rest.is_empty() { return :paste(paste, none) }
+
+  // The name may hold the start of a list that was pasted before Enter, and so may the marker.
+  if paste is :edition(list) {
+    _ = read_list_name(list) catch e { return :botched_paste(e) }
+  }
+
+  marker = Marker.of(rest.join(" ")) else return :botched_paste(:bad_marker)
+  :paste(paste, marker)
 }
 
 // No command's name has one of these, and every edition's first word does.
@@ -161,8 +186,4 @@ pub fn read_list_name(word: Str) -> ListName {
 fn read_trust(word: Str) -> Trust {
   number = word.parse_digits(10) else fail Refusal.bad_trust
   Trust.of(number) else fail Refusal.bad_trust
-}
-
-fn read_marker(words: [Str]) -> Text? {
-  if words.is_empty() { none } else { words.join(" ") }
 }

@@ -6,6 +6,7 @@ pub type Refusal =
   | bad_follow
   | bad_reason
   | bad_list_name
+  | bad_marker
   | bad_trust
   | bad_line(number: Int, problem: Text)
   | no_such_follow
@@ -34,6 +35,7 @@ pub fn Refusal.message(self) -> Text {
     :bad_follow => "a follow joins a member, like ann, and a remote account, like bob@far.example"
     :bad_reason => "a reason can't hold control characters"
     :bad_list_name => "a list's name is up to 32 letters, digits, dots, dashes and underscores"
+    :bad_marker => "a marker is one word: end- and at least 12 ASCII letters or digits"
     :bad_trust => "trust is a whole number from 0 to 100"
     :bad_line(number, problem) => "line {number} {problem}, so none of the paste was taken"
     :no_such_follow => "there's no such follow"

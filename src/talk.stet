@@ -6,7 +6,7 @@ import tasks
 import server/auth_throttle
 import server/config
 import server/listener
-import ./protocol
+import ./protocol { Marker }
 import ./refusal { Refusal }
 import ./screens
 import ./session { Session, take_paste }
@@ -53,9 +53,17 @@ pub fn handle_connection(edit connection: listener.Connection, admins: config.To
           connection.send(session.run(command, Clock.monotonic()))
           if command is :quit { return }
         }
-        :paste(paste, marker) => {
-          text = read_paste(edit connection, marker else new_marker())
+        :paste(paste, chosen) => {
+          marker = chosen else new_marker()
+          connection.send(screens.ok("paste it now, and then {how_to_end(marker)}"))
+          text = read_paste(edit connection, marker)
           connection.send(take_paste(paste, text))
+        }
+        :botched_paste(refusal) => {
+          marker = new_marker()
+          connection.send(screens.error("{refusal.message()}; to go on, {how_to_end(marker)}"))
+          _ = read_paste(edit connection, marker)
+          connection.send(screens.ok("nothing was taken"))
         }
         :stray_list => {
           connection.send(screens.error("that looks like a list, outside a paste; goodbye"))
@@ -101,10 +109,11 @@ fn sign_in(edit connection: listener.Connection, admins: config.Tokens) -> Text?
 
 // Someone else wrote the list that's being pasted. If they could guess what ends the paste, they
 // could put commands after it.
-fn new_marker() -> Text { "end-{codec.hex(Random.bytes(6))}" }
+fn new_marker() -> Marker { "end-{codec.hex(Random.bytes(6))}" }
 
-fn read_paste(edit connection: listener.Connection, marker: Str) -> Text {
-  connection.send(screens.ok("paste it now, and then type on a line of its own: {marker}"))
+fn how_to_end(marker: Marker) -> Text { "type on a line of its own: {marker}" }
+
+fn read_paste(edit connection: listener.Connection, marker: Marker) -> Text {
   var pasted = List<u8>()
   for _ in 0..=max_paste_lines {
     line = connection.read_line(max_paste_size)

@@ -70,6 +70,14 @@ def overrule_many_rules(console):
     console.ask("policy", "ok 0 rules")
 
 
+def throw_away_largest_pastes():
+    for line, limit in [("#" * 1023, 8192), ("", 100_000)]:
+        console = Console()
+        for count, expected in [(limit, "ok nothing was taken"), (limit + 1, "error that's too long")]:
+            marker = console.ask("paste list0 END", "error a marker is")[-1].split()[-1]
+            console.ask("\n".join([*[line] * count, marker]), expected)
+
+
 def send_list_without_paste():
     """The goodbye has to arrive, though the server leaves nearly all of the list unread."""
     console = Console()
@@ -89,6 +97,7 @@ try:
     console.paste("paste list31", [""] * 100_000, "ok 0 entries")
     Console().paste("paste list0", ["#" * 1023] * 8193, "error that's too long")
     Console().paste("paste list0", [""] * 100_001, "error that's too long")
+    throw_away_largest_pastes()
     send_list_without_paste()
 
     server.kill()
