@@ -44,4 +44,4 @@
 - There's room for 100,000 follows, 32 lists and 20,000 entries in an edition. Counting dropped entries, which are remembered until `unsubscribe`, there's room for 100,000 in a list and 500,000 in all.
 - An earlier edition is remembered until `unsubscribe`, or until the list's later pastes have added and dropped over 100,000 domains in all.
 - A command over 1,024 bytes, or a paste over 8 MiB or 100,000 lines, ends the connection.
-- In telling a list from a command, a byte order mark or other blank that stands alone isn't the first word. A line that's too long, or comes before signing in, gets the goodbye for that, even if it looks like a list.
+- In telling a list from a command, a `"`, a byte order mark or another blank that stands alone isn't the first word. A line that's too long, or comes before signing in, gets the goodbye for that, even if it looks like a list.

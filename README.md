@@ -67,11 +67,13 @@ An edition is Mastodon's CSV export with its header, or lines of `DOMAIN [allow|
 
 A script may choose the marker that ends its paste, which has to be one word: `end-` and at least 12 ASCII letters or digits. Make it one that the list's author can't guess, since the lines after it are run as commands. Any other marker, or one after an ill-formed list name, gets an error that ends with a marker that the console draws. Everything up to that is thrown away, and you keep your review and your confirmation.
 
-Outside a paste, a line whose first word holds a `.`, `,`, `#` or `*` gets `error that looks like a list, outside a paste; goodbye`, and the connection ends. Nothing sent after it is run, even if it has already arrived. Every edition begins with such a line, so none is run as commands if its `paste` is mistyped or left out. Those characters are fine in a command's later words, and any other mistyped command just gets an error.
+Outside a paste, a line whose first word holds a `.`, `,`, `#` or `*` gets `error that looks like a list, outside a paste; goodbye`, and the connection ends. Nothing sent after it is run, even if it has already arrived. Every edition begins with such a line, and so does a CSV's first row, so none is run as commands if its `paste` is mistyped or left out, or if you paste before pressing Enter. Those characters are fine in a command's later words, and any other mistyped command just gets an error.
 
-That rule has a limit: text that begins with a command is no valid edition, and can't be told from typing, so it's run. A list of follows is no edition either, and is only stopped at a line whose first word has one of those characters.
+That rule has limits:
 
-**Press Enter before you paste.** Otherwise the list's first line becomes part of your command, and a hostile list can then run commands in your name. That's an open bug, which REVIEWS.md describes.
+- **A line that's pasted into some other unfinished command becomes part of it.** If you've typed `allow` and a space, and then paste a list, you allow its first domain.
+- Text that begins with a command is no valid edition, and can't be told from typing, so it's run.
+- A list of follows is no edition either, and is only stopped at a line whose first word has one of those characters.
 
 ## Accepting many proposals at once
 
@@ -144,7 +146,7 @@ The rules are numbered as in NOTES.md. The proofs are about the console's own re
 5. **Confirmation.** No decision, `forget`, `accept` or `reject` suspends a name until it's confirmed. That takes the right code, with no gap of two minutes between commands since it was shown. It doesn't follow that anyone read the warning, since a caller may try any number of codes. *Only tested:* that each command is given the clock's time, that blank lines, mistyped commands and pastes aren't commands, and what drops a confirmation.
 6. **Administrators only.** Saved data is read or changed only for a connection that has given a valid token, and it gets one try. *Only tested:* the limits on a connection's time and on the size of its lines.
 7. **Crashes.** A command that changes something succeeds only after the store has said that it's saved. *Only tested:* that a change survives a crash whole or not at all.
-8. **Stray lists.** Once a line has been found to look like a list, its connection runs no further command or paste. That's only part of the rule that no edition runs a command, which **fails if you paste before pressing Enter**. *Only tested:* which lines look like one, that every edition begins with such a line, and that the connection ends.
+8. **Stray lists.** Once a line has been found to look like a list, its connection runs no further command or paste. That's only part of the rule that no edition runs a command. *Only tested:* which lines look like one, that the connection ends, and that no edition gets past that or ends its own paste, however `paste` was mistyped.
 9. **Slips.** Nothing is proved. *Only tested:* that a mistyped command keeps your connection, your review and your confirmation.
 10. **Batches.** A batch's reply has a line for each follow that it would cut, and ends with the code. It goes ahead only with that code, given in time, and only if the same proposals and follows would be shown now. It then removes exactly those follows, and otherwise it changes nothing. A `hold` never revives a batch that has expired. *Only tested:* which proposals are chosen, the rest of the reply, and that a batch survives a crash whole or not at all.
 11. **Holds and harmless batches.** Each `hold` adds to the batch's holds. Confirming leaves those domains and their subdomains as they stood, with all their follows. That `accept-harmless` cuts no follow is checked each time that its batch is shown or confirmed. *Only tested:* that it takes just the harmless proposals, and that a batch keeps its holds when `confirm` finds a change and shows it again.

@@ -672,7 +672,15 @@ test "a slip doesn't lose an administrator's place in a review" {
   with_server(() => {
     add_lists()
     _ = send("ada", "review\nskip")
-    slip = each("reveiw", "acept", "accept loud.example", "paste", "wyh *.a,b #1", "\u{feff} skip")
+    slip = each(
+      "reveiw",
+      "acept",
+      "accept loud.example",
+      "paste",
+      "wyh *.a,b #1",
+      "\u{feff} skip",
+      "\" skip",
+    )
     expect send("ada", slip).starts_with("error")
     expect send("ada", "accept").starts_with("  loud.example is silenced\n  == 3 of 3")
   })

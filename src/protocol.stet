@@ -121,8 +121,9 @@ fn parse_paste(take paste: Paste, rest: [Str]) -> Request {
 const list_characters = ascii_set(".,#*")
 
 fn looks_like_list(words: [Str]) -> Bool {
-  // An edition may begin with a byte order mark and then a space.
-  first = words.first_where(word => not word.is_blank()) else return false
+  // An edition may begin with a byte order mark and then a space. If its header joined a mistyped
+  // command, its first row has to be caught, and that may begin with a quote and then a space.
+  first = words.first_where(word => not word.is_blank() and word != "\"") else return false
   first.bytes.any(c => list_characters.has(c))
 }
 
