@@ -1536,13 +1536,37 @@ test "an export spares the exceptions to a suspension, whose follows nobody was 
   })
 }
 
-test "our exception to a silence is exported just if a list would override it" {
+test "our exception to a silence is exported, whoever made the silence" {
   with_garden(() => {
     send_and_confirm("accept-all")
     _ = send("ada", "allow pal.loud.example")
     expect send("ada", "export").contains("\n  pal.loud.example,noop,false,false,,false\n")
     _ = send("ada", "silence loud.example")
-    expect not send("ada", "export").contains("pal.loud.example")
+    expect send("ada", "export").contains("\n  pal.loud.example,noop,false,false,,false\n")
+  })
+}
+
+test "an allow gets a row just if the nearest row above it blocks, even after a rejection" {
+  with_server(() => {
+    _ = send("ada", "subscribe garden 100")
+    _ = paste("garden", "quiet.example silence\npal.quiet.example allow")
+    send_and_confirm("accept-all")
+    _ = send("ada", "silence loud.example\nallow pal.loud.example")
+    _ = send("ada", "allow my.pal.loud.example\nallow free.example")
+    rows = """
+        {csv_header}
+        loud.example,silence,false,false,,false
+        pal.loud.example,noop,false,false,,false
+        quiet.example,silence,false,false,,false
+        pal.quiet.example,noop,false,false,,false
+      ok 4 rows
+      """
+    expect send("ada", "export") == rows
+
+    _ = paste("garden", "quiet.example")
+    expect send("ada", "review quiet.example").contains("suspend quiet.example (now silenced)")
+    expect send("ada", "reject").starts_with("  quiet.example is silenced\n")
+    expect send("ada", "export") == rows
   })
 }
 
