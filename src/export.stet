@@ -25,12 +25,19 @@ pub fn exported_rules(policy: Policy) -> List<Ruling> {
     every row in result { has_block_over(result, row.domain) }
   }
 
-  // **No harm** comes to any name from the row that settles it.
+  // **Just as here.** Each name stands by its nearest row as it does in the policy.
   claim every name: Domain {
     every row in result {
       if policy.has_no_hidden_rules() and settles(result, row, name) {
-        is_safe_for(row, name, policy)
+        row.rule.severity == policy.severity(name)
       }
+    }
+  }
+
+  // A name that no row covers is allowed.
+  claim every name: Domain {
+    if policy.has_no_hidden_rules() and policy.severity(name) is not :allow {
+      has_block_over(result, name)
     }
   }
 
@@ -50,11 +57,11 @@ pub fn exported_rules(policy: Policy) -> List<Ruling> {
   prove every name: Domain {
     every row in sorted {
       if policy.has_no_hidden_rules() and settles(sorted, row, name) {
-        is_safe_for(row, name, policy)
+        row.rule.severity == policy.severity(name)
       }
     }
   } by {
-    nearest_row_is_safe(policy, rows, row, name)
+    nearest_row_agrees(policy, rows, row, name)
   }
 
   sorted
@@ -70,12 +77,6 @@ spec fn settles(rows: [Ruling], row: Ruling, name: Domain) -> Bool {
   covers(row.domain, name) and every other in rows {
     if covers(other.domain, name) { other.domain.size <= row.domain.size }
   }
-}
-
-// A row mustn't suspend a name that we haven't, or let a list block one that we've decided on.
-spec fn is_safe_for(row: Ruling, name: Domain, policy: Policy) -> Bool {
-  (row.rule.severity is not :suspend or policy.suspends(name))
-    and (not is_block(row) or row.is_local or not policy.is_decided_locally(name))
 }
 
 fn choose_rows(policy: Policy) -> Rows {

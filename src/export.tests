@@ -16,20 +16,17 @@ fn read_back(policy: Policy) -> Map<Domain, Severity> {
   entries
 }
 
-// Whether the social server would suspend a name that we haven't, or block one that we've decided
-// on by a row that we didn't.
-fn does_harm(entries: Map<Domain, Severity>, policy: Policy) -> Bool {
+// Whether each name stands by its nearest row as it does in the policy.
+fn is_faithful(entries: Map<Domain, Severity>, policy: Policy) -> Bool {
   for depth, name in branch {
-    row = branch[..depth + 1].last_where(domain => entries.has(domain)) else continue
-    if entries[row] == policy.severity(name) { continue }
-    if entries[row] is :suspend { return true }
-    if policy.is_decided_locally(name) and not policy.local.has(row) { return true }
+    nearest = branch[..depth + 1].filter_map(domain => entries.get(domain)).last()
+    if (nearest else :allow) != policy.severity(name) { return false }
   }
 
-  false
+  true
 }
 
-test "however a branch stands, its export has every block, and just the allows that prevent harm" {
+test "however a branch stands, so does its export, with every block and no needless allow" {
   first_local = each(0..=branch.size)
   var policy = Policy()
   for depth, domain in branch {
@@ -39,7 +36,7 @@ test "however a branch stands, its export has every block, and just the allows t
   }
 
   entries = read_back(policy)
-  expect not does_harm(entries, policy)
+  expect is_faithful(entries, policy)
   for ruling in policy.rulings() {
     expect ruling.rule.severity is :allow or entries.has(ruling.domain)
   }
@@ -48,7 +45,7 @@ test "however a branch stands, its export has every block, and just the allows t
     expect policy.rulings().any(it => it.domain == domain and it.rule.severity == severity)
     var others = copy entries
     others.swap_remove(domain)
-    expect severity is not :allow or does_harm(others, policy)
+    expect severity is not :allow or not is_faithful(others, policy)
   }
 }
 

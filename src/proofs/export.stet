@@ -1,4 +1,4 @@
-// Why the allows that an export leaves out do no harm.
+// Why the allows that an export leaves out change how no name stands.
 part of export
 
 spec fn is_under_block(rows: Rows, name: Domain) -> Bool {
@@ -29,7 +29,7 @@ proof fn block_is_listed(rows: Rows, listed: [Ruling], name: Domain) {
   claim if is_under_block(rows, name) { has_block_over(listed, name) }
 }
 
-proof fn nearest_row_is_safe(policy: Policy, rows: Rows, row: Ruling, name: Domain) {
+proof fn nearest_row_agrees(policy: Policy, rows: Rows, row: Ruling, name: Domain) {
   require every ruling: Ruling {
     if policy.holds(ruling) { is_served(ruling, rows) }
   }
@@ -38,7 +38,7 @@ proof fn nearest_row_is_safe(policy: Policy, rows: Rows, row: Ruling, name: Doma
       and policy.holds(row)
       and rows.get(row.domain) == row
       and is_nearest(rows, row.domain, name) {
-    is_safe_for(row, name, policy)
+    row.rule.severity == policy.severity(name)
   }
 
   // The rule that governs the name is that row, or else lies under it and needed none.
