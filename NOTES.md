@@ -1,9 +1,5 @@
 # Notes
 
-## Open questions
-- **Is a `noop` row all right for an exception to a block?** The ticket for `export` leaves out every rule that allows. But the social server reads the file as an edition, where a row covers its subdomains. So a list's suspension of bad.example would override our `allow friend.bad.example`, and cut follows that nobody was shown. Rules 1, 4 and 5 outrank the ticket, so an allow gets a `noop` row just where one of them would break.
-- **Should every exception to a silence get one too?** None of those rules protects our allow under our own silence, or an imported allow under an imported silence. So those are left out, as the ticket asks, and **the social server will silence them**. I'd give them rows too, which is one line of `needs_row` in src/export.stet.
-
 ## Rules that must always hold
 1. What we decided here is never overridden by somebody else's list.
 2. A list that copies another never counts as a second opinion, whatever was untied under an earlier subscription.
@@ -17,7 +13,7 @@
 10. A batch goes ahead only once I've confirmed it in time, and then whole or not at all, even in a crash. The follows removed are exactly those that I was shown.
 11. `accept-harmless` never cuts a follow. A domain that I held, and its subdomains, stand as they did and lose no follow.
 12. A batch never alters or overrides a local decision, and never does what a review couldn't have done.
-13. Every block in force is in the export, once, at its own severity. Nothing is there because it's merely proposed, or waiting to be confirmed.
+13. Every name stands in the export, by its nearest row, just as `why` says. Every block in force is there, once, at its own severity. Nothing is there because it's merely proposed, or waiting to be confirmed.
 14. Exporting changes nothing.
 
 ## Other rules
@@ -37,7 +33,7 @@
 - A local decision deletes the imported rules that it outranks. After `forget`, a wider local decision takes over, with a confirmation if that suspends the domain. If there's none, the domain stays as it is, under an imported rule, until a review changes it.
 - A suspension is confirmed even if it cuts nothing. If its follows, or the rule that it replaces, have changed by then, it's shown again with a new code.
 - A confirmation belongs to one connection, and is dropped by that caller's next change to the policy, move in a review or request for a batch. It expires after two minutes without a command. A refused one counts, as a wrong code does, but blank lines, mistyped commands and pastes don't.
-- In an export, a rule that allows gets a `noop` row just if the nearest row above it suspends, or is an imported silence while the rule is our own. Such rows are ordered and counted like the rest.
+- An export's `noop` rows are ordered and counted like the rest.
 - Lifting a suspension restores no follows.
 - A token under 16 bytes gets a warning in the log when the server starts, and still works.
 - A caller has one try and one minute in all to sign in, and an administrator is hung up on after 30 silent minutes. All administrators have the same powers.

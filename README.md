@@ -110,9 +110,7 @@ To make a file, keep the indented lines without their indent. The `grep` checks 
     printf 'login %s\nexport\nquit\n' "$token" | nc 127.0.0.1 7000 > reply.txt
     grep -E '^ok [0-9,]+ rows?$' reply.txt && sed -n 's/^  //p' reply.txt > blocks.csv
 
-A rule that allows is left out, with two exceptions, since a row also covers its subdomains. It gets a `noop` row if it would otherwise be suspended, or if it's our own decision and an imported rule would silence it. **Keep those rows,** or the social server may cut follows that nobody was shown.
-
-So the social server does silence our allow under our own silence, and an imported allow under an imported silence. NOTES.md asks whether those should have rows too.
+A row also covers its subdomains, so a rule that allows gets a `noop` row just when the nearest row above it silences or suspends. **Keep those rows,** or the social server will block names that you allow, and may cut follows that nobody was shown.
 
 ## How lists are combined
 
@@ -151,7 +149,7 @@ The rules are numbered as in NOTES.md. The proofs are about the console's own re
 10. **Batches.** A batch's reply has a line for each follow that it would cut, and ends with the code. It goes ahead only with that code, given in time, and only if the same proposals and follows would be shown now. It then removes exactly those follows, and otherwise it changes nothing. A `hold` never revives a batch that has expired. *Only tested:* which proposals are chosen, the rest of the reply, and that a batch survives a crash whole or not at all.
 11. **Holds and harmless batches.** Each `hold` adds to the batch's holds. Confirming leaves those domains and their subdomains as they stood, with all their follows. That `accept-harmless` cuts no follow is checked each time that its batch is shown or confirmed. *Only tested:* that it takes just the harmless proposals, and that a batch keeps its holds when `confirm` finds a change and shows it again.
 12. **No more than a review.** A batch alters no local decision, nor any name that one covers. Its proposals are all open when it goes ahead. It changes only names under them, and suspends only names under those that propose a suspension. *Only tested:* that it leaves just the rules and follows that a review would, and so spares the same subdomains.
-13. **Exports.** Every block in force is chosen as a row, once, at its own severity. Any other row is an allow in force that lies under a block. A server that goes by each name's nearest row suspends nothing that isn't suspended here, and lets no imported rule block a name that we've decided on. **It may still silence a name that's allowed here,** as the section on exporting says. *Only tested:* the rows' order, how they're printed and read back, and that each `noop` row is needed.
+13. **Exports.** Every block in force is chosen as a row, once, at its own severity. Any other row is an allow in force that lies under a block. A server that goes by each name's nearest row, and allows a name that has none, treats every name just as the policy here does. *Only tested:* the rows' order, how they're printed and read back, and that each `noop` row is needed.
 14. **Exporting changes nothing.** It saves nothing, and keeps the caller's review and any waiting confirmation. *Only tested:* that it answers within 10 seconds.
 
 That no follow is added with a suspended domain is also checked at every save.

@@ -108,16 +108,9 @@ fn choose_rows(policy: Policy) -> Rows {
   rows
 }
 
-// An allow is left out, unless a wider row would then cut follows that nobody was shown, or let a
-// list override our decision.
+// An allow is left out, unless the nearest row above it would then block it.
 fn needs_row(ruling: Ruling, above: Ruling?) -> Bool {
-  if ruling.rule.severity is not :allow { return true }
-  wider = above else return false
-  match wider.rule.severity {
-    :suspend => true
-    :silence => ruling.is_local and not wider.is_local
-    :allow => false
-  }
+  ruling.rule.severity is not :allow or above?.rule.severity is some(:silence | :suspend)
 }
 
 fn nearest_row(rows: Rows, name: Domain) -> Ruling? {

@@ -28,8 +28,7 @@ def export_in_time(parent_severity, child_severity, child_row):
             console.ask(f"confirm {code}", "ok accepted")
             console.ask("unsubscribe garden", "ok")
             rows.append(f"{parent},{parent_severity}")
-            if child_row:
-                rows += (f"{name},{child_row}" for name in names)
+            rows += (f"{name},{child_row}" for name in names)
         console.ask("policy", "ok 100,000 rules in force\n")
 
         began = time.monotonic()
@@ -43,4 +42,4 @@ def export_in_time(parent_severity, child_severity, child_row):
 
 export_in_time("suspend", "silence", "silence")
 export_in_time("suspend", "allow", "noop")
-export_in_time("silence", "allow", None)
+export_in_time("silence", "allow", "noop")
