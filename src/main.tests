@@ -572,6 +572,64 @@ test "a list that merges two others cancels their agreement, until it's gone and
   })
 }
 
+// ## Agreement on a wider domain
+
+const list_a = "bad.example\none.example"
+
+// Runs a scene in which a and b, which are each tied to base, agree on bad.example.
+fn with_agreement(scene: fn()) {
+  with_server(() => {
+    _ = send("ada", "subscribe base 0\nsubscribe a 50\nsubscribe b 50\ntie a base\ntie b base")
+    _ = paste("a", list_a)
+    _ = paste("b", "bad.example\ntwo.example")
+    scene()
+  })
+}
+
+test "one more vote to suspend a subdomain doesn't exempt it" {
+  with_agreement(() => {
+    _ = paste("base", "worst.bad.example")
+    expect send("ada", "proposals") == """
+        suspend bad.example (now allowed)
+        suspend worst.bad.example (now allowed)
+      ok 2 proposals
+      """
+    send_and_confirm("accept-all")
+    expect send("ada", "proposals") == "ok 0 proposals"
+    expect send("ada", "export")
+      == "  {csv_header}\n  bad.example,suspend,false,false,,false\nok 1 row"
+  })
+}
+
+test "nor does it lift a suspension that's in force" {
+  with_agreement(() => {
+    send_and_confirm("accept-all")
+    _ = paste("base", "worst.bad.example")
+    expect send("ada", "proposals") == "ok 0 proposals"
+  })
+}
+
+test "an agreement stops where one of its lists asks for less, or the lists count once on it" {
+  with_agreement(() => {
+    _ = paste("base", "worst.bad.example")
+    send_and_confirm("accept-all")
+    for milder in ["silence", "allow"] {
+      _ = paste("a", "{list_a}\nworst.bad.example {milder}")
+      expect send("ada", "proposals")
+        == "  {milder} worst.bad.example (now suspended)\nok 1 proposal"
+    }
+
+    _ = paste("a", list_a)
+    expect send("ada", "proposals") == "ok 0 proposals"
+    _ = paste("base", "bad.example\nworst.bad.example")
+    expect send("ada", "proposals") == """
+        allow bad.example (now suspended)
+        allow worst.bad.example (now suspended)
+      ok 2 proposals
+      """
+  })
+}
+
 // ## Lists that are sent outside a paste
 
 // This is one entry, whose comment has lines that read as commands.
