@@ -130,7 +130,21 @@ pub fn Model.partners(self, source: Source) -> List<Source> {
 }
 
 pub fn Model.wanted(self, host: Host) -> Severity {
-  [Severity.suspend, :silence].first_where(severity => @support(host, severity) >= 100) else :allow
+  [Severity.suspend, :silence].first_where(block => @agreed_on(host, block) is not none) else :allow
+}
+
+// The host or the nearest domain above it whose votes add up to a block, where no list that asks
+// for that block asks for less on the host.
+pub fn Model.agreed_on(self, host: Host, block: Severity) -> Host? {
+  host.lineage().first_where(domain => {
+    @support(domain, block) >= 100
+      and not Source.all.any(it => @asks(it, domain, block) and not @asks(it, host, block))
+  })
+}
+
+fn Model.asks(self, source: Source, host: Host, block: Severity) -> Bool {
+  said = host.lineage().filter_map(above => @latest(source).entries.get(above)).first()
+  said == block or said == :suspend
 }
 
 // Walks out from each list that covers the host or once did, and adds up each cluster's best trust.
@@ -142,8 +156,7 @@ pub fn Model.support(self, host: Host, severity: Severity) -> Int {
       listing = @lists.get(source) else continue
       if not host.lineage().any(above => listing.ever_named.has(above)) { continue }
       if not seen.add(source) { continue }
-      said = host.lineage().filter_map(above => @latest(source).entries.get(above)).first()
-      if said == severity or said == :suspend { best = max(best, listing.trust) }
+      if @asks(source, host, severity) { best = max(best, listing.trust) }
       waiting.append(@partners(source))
     }
 

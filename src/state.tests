@@ -274,6 +274,52 @@ test "a batch does what a review would, however a branch stands" (seed: u32) {
   }
 }
 
+// Histories seldom have two lists that agree on a domain and are tied through a third below it, so
+// this starts from there. Each list has two editions, so that some entries have been dropped.
+fn draw_tangled_lists(edit rng: random.Rng, severities: [Severity]) -> World {
+  var world = World { state: State {} }
+  for source in Source.all {
+    standings: List<Standing> = [:ignored, :minor, :major, :major]
+    world.edit_lists(:subscribe(source, standings[rng.below(standings.size)]))
+    if rng.chance(0.8) { world.edit_lists(:tie(source, :garden)) }
+    for _ in 0..2 {
+      var entries = List<(Host, Severity)>()
+      for host in Host.all {
+        odds = if host is not :bad { 0.3 } else if source is :garden { 0.1 } else { 0.8 }
+        if rng.chance(odds) { entries.push((host, severities[rng.below(severities.size)])) }
+      }
+
+      world.edit_lists(:publish(source, entries, :bare))
+    }
+  }
+
+  world
+}
+
+test "each name gets the harshest block of its own votes and the agreements above it" (seed: u32) {
+  var rng = random.new(seed)
+  for _ in 0..50 {
+    var world = draw_tangled_lists(edit rng, [:suspend, :suspend, :silence, :allow])
+    world.expect_agreement()
+    world.step(:batch(:every_proposal, none, [none, none]))
+    for host in Host.all { expect world.severity(host) == world.wanted(host) }
+  }
+}
+
+test "if the lists ask only for one block, no subdomain escapes it, however they're tied" (
+  seed: u32,
+) {
+  var rng = random.new(seed)
+  block = each(Severity.suspend, Severity.silence)
+  for _ in 0..50 {
+    lists = draw_tangled_lists(edit rng, [block]).state.lists
+    for host in Host.all {
+      is_reached = host.lineage().any(above => lists.verdict(above.domain) == block)
+      expect lists.verdict(host.domain) == if is_reached { block } else { :allow }
+    }
+  }
+}
+
 test "an excerpt is tied, and stays so, just when the model says" {
   (original, excerpt) = (each(Padding.all), each(Padding.all))
   edits: List<Edit> = [
