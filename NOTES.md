@@ -1,5 +1,8 @@
 # Notes
 
+## Open questions
+- **Should one list's exemption end an agreement that the others reach without it?** Say that a and b, each tied to base, suspend bad.example, and that c, even at trust 0, suspends it too but allows worst.bad.example. That name is still suspended, by a's and b's own votes, until base suspends it as well. Then they count once there, and c keeps the agreement from holding, so lifting it is proposed. That's the ticket's rule to the letter, but it's also a vote to suspend that leads to a lifting, against rule 15. The other way is to let an agreement hold while the lists that still ask for it add up.
+
 ## Rules that must always hold
 1. What we decided here is never overridden by somebody else's list.
 2. A list that copies another never counts as a second opinion, whatever was untied under an earlier subscription.
@@ -15,6 +18,7 @@
 12. A batch never alters or overrides a local decision, and never does what a review couldn't have done.
 13. Every name stands in the export, by its nearest row, just as `why` says. Every block in force is there, once, at its own severity. Nothing is there because it's merely proposed, or waiting to be confirmed.
 14. Exporting changes nothing.
+15. A vote to suspend never lifts a wider suspension from a subdomain. The open question has the one exception.
 
 ## Other rules
 - A domain has at least two labels, so a whole top-level domain can't be blocked. Case and a final dot don't matter, and a non-ASCII name has to be given in its `xn--` form. A name whose last label is a number has to be a whole IPv4 address, which covers only itself.
@@ -23,7 +27,8 @@
 - A CSV edition with no `severity` column suspends each of its domains.
 - With no marker, a `paste` into an ill-formed or unknown list is read as usual, and refused at its end.
 - `paste-follows` counts a follow as recorded each time it's given, but keeps it once.
-- A list's `allow` only withholds its own vote.
+- A list's `allow` only withholds its own vote, and keeps any wider agreement that it's part of from holding there. It's part of one even if its vote isn't counted, or its trust is 0.
+- The domain that `why` and `review` name for an agreement is the nearest whose votes add up to the harshest block, even if the lists' entries are for a domain above it.
 - A tie lasts until `untie`, which is refused while the latest editions still look alike. Editions that were replaced before an `untie` don't tie that pair again, until either list is unsubscribed from. Unsubscribing from a list ties its partners to each other, and leaves its accepted blocks in force until they're reviewed.
 - A batch is limited to its first 20,000 proposals before its holds apply, so a `hold` makes no room for others.
 - `hold` is judged by the batch as it was last shown, and never adds a proposal to it. It shows those of the rest that still qualify, with the follows that they would cut by then. One that has come to qualify meanwhile is reported as a change at `confirm`.

@@ -117,6 +117,7 @@ A row also covers its subdomains, so a rule that allows gets a `noop` row just w
 - **Trust and agreement.** Each list has a trust from 0 to 100. A block is proposed when the trust of the lists that ask for it adds up to 100, and lifting it is proposed when it no longer does. A vote to suspend also backs silencing. Nothing that a list says takes effect until it's accepted in a review or a batch.
 - **Subdomains.** An entry covers its subdomains, unless the list has a nearer one.
 - **Copies.** Two lists are *tied* once a new edition of one and any remembered edition of the other share 80% of the longer one's domains, or 80% of the shorter one's and at least ten. You can tie others by hand. Among the lists that cover a name, or once did, those that are tied directly or through each other count once, at their highest trust. So if two lists both import a third, subscribe to that too, with a trust of 0.
+- **Agreement on a wider domain.** Where the votes on a domain add up to a block, it holds for each name under it too, unless one of the lists that ask for it asks for less on that name. Suspending and silencing are taken separately. A name gets the harshest block that its own votes or such an agreement gives it. Where the agreement gives more, `why` and `review` name the nearest domain that it's on.
 - **Local decisions** outrank every list, on the domain and all its subdomains. Among them, the nearest wins.
 
 ## Limits
@@ -151,6 +152,7 @@ The rules are numbered as in NOTES.md. The proofs are about the console's own re
 12. **No more than a review.** A batch alters no local decision, nor any name that one covers. Its proposals are all open when it goes ahead. It changes only names under them, and suspends only names under those that propose a suspension. *Only tested:* that it leaves just the rules and follows that a review would, and so spares the same subdomains.
 13. **Exports.** Every block in force is chosen as a row, once, at its own severity. Any other row is an allow in force that lies under a block. A server that goes by each name's nearest row, and allows a name that has none, treats every name just as the policy here does. *Only tested:* the rows' order, how they're printed and read back, and that each `noop` row is needed.
 14. **Exporting changes nothing.** It saves nothing, and keeps the caller's review and any waiting confirmation. *Only tested:* that it answers within 10 seconds.
+15. **Wider agreements.** An agreement only ever makes a name's block harsher than its own votes do, and each list that backs it asks for as much on that name. *Only tested:* that it's what the lists say on a domain above, and that none is missed, which is the rule itself.
 
 That no follow is added with a suspended domain is also checked at every save.
 

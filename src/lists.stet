@@ -1,5 +1,6 @@
 // The blocklists that this server subscribes to, and what they say.
 import server/store
+import ./agreement { Layer, Poll }
 import ./copies { is_copy, look_alike, Ties }
 import ./domain { covering_domains, covers, Domain, tree_key }
 import ./edition { Edition }
@@ -354,11 +355,13 @@ fn distinct_domains(keys: [(Domain, ListName)]) -> List<Domain> {
 
 // What the lists ask for between them.
 pub fn Lists.verdict(self, name: Domain) -> Severity {
-  claim result == @tally(name).verdict()
+  claim Int(result) >= Int(@poll(name).tally.verdict())
+  claim if @poll(name).agreement is none { result == @poll(name).tally.verdict() }
   claim if @ties.are_mutual() and result is not :allow { @agree_on(name, result) }
 
-  tally = @tally(name)
-  verdict = tally.verdict()
+  poll = @poll(name)
+  verdict = poll.verdict()
+  spec tally = poll.agreement?.tally else poll.tally
   prove if @ties.are_mutual() {
     @are_separate_backers(tally.backers(verdict, tally.votes.size), name, verdict)
   } by {
@@ -378,43 +381,60 @@ pub spec fn Lists.agree_on(self, name: Domain, severity: Severity) -> Bool {
 // Whether each of these lists asks for at least this severity, and no two are the same or tied.
 spec fn Lists.are_separate_backers(self, votes: [Vote], name: Domain, severity: Severity) -> Bool {
   every index, vote in votes {
-    @casts(vote, name) and Int(vote.severity) >= Int(severity) and every at, other in votes {
+    @stands_behind(vote, name, severity) and every at, other in votes {
       at == index or (other.list != vote.list and not @ties.has(other.list, vote.list))
     }
   }
 }
 
+// Whether a vote has its list's trust, and that list asks for at least this severity on the name.
+spec fn Lists.stands_behind(self, vote: Vote, name: Domain, severity: Severity) -> Bool {
+  any said: Severity {
+    Int(said) >= Int(severity) and @casts(Vote { ..vote, severity: said }, name)
+  }
+}
+
 // Each list votes once, by its nearest entry that covers the name.
-pub fn Lists.tally(self, name: Domain) -> Tally {
-  claim every vote in result.votes { @casts(vote, name) }
+pub fn Lists.poll(self, name: Domain) -> Poll {
+  claim every vote in result.tally.votes { @casts(vote, name) }
   claim every list: ListName {
-    result.votes.any(vote => vote.list == list) == @ever_covered(list, name)
+    result.tally.votes.any(vote => vote.list == list) == @ever_covered(list, name)
   }
 
-  claim every later, vote in result.votes {
-    every at in 0..later { result.votes[at].list != vote.list }
+  claim every later, vote in result.tally.votes {
+    every at in 0..later { result.tally.votes[at].list != vote.list }
   }
 
-  claim result.is_grouped_by(@ties)
+  claim result.tally.is_grouped_by(@ties)
+  claim if result.agreement is some(agreement) {
+    covers(agreement.domain, name) and agreement.is_upheld_by(result.tally, @ties)
+  }
 
-  votes = @opinions(name).map((list, severity) => {
+  (opinions, layers) = @opinions(name)
+  votes = opinions.map((list, severity) => {
     subscription = @subscriptions.get(list) else panic("a list's entries are removed with it")
     Vote { list, trust: subscription.trust, severity }
   })
 
-  Tally(votes, @ties)
+  Poll(Tally(votes, @ties), layers, @ties)
 }
 
-fn Lists.opinions(self, name: Domain) -> Map<ListName, Severity> {
-  claim every list: ListName { result.has(list) == @ever_covered(list, name) }
-  claim every list, severity in result { @says(list, name, severity) }
+// Returns what each list says on a name, and what they said on the way down to it.
+fn Lists.opinions(self, name: Domain) -> (Map<ListName, Severity>, List<Layer>) {
+  claim every list: ListName { result.0.has(list) == @ever_covered(list, name) }
+  claim every list, severity in result.0 { @says(list, name, severity) }
+  claim every layer in result.1 { covers(layer.domain, name) }
 
-  var nearest = Map<ListName, Severity>()
+  var nearest = Map<ListName, Severity>(), layers = List<Layer>()
   domains = covering_domains(name)
   for at, domain in reverse domains {
     invariant every list: ListName { nearest.get(list) == @opinion(list, domains, at) }
 
     rows = @entries_for(domain)
+    if not rows.is_empty() and not nearest.is_empty() {
+      layers.push(Layer { domain: domains[at + 1], severities: nearest.values() })
+    }
+
     for done, ((_, list), entry) in rows {
       invariant every other: ListName {
         is_done = rows[..done].count(row => row.0.1 == other) > 0
@@ -428,7 +448,7 @@ fn Lists.opinions(self, name: Domain) -> Map<ListName, Severity> {
     }
   }
 
-  nearest
+  (nearest, layers)
 }
 
 pub spec fn Lists.ever_covered(self, list: ListName, name: Domain) -> Bool {

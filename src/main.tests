@@ -630,6 +630,49 @@ test "an agreement stops where one of its lists asks for less, or the lists coun
   })
 }
 
+test "why and review name the domain whose agreement gives more than a name's own votes" {
+  with_agreement(() => {
+    _ = paste("base", "worst.bad.example")
+    votes = """
+        a, trust 50, says suspend
+        b, trust 50, says suspend (not counted: it's tied to one that is)
+        base, trust 0, says suspend (not counted: it's tied to one that is)
+        support: 50 to suspend, 50 to silence, 100 needed
+        the lists agree on bad.example, with 100 to suspend, which holds here too
+      """
+    expect send("ada", "review worst.bad.example").contains("(now allowed)\n{votes}\n")
+    send_and_confirm("accept-all")
+    expect send("ada", "why worst.bad.example")
+      == "{votes}\n  suspend bad.example (imported by ada)\nok worst.bad.example is suspended"
+    expect not send("ada", "why bad.example\nwhy other.bad.example").contains("agree")
+  })
+}
+
+test "they name the nearest domain whose agreement gives the harshest block" {
+  with_agreement(() => {
+    _ = paste("base", "worst.mid.bad.example")
+    (entries, agreed) = each(
+      ("mid.bad.example", "mid.bad.example, with 100 to suspend"),
+      ("", "mid.bad.example, with 100 to suspend"),
+      ("worst.mid.bad.example silence", "mid.bad.example, with 100 to silence"),
+      ("mid.bad.example silence\nworst.mid.bad.example", "bad.example, with 100 to suspend"),
+    )
+    _ = paste("a", "{list_a}\n{entries}")
+    expect send("ada", "why a.worst.mid.bad.example").contains("  the lists agree on {agreed},")
+  })
+}
+
+test "any list that asks for a wider block can ask for less on a name, whatever its trust" {
+  with_agreement(() => {
+    _ = send("ada", "subscribe c 0")
+    _ = paste("base", "worst.bad.example")
+    _ = paste("c", "worst.bad.example allow\nthree.example")
+    expect send("ada", "proposals").ends_with("ok 2 proposals")
+    _ = paste("c", "bad.example\nworst.bad.example allow\nthree.example")
+    expect send("ada", "proposals") == "  suspend bad.example (now allowed)\nok 1 proposal"
+  })
+}
+
 // ## Lists that are sent outside a paste
 
 // This is one entry, whose comment has lines that read as commands.

@@ -1,5 +1,6 @@
 // What an administrator sees. A reply is any number of indented lines, and then one that begins
 // with "ok" or "error".
+import ./agreement { Agreement, Poll }
 import ./batch { Batch }
 import ./changes { Preview }
 import ./confirmation { idle_minutes }
@@ -12,7 +13,7 @@ import ./proposals { Proposal }
 import ./protocol
 import ./review { Review }
 import ./state { State }
-import ./tally { needed_support, Tally }
+import ./tally { needed_support }
 
 pub fn ok(summary: Str, lines: [Text] = []) -> Text { "{indented(lines)}ok {summary}\n" }
 
@@ -84,7 +85,8 @@ pub fn edition_pasted(edition: Edition, difference: Difference) -> Text {
 
 fn entry_count(count: Int) -> Text { count.with_noun("entry", "entries") }
 
-fn vote_lines(tally: Tally) -> List<Text> {
+fn vote_lines(poll: Poll) -> List<Text> {
+  tally = poll.tally
   var lines = List<Text>()
   for index, vote in tally.votes {
     is_echo = vote.severity is not :allow and not tally.counts(index, vote.severity)
@@ -94,7 +96,14 @@ fn vote_lines(tally: Tally) -> List<Text> {
 
   if lines.is_empty() { return lines }
   totals = "{tally.support(:suspend)} to suspend, {tally.support(:silence)} to silence"
-  lines + ["support: {totals}, {needed_support} needed"]
+  lines.push("support: {totals}, {needed_support} needed")
+  if poll.agreement is some(agreement) { lines.push(agreement_line(agreement)) }
+  lines
+}
+
+fn agreement_line(agreement: Agreement) -> Text {
+  Agreement { domain, severity, tally } = agreement
+  "the lists agree on {domain}, with {tally.support(severity)} to {severity.name}, which holds here too"
 }
 
 // ## The policy
@@ -105,7 +114,7 @@ pub fn policy_list(policy: Policy) -> Text {
 }
 
 pub fn explanation(state: State, name: Domain) -> Text {
-  var lines = vote_lines(state.lists.tally(name))
+  var lines = vote_lines(state.lists.poll(name))
   lines.push(state.policy.ruling(name).map(ruling_line) else "no rule covers it")
   ok(standing(name, state.policy.severity(name)), lines)
 }
@@ -149,12 +158,12 @@ pub fn proposal_under_review(
   notes: [Text],
   review: Review,
   proposal: Proposal,
-  tally: Tally,
+  poll: Poll,
   cut: [Follow],
 ) -> Text {
   var lines = copy notes
   lines.push("== {review.passed} of {review.agenda.size}: {proposal_line(proposal)}")
-  lines.append(vote_lines(tally))
+  lines.append(vote_lines(poll))
   total = "  This would cut {losses(cut)}.\n"
   indented(lines) + follow_lines(cut) + total + ok("type accept, reject or skip")
 }

@@ -173,8 +173,8 @@ fn Session.show_next_proposal(edit self, notes: [Text]) -> Text {
     next = @review.advanced(state)
     proposal = next.shown else return (next, screens.ok("nothing more to review", notes))
     preview = changes.preview(state, Change { admin: @admin, action: :accept(proposal) })
-    tally = state.lists.tally(proposal.domain)
-    (next, screens.proposal_under_review(notes, next, proposal, tally, preview.cut))
+    poll = state.lists.poll(proposal.domain)
+    (next, screens.proposal_under_review(notes, next, proposal, poll, preview.cut))
   })
 
   @review = review

@@ -216,8 +216,14 @@ fn World.expect_agreement(self) {
   open = open_proposals(@state)
   for host in Host.all {
     if @decided(host) is some(severity) { expect @severity(host) == severity }
+    poll = @state.lists.poll(host.domain)
     for severity in [Severity.silence, :suspend] {
-      expect @state.lists.tally(host.domain).support(severity) == @lists.support(host, severity)
+      expect poll.tally.support(severity) == @lists.support(host, severity)
+    }
+
+    if @wanted(host) is not :allow and @lists.agreed_on(host, @wanted(host)) is some(nearest) {
+      expect (poll.agreement?.domain else host.domain) == nearest.domain
+      expect (poll.agreement is none) == (nearest == host)
     }
 
     is_named = @state.policy.imported.has(host.domain)

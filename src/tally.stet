@@ -61,6 +61,21 @@ pub spec fn Tally.is_grouped_by(self, ties: Ties) -> Bool {
     and every later in 0..@votes.size { joins_ties(@votes, ties, @groups, later, later) }
 }
 
+// Has the same lists vote for these severities instead.
+pub fn Tally.recast(edit self, severities: [Severity]) {
+  require severities.size == @votes.size
+  claim @votes.size == old @votes.size
+  claim every at, vote in @votes {
+    vote == Vote { ..(old @votes)[at], severity: severities[at] }
+  }
+
+  claim every ties: Ties {
+    if (old self).is_grouped_by(ties) { @is_grouped_by(ties) }
+  }
+
+  for at, severity in severities { @votes[at].severity = severity }
+}
+
 // Of a group's votes that back a severity, only the most trusted counts, or the first of equals.
 pub fn Tally.counts(self, index: Int, severity: Severity) -> Bool {
   require 0 <= index < @votes.size

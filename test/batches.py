@@ -65,6 +65,28 @@ def accept_deep_chains(console):
     console.ask("allow deep.example", "ok")
 
 
+def accept_under_distant_agreement(console):
+    """Ten lists agree on a domain, and count once on 20,000 names that are 116 entries below it."""
+    lists = [f"list{n}" for n in range(10)]
+    for name in ["base", "noise"]:
+        console.ask(f"subscribe {name} 0", "ok")
+    for name in lists:
+        console.ask(f"subscribe {name} 10", "ok")
+        console.ask(f"tie {name} base", "ok")
+        console.paste(f"paste {name}", ["far.example", f"{name}.example"], "ok 2 entries")
+    between = (f"{'a.' * depth}far.example allow" for depth in range(1, 117))
+    console.paste("paste noise", between, "ok 116 entries")
+    console.paste("paste base", (f"{n}.{'a.' * 116}far.example" for n in range(20_000)), "ok 20,000")
+
+    reply = ask_in_time(console, "accept-all", WAITING)
+    confirm(console, reply, "20,000 proposals; cut no follows")
+    ask_in_time(console, "proposals", "ok 0 proposals")
+    assert console.ask("export", "ok 1 row")[1].startswith("  far.example,suspend,")
+    for name in [*lists, "base", "noise"]:
+        console.ask(f"unsubscribe {name}", "ok")
+    console.ask("allow far.example", "ok")
+
+
 def cut_every_follow(console):
     for first in range(0, 100_000, 20_000):
         follows = (longest_follow(n, user=first) for n in range(20_000))
@@ -82,6 +104,7 @@ def cut_every_follow(console):
 server = start()
 try:
     console = Console()
+    accept_under_distant_agreement(console)
     accept_one_too_many(console)
     accept_deep_chains(console)
     cut_every_follow(console)

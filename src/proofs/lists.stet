@@ -29,7 +29,10 @@ proof fn backers_are_separate(
   end: Int,
 ) {
   require lists.ties.are_mutual(), tally.is_grouped_by(lists.ties), 0 <= end <= tally.votes.size
-  require every vote in tally.votes { lists.casts(vote, name) }
+  require every vote in tally.votes {
+    if vote.backs(severity) { lists.stands_behind(vote, name, severity) }
+  }
+
   require every later, vote in tally.votes {
     every at in 0..later { tally.votes[at].list != vote.list }
   }
