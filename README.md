@@ -152,7 +152,7 @@ The rules are numbered as in NOTES.md. The proofs are about the console's own re
 12. **No more than a review.** A batch alters no local decision, nor any name that one covers. Its proposals are all open when it goes ahead. It changes only names under them, and suspends only names under those that propose a suspension. *Only tested:* that it leaves just the rules and follows that a review would, and so spares the same subdomains.
 13. **Exports.** Every block in force is chosen as a row, once, at its own severity. Any other row is an allow in force that lies under a block. A server that goes by each name's nearest row, and allows a name that has none, treats every name just as the policy here does. *Only tested:* the rows' order, how they're printed and read back, and that each `noop` row is needed.
 14. **Exporting changes nothing.** It saves nothing, and keeps the caller's review and any waiting confirmation. *Only tested:* that it answers within 10 seconds.
-15. **Wider agreements.** An agreement only ever makes a name's block harsher than its own votes do, and each list that backs it asks for as much on that name. *Only tested:* that it's what the lists say on a domain above, and that none is missed, which is the rule itself.
+15. **Wider agreements.** A name gets at least what its own votes add up to. It gets more only if the votes on a domain that covers it add up to that, with copies counted once, and each list that asks for that block asks for as much on the name. *Only tested:* that no such agreement is missed, so that a vote to suspend lifts nothing, and that the nearest is the one that's named.
 
 That no follow is added with a suspended domain is also checked at every save.
 

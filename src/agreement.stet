@@ -24,6 +24,12 @@ pub spec fn Agreement.is_upheld_by(self, own: Tally, ties: Ties) -> Bool {
     }
 }
 
+pub spec fn Agreement.is_on(self, layer: Layer) -> Bool {
+  @domain == layer.domain
+    and @tally.votes.size == layer.severities.size
+    and every at, vote in @tally.votes { vote.severity == layer.severities[at] }
+}
+
 spec fn has_voters_of(wider: Tally, own: Tally) -> Bool {
   wider.votes.size <= own.votes.size and every at, vote in wider.votes {
     vote.list == own.votes[at].list and vote.trust == own.votes[at].trust
@@ -37,7 +43,7 @@ pub data Poll { tally: Tally, agreement: Agreement? }
 pub fn Poll.new(take tally: Tally, layers: [Layer], ties: Ties) -> Poll {
   claim identical(result.tally, old tally)
   claim if result.agreement is some(found) {
-    found.is_upheld_by(result.tally, ties) and any layer in layers { layer.domain == found.domain }
+    found.is_upheld_by(result.tally, ties) and any layer in layers { found.is_on(layer) }
   }
 
   var agreement: Agreement? = none, harshest = tally.verdict(), wider = Tally([], ties)
@@ -45,7 +51,7 @@ pub fn Poll.new(take tally: Tally, layers: [Layer], ties: Ties) -> Poll {
     invariant wider.is_grouped_by(ties) and has_voters_of(wider, tally)
     invariant Int(harshest) >= Int(tally.verdict())
     invariant if agreement is some(found) {
-      found.is_upheld_by(tally, ties) and any layer in layers { layer.domain == found.domain }
+      found.is_upheld_by(tally, ties) and any layer in layers { found.is_on(layer) }
     }
 
     if harshest is :suspend { break }
@@ -60,7 +66,7 @@ pub fn Poll.new(take tally: Tally, layers: [Layer], ties: Ties) -> Poll {
     for severity in [Severity.suspend, :silence] {
       invariant Int(harshest) >= Int(tally.verdict())
       invariant if agreement is some(found) {
-        found.is_upheld_by(tally, ties) and any layer in layers { layer.domain == found.domain }
+        found.is_upheld_by(tally, ties) and any layer in layers { found.is_on(layer) }
       }
 
       if Int(severity) > Int(harshest) and carries(wider, tally, severity) {

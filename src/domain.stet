@@ -47,6 +47,10 @@ pub fn covers(domain: Domain, name: Domain) -> Bool {
   start >= 0 and starts_label(name, start) and name.bytes[start..] == domain.bytes
 }
 
+pub proof fn covering_carries_down(top: Domain, middle: Domain, name: Domain) {
+  claim if covers(top, middle) and covers(middle, name) { covers(top, name) }
+}
+
 // Returns the name and each domain above it, such as a.b.example and then b.example.
 pub fn covering_domains(name: Domain) -> List<Domain> {
   claim every domain in result { covers(domain, name) }

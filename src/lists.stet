@@ -2,7 +2,7 @@
 import server/store
 import ./agreement { Layer, Poll }
 import ./copies { is_copy, look_alike, Ties }
-import ./domain { covering_domains, covers, Domain, tree_key }
+import ./domain { covering_carries_down, covering_domains, covers, Domain, tree_key }
 import ./edition { Edition }
 import ./history { History }
 import ./policy { Severity }
@@ -410,6 +410,17 @@ pub fn Lists.poll(self, name: Domain) -> Poll {
     covers(agreement.domain, name) and agreement.is_upheld_by(result.tally, @ties)
   }
 
+  // An agreement has the votes of all the lists that cover its domain, or once did.
+  claim if result.agreement is some(agreement) {
+    every at, vote in result.tally.votes {
+      if at < agreement.tally.votes.size {
+        @casts(agreement.tally.votes[at], agreement.domain)
+      } else {
+        not @ever_covered(vote.list, agreement.domain)
+      }
+    }
+  }
+
   (opinions, layers) = @opinions(name)
   votes = opinions.map((list, severity) => {
     subscription = @subscriptions.get(list) else panic("a list's entries are removed with it")
@@ -423,22 +434,37 @@ pub fn Lists.poll(self, name: Domain) -> Poll {
 fn Lists.opinions(self, name: Domain) -> (Map<ListName, Severity>, List<Layer>) {
   claim every list: ListName { result.0.has(list) == @ever_covered(list, name) }
   claim every list, severity in result.0 { @says(list, name, severity) }
-  claim every layer in result.1 { covers(layer.domain, name) }
+  claim every layer in result.1 {
+    covers(layer.domain, name) and @is_told_by(layer, result.0.keys())
+  }
 
   var nearest = Map<ListName, Severity>(), layers = List<Layer>()
   domains = covering_domains(name)
   for at, domain in reverse domains {
     invariant every list: ListName { nearest.get(list) == @opinion(list, domains, at) }
+    invariant every layer in layers {
+      covers(layer.domain, name) and @is_told_by(layer, nearest.keys())
+    }
 
     rows = @entries_for(domain)
     if not rows.is_empty() and not nearest.is_empty() {
       layers.push(Layer { domain: domains[at + 1], severities: nearest.values() })
+      prove every list: ListName {
+        nearest.has(list) == @ever_covered(list, domains[at + 1])
+          and if nearest.get(list) is some(severity) { @says(list, domains[at + 1], severity) }
+      } by {
+        opinion_is_said(self, list, name, domains, at + 1)
+      }
     }
 
     for done, ((_, list), entry) in rows {
       invariant every other: ListName {
         is_done = rows[..done].count(row => row.0.1 == other) > 0
         nearest.get(other) == @opinion(other, domains, if is_done { at } else { at + 1 })
+      }
+
+      invariant every layer in layers {
+        covers(layer.domain, name) and @is_told_by(layer, nearest.keys())
       }
 
       match entry {

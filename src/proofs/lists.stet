@@ -21,6 +21,35 @@ spec fn Lists.opinion(self, list: ListName, domains: [Domain], from: Int) -> Sev
   if @ever_had(list, domain) { @entry(list, domain) else wider else :allow } else { wider }
 }
 
+// Whether a layer has what the first of these lists say on its domain, and no other list covers it.
+spec fn Lists.is_told_by(self, layer: Layer, voters: [ListName]) -> Bool {
+  layer.severities.size <= voters.size
+    and (every at, severity in layer.severities { @says(voters[at], layer.domain, severity) })
+    and every list: ListName {
+      if @ever_covered(list, layer.domain) { voters[..layer.severities.size].has(list) }
+    }
+}
+
+proof fn opinion_is_said(lists: Lists, list: ListName, name: Domain, domains: [Domain], at: Int) {
+  require 0 <= at < domains.size
+  require every domain: Domain { domains.has(domain) == covers(domain, name) }
+  require every j in 0..domains.size {
+    every i in 0..j { domains[i].size > domains[j].size }
+  }
+
+  claim (lists.opinion(list, domains, at) is not none) == lists.ever_covered(list, domains[at])
+  claim if lists.opinion(list, domains, at) is some(severity) {
+    lists.says(list, domains[at], severity)
+  }
+
+  prove every wider in at..domains.size { covers(domains[wider], domains[at]) }
+  prove every domain: Domain {
+    if covers(domain, domains[at]) { covers(domain, name) and domain.size <= domains[at].size }
+  } by {
+    covering_carries_down(domain, domains[at], name)
+  }
+}
+
 proof fn backers_are_separate(
   lists: Lists,
   tally: Tally,
