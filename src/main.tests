@@ -416,6 +416,21 @@ test "a new edition replaces the old one, unless it's refused" {
   })
 }
 
+test "a CSV whose severities may be under another name is refused, and suspends nothing" {
+  with_server(() => {
+    _ = send("ada", "subscribe garden 100")
+    refusal = "error line 1 has no severity column, so none of the paste was taken"
+    expect paste("garden", "#domain,# severity\nloud.example,silence\npal.example,noop") == refusal
+    expect paste("garden", "domain,action\nloud.example,silence") == refusal
+    expect send("ada", "proposals") == "ok 0 proposals"
+
+    expect paste("garden", "#domain,#Public_Comment\nloud.example,silence").starts_with("ok")
+    expect send("ada", "proposals") == "  suspend loud.example (now allowed)\nok 1 proposal"
+    expect paste("garden", "domain,action,severity\nloud.example,x,silence").starts_with("ok")
+    expect send("ada", "proposals") == "  silence loud.example (now allowed)\nok 1 proposal"
+  })
+}
+
 test "a subscription needs a free name and a trust in range" {
   with_server(() => {
     _ = send("ada", "subscribe garden 60")
