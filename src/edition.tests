@@ -40,6 +40,44 @@ test "so does a header that runs past the end of its line, which is named" {
   )
 }
 
+// Ways to head a column. A harmless one is Mastodon's, and never holds a severity.
+table Heading | spelling: Str       | is_harmless: Bool {
+  media       | "reject_media"      | true
+  reports     | "#reject_reports"   | true
+  comment     | " #Public_Comment " | true
+  obfuscate   | "\"OBFUSCATE\""     | true
+  spaced      | "# severity"        | false
+  doubled     | "##severity"        | false
+  action      | "action"            | false
+  longer      | "obfuscated"        | false
+  blank       | ""                  | false
+}
+
+test "a row's silence is never read as a suspension, unless its column is known to be harmless" (
+  first: Heading,
+  more: List<Heading>,
+  other_name: Text,
+) {
+  headings = Set.of([first] + more).keys()
+  var columns = headings.map(heading => "{heading.spelling}")
+  is_unknown = each(false, true)
+  if is_unknown {
+    columns.push("\"x{other_name.replace("\"", "").replace("\n", "")}\"")
+  }
+
+  has_severity = each(false, true)
+  if has_severity { columns.insert(each(0, columns.size), "#Severity") }
+
+  text = "\n\ndomain,{columns.join(",")}\na.example{",silence".repeat(columns.size)}"
+  if has_severity {
+    expect entries_in(text) == ["a.example silence"]
+  } else if not is_unknown and headings.all(heading => heading.is_harmless) {
+    expect entries_in(text) == ["a.example suspend"]
+  } else {
+    expect Edition.parse(text) fails :bad_line(3, "has no severity column")
+  }
+}
+
 test "a bulleted list is refused, and isn't read as an edition of masked names" {
   expect Edition.parse("* a.example\n* b.example\n") fails :bad_line(1, _)
 }
