@@ -23,8 +23,6 @@
 ## Other rules
 - A domain has at least two labels, so a whole top-level domain can't be blocked. Case and a final dot don't matter, and a non-ASCII name has to be given in its `xn--` form. A name whose last label is a number has to be a whole IPv4 address, which covers only itself.
 - One bad or contradictory line refuses a whole paste. A masked name, such as `b*d.example`, is counted and left out. `*.bad.example` means `bad.example`, `limit` means `silence`, and `noop` means `allow`.
-- A CSV's header has to end on its own line, though a row may run over several.
-- A CSV edition with no `severity` column suspends each of its domains.
 - With no marker, a `paste` into an ill-formed or unknown list is read as usual, and refused at its end.
 - `paste-follows` counts a follow as recorded each time it's given, but keeps it once.
 - A list's `allow` only withholds its own vote, and keeps any wider agreement that it's part of from holding there. It's part of one even if its vote isn't counted, or its trust is 0.

@@ -63,7 +63,7 @@ A reply is any number of indented lines, and then one that begins with `ok` or `
 | The policy | `policy`, `why DOMAIN`, `export` |
 | Follows | `follow` or `unfollow FOLLOWER FOLLOWED`, `paste-follows [MARKER]`, `follows [DOMAIN]` |
 
-An edition is Mastodon's CSV export with its header, or lines of `DOMAIN [allow|silence|suspend]`, where the default is `suspend` and `#` begins a comment.
+An edition is Mastodon's CSV export with its header, or lines of `DOMAIN [allow|silence|suspend]`, where the default is `suspend` and `#` begins a comment. A CSV's header has to fit on one line, though a row may run over several. With no `severity` column, a CSV suspends each of its domains, and is taken only if its other columns are all among `reject_media`, `reject_reports`, `public_comment` and `obfuscate`.
 
 A script may choose the marker that ends its paste, which has to be one word: `end-` and at least 12 ASCII letters or digits. Make it one that the list's author can't guess, since the lines after it are run as commands. Any other marker, or one after an ill-formed list name, gets an error that ends with a marker that the console draws. Everything up to that is thrown away, and you keep your review and your confirmation.
 

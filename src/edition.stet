@@ -7,6 +7,11 @@ import ./refusal { Refusal }
 
 const max_entries = 20_000
 
+// Mastodon's other columns. Any but these might hold the severities, under another name.
+const harmless_columns: List<Text> = [
+  "reject_media", "reject_reports", "public_comment", "obfuscate",
+]
+
 // `masked` counts the entries that were left out because their publisher hid part of the name, as
 // in b*d.example. Guessing at those could block the wrong server.
 pub data Edition { entries: Map<Domain, Severity> = Map(), masked: Int = 0 }
@@ -42,6 +47,11 @@ fn parse_csv(text: Str) -> Edition {
   if reader.names.any(name => name.has('\n')) { fail invalid_csv(reader.line) }
 
   reader.rename_columns(name => name.trim().trim_prefix("#").lower_ascii())
+  if not reader.names.has("severity")
+      and not reader.names[1..].all(it => harmless_columns.has(it)) {
+    fail Refusal.bad_line(reader.line, "has no severity column")
+  }
+
   while reader.next() {
     severity = reader.get("severity") else "suspend"
     edition.add(reader.line, reader.row[0].trim(), severity.trim())

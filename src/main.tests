@@ -820,9 +820,9 @@ fn texts_around(command: Str) -> List<Text> {
     "# our list\n{command}",
     "domain,\"note\n{command}\n\"",
     "#domain,\"note\n{command}\n\"",
-    "domain,note\n{command},spam",
-    "domain,note\n\"\n{command}\n\",spam",
-    "domain,note\nbad.example,\"spam\n{command}\n\"",
+    "domain,public_comment\n{command},spam",
+    "domain,public_comment\n\"\n{command}\n\",spam",
+    "domain,public_comment\nbad.example,\"spam\n{command}\n\"",
     "note,domain\n\"spam\n{command}\n\",bad.example",
     "\"note\n{command}\n\",domain",
   ]
