@@ -1520,6 +1520,52 @@ test "whatever fails, a batch happens whole or not at all, and a reported one is
   })
 }
 
+// ## Refused commands
+
+const no_such_decision = "error there's no local decision on exactly that domain"
+
+test "a refused forget leaves a batch and its holds, or a suspension, waiting" {
+  with_server(() => {
+    _ = send("ada", "subscribe garden 100")
+    _ = paste("garden", "a.example\nb.example")
+    _ = send("ada", "accept-all")
+    batch = confirmation_in(send("ada", "hold a.example"))
+    expect send("ada", "forget pal.exmaple") == no_such_decision
+    expect send("ada", batch) == "ok accepted 1 proposal; cut no follows"
+
+    suspension = confirmation_in(send("ada", "suspend bad.example"))
+    expect send("ada", "forget pal.exmaple") == no_such_decision
+    expect send("ada", suspension) == "ok bad.example is suspended"
+
+    dropped = confirmation_in(send("ada", "silence c.example\nsuspend d.example"))
+    expect send("ada", "forget c.example") == "ok c.example is silenced"
+    expect send("ada", dropped) == nothing_waits
+  })
+}
+
+test "any refused change leaves a confirmation waiting, and counts against going idle" {
+  with_server(() => {
+    add_lists()
+    confirm = confirmation_in(send("ada", "review loud.example\nsuspend bad.example"))
+    sign_in("ben")
+    _ = send("ben", "allow loud.example")
+    wait(100s)
+    expect send("ada", each("accept", "reject", "forget pal.example")).starts_with("error")
+    wait(100s)
+    expect send("ada", confirm) == "ok bad.example is suspended"
+  })
+}
+
+test "a decision that can't be saved leaves a confirmation waiting" {
+  with_server(() => {
+    _ = send("ada", "suspend bad.example")
+    set_disk_fault(:full)
+    expect send("ada", "{each("allow", "silence")} a.example")
+      == "error that couldn't be saved, so nothing changed"
+    expect send("ada", "cancel") == "ok canceled"
+  })
+}
+
 // ## Exporting
 
 const csv_header = "#domain,#severity,#reject_media,#reject_reports,#public_comment,#obfuscate"
