@@ -50,6 +50,11 @@ pub fn Session.run(edit self, command: Command, now: MonotonicTime) -> Text {
       or (succeeds and pending.is_shown_in(result))
   }
 
+  // **Slips.** Only a `confirm` can be refused and still cost the caller what was waiting.
+  claim if fails and command is not :confirm(_) and old @pending is some(earlier) {
+    @pending is some(pending) and pending.continues(earlier, now)
+  }
+
   // A change isn't reported as done unless the store has saved it.
   claim if succeeds { saved_state.Database.change never failed }
   claim if succeeds and command.is_change() { saved_state.Database.change returned _ }
