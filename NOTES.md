@@ -12,7 +12,7 @@
 6. Only an administrator can see or change anything.
 7. A change that I was told is done survives a crash, and no change is ever half done.
 8. No text that `paste` would take as an edition ever runs a command, even if the command before it was mistyped, incomplete or left out, and whether or not I pressed Enter.
-9. A slip such as `reveiw` doesn't cost me my connection, my place in a review or a waiting confirmation.
+9. A slip such as `reveiw`, a bad marker or a refused `forget` doesn't cost me my connection, my place in a review or a waiting confirmation.
 10. A batch goes ahead only once I've confirmed it in time, and then whole or not at all, even in a crash. The follows removed are exactly those that I was shown.
 11. `accept-harmless` never cuts a follow. A domain that I held, and its subdomains, stand as they did and lose no follow.
 12. A batch never alters or overrides a local decision, and never does what a review couldn't have done.
@@ -35,7 +35,7 @@
 - `reject` is a local decision that the domain and its subdomains stay as they are. Nothing more is proposed under a local decision.
 - A local decision deletes the imported rules that it outranks. After `forget`, a wider local decision takes over, with a confirmation if that suspends the domain. If there's none, the domain stays as it is, under an imported rule, until a review changes it.
 - A suspension is confirmed even if it cuts nothing. If its follows, or the rule that it replaces, have changed by then, it's shown again with a new code.
-- A confirmation belongs to one connection, and is dropped by that caller's next change to the policy, move in a review or request for a batch. It expires after two minutes without a command. A refused one counts, as a wrong code does, but blank lines, mistyped commands and pastes don't.
+- A confirmation belongs to one connection, and is dropped by that caller's next change to the policy, move in a review or request for a batch, unless that's refused or can't be saved. It expires after two minutes without a command. A refused one counts, as a wrong code does, but blank lines, pastes and commands that can't be read, such as `allow com`, don't.
 - An export's `noop` rows are ordered and counted like the rest.
 - Lifting a suspension restores no follows.
 - A token under 16 bytes gets a warning in the log when the server starts, and still works.

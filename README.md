@@ -146,7 +146,7 @@ The rules are numbered as in NOTES.md. The proofs are about the console's own re
 6. **Administrators only.** Saved data is read or changed only for a connection that has given a valid token, and it gets one try. *Only tested:* the limits on a connection's time and on the size of its lines.
 7. **Crashes.** A command that changes something succeeds only after the store has said that it's saved. *Only tested:* that a change survives a crash whole or not at all.
 8. **Stray lists.** Once a line has been found to look like a list, its connection runs no further command or paste. That's only part of the rule that no edition runs a command. *Only tested:* which lines look like one, that the connection ends, and that no edition gets past that or ends its own paste, however `paste` was mistyped.
-9. **Slips.** Nothing is proved. *Only tested:* that a mistyped command keeps your connection, your review and your confirmation.
+9. **Slips.** A command that's refused, other than `confirm`, leaves what's waiting and its code as they were, and counts against going idle. *Only tested:* that a line that can't be read as a command, or a paste that's thrown away, keeps your confirmation, and that any slip keeps your connection and your review.
 10. **Batches.** A batch's reply has a line for each follow that it would cut, and ends with the code. It goes ahead only with that code, given in time, and only if the same proposals and follows would be shown now. It then removes exactly those follows, and otherwise it changes nothing. A `hold` never revives a batch that has expired. *Only tested:* which proposals are chosen, the rest of the reply, and that a batch survives a crash whole or not at all.
 11. **Holds and harmless batches.** Each `hold` adds to the batch's holds. Confirming leaves those domains and their subdomains as they stood, with all their follows. That `accept-harmless` cuts no follow is checked each time that its batch is shown or confirmed. *Only tested:* that it takes just the harmless proposals, and that a batch keeps its holds when `confirm` finds a change and shows it again.
 12. **No more than a review.** A batch alters no local decision, nor any name that one covers. Its proposals are all open when it goes ahead. It changes only names under them, and suspends only names under those that propose a suspension. *Only tested:* that it leaves just the rules and follows that a review would, and so spares the same subdomains.

@@ -173,7 +173,6 @@ fn Session.shown_proposal(self) -> Proposal { @review.shown else fail Refusal.no
 
 // `notes` says what became of the last one.
 fn Session.show_next_proposal(edit self, notes: [Text]) -> Text {
-  @pending = none
   (review, reply) = survey(state => {
     next = @review.advanced(state)
     proposal = next.shown else return (next, screens.ok("nothing more to review", notes))
@@ -183,15 +182,17 @@ fn Session.show_next_proposal(edit self, notes: [Text]) -> Text {
   })
 
   @review = review
+  @pending = none
   reply
 }
 
 // ## Changing the policy
 
 fn Session.request(edit self, action: Action) -> Text {
-  @pending = none
   change = Change { admin: @admin, action }
-  match save(state => changes.request(edit state, change)) {
+  outcome = save(state => changes.request(edit state, change))
+  @pending = none
+  match outcome {
     :done(preview) => @report(preview)
     :unconfirmed(preview) =>
       screens.confirmation_request(preview, @await_confirmation(:suspension(preview)))
@@ -267,9 +268,10 @@ fn Session.report(edit self, done: Preview) -> Text {
 // ## Batches
 
 fn Session.request_batch(edit self, selection: Selection) -> Text {
+  batch = survey(state => changes.preview_batch(state, selection))
   @review = Review([])
   @pending = none
-  @offer(survey(state => changes.preview_batch(state, selection)), has_changed: false)
+  @offer(batch, has_changed: false)
 }
 
 fn Session.hold(edit self, held: Domain, now: MonotonicTime) -> Text {
