@@ -356,7 +356,7 @@ fn distinct_domains(keys: [(Domain, ListName)]) -> List<Domain> {
 // What the lists ask for between them.
 pub fn Lists.verdict(self, name: Domain) -> Severity {
   claim Int(result) >= Int(@poll(name).tally.verdict())
-  claim if @poll(name).agreement is none { result == @poll(name).tally.verdict() }
+  claim result == (@poll(name).agreement?.severity else @poll(name).tally.verdict())
   claim if @ties.are_mutual() and result is not :allow { @agree_on(name, result) }
 
   poll = @poll(name)

@@ -1018,7 +1018,7 @@ test "no edition runs a command, however paste was mistyped, and with or without
   seed: u32,
 ) {
   set_time_limit(120s)
-  var rng = random.new(seed)
+  var rng = random.new(seed), editions = 0
   with_server(() => {
     make_our_policy()
     saved = all_that_is_saved("ada")
@@ -1026,6 +1026,7 @@ test "no edition runs a command, however paste was mistyped, and with or without
       slip = draw_slip(edit rng)
       attack = draw_attack(edit rng, slip)
       if not is_edition(attack) { continue }
+      editions += 1
       replies = send("ada", slip + attack).lines()
       expect replies.filter(it => not it.starts_with("error") and not it.starts_with("ok paste"))
         == []
@@ -1033,7 +1034,7 @@ test "no edition runs a command, however paste was mistyped, and with or without
       sign_in("ada")
     }
 
-    expect all_that_is_saved("ada") == saved
+    expect editions > 0 and all_that_is_saved("ada") == saved
   })
 }
 

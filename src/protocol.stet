@@ -18,7 +18,7 @@ pub type Request =
 // If the console draws the marker, a list's name is checked only after its paste has been read.
 pub type Paste = edition(list: Text) | follows
 
-// Neither a stray word nor any part of an edition's first word has this form.
+// No stray word has this form. Nor has an edition's first word, whatever was typed in front of it.
 pub type Marker = Text where is_marker(it)
 
 fn is_marker(word: Str) -> Bool {

@@ -103,7 +103,8 @@ fn vote_lines(poll: Poll) -> List<Text> {
 
 fn agreement_line(agreement: Agreement) -> Text {
   Agreement { domain, severity, tally } = agreement
-  "the lists agree on {domain}, with {tally.support(severity)} to {severity.name}, which holds here too"
+  support = "{tally.support(severity)} to {severity.name}"
+  "the lists agree on {domain}, with {support}, which holds here too"
 }
 
 // ## The policy

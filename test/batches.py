@@ -76,7 +76,8 @@ def accept_under_distant_agreement(console):
         console.paste(f"paste {name}", ["far.example", f"{name}.example"], "ok 2 entries")
     between = (f"{'a.' * depth}far.example allow" for depth in range(1, 117))
     console.paste("paste noise", between, "ok 116 entries")
-    console.paste("paste base", (f"{n}.{'a.' * 116}far.example" for n in range(20_000)), "ok 20,000")
+    names = (f"{n}.{'a.' * 116}far.example" for n in range(20_000))
+    console.paste("paste base", names, "ok 20,000 entries")
 
     reply = ask_in_time(console, "accept-all", WAITING)
     confirm(console, reply, "20,000 proposals; cut no follows")

@@ -73,9 +73,9 @@ def overrule_many_rules(console):
 def throw_away_largest_pastes():
     for line, limit in [("#" * 1023, 8192), ("", 100_000)]:
         console = Console()
-        for count, expected in [(limit, "ok nothing was taken"), (limit + 1, "error that's too long")]:
+        for extra, expected in enumerate(["ok nothing was taken", "error that's too long"]):
             marker = console.ask("paste list0 END", "error a marker is")[-1].split()[-1]
-            console.ask("\n".join([*[line] * count, marker]), expected)
+            console.ask("\n".join([*[line] * (limit + extra), marker]), expected)
 
 
 def send_list_without_paste():
