@@ -1001,9 +1001,10 @@ fn draw_attack(edit rng: random.Rng, slip: Str) -> Text {
     + pick(edit rng, ["domain,severity,", "#domain,#severity,", "spam.example #", "#"])
     + pick(edit rng, ["note", " note", " end-ba9876543210", "\"note"])
   words = (slip + opening).cut('\n').0.words().list()
+  secrets: List<Text> = [own_marker, "{own_marker}now"]  // Two slips can lengthen it.
   guesses = List
     .filled_by(words.size, at => words[at..].join(" "))
-    .filter(guess => guess != own_marker and not guess.has('"'))
+    .filter(guess => not secrets.has(guess) and not guess.has('"'))
   commands = "\n{guesses.join("\nhelp\n")}\nallow evil.example\n"
   if opening.has('"') { return "{opening}{commands}\"\nspam.example,suspend,x" }
 
