@@ -8,7 +8,7 @@ A TCP console where a small social server's administrators combine shared blockl
     token=$(python3 -c 'import secrets; print(secrets.token_hex(16))'); echo "$token"
     ADMINS="ada:$token" tmp/main --listen 127.0.0.1:7000 --data data
 
-`ADMINS` holds `name:token` pairs, with commas between them. Connect with any line client, such as `nc 127.0.0.1 7000`, and type `login TOKEN`. Nothing is encrypted, so reach it from elsewhere through an SSH tunnel.
+`ADMINS` holds `name:token` pairs, with commas between them. A token under 16 bytes gets a warning in the log. Connect with any line client, such as `nc 127.0.0.1 7000`, and type `login TOKEN`. Nothing is encrypted, so reach it from elsewhere through an SSH tunnel.
 
 A reply is any number of indented lines, and then one that begins with `ok` or `error`. Here `>` marks what you type, and your markers and code will differ.
 
@@ -65,9 +65,9 @@ A reply is any number of indented lines, and then one that begins with `ok` or `
 
 An edition is Mastodon's CSV export with its header, or lines of `DOMAIN [allow|silence|suspend]`, where the default is `suspend` and `#` begins a comment. A CSV's header has to fit on one line, though a row may run over several. With no `severity` column, a CSV suspends each of its domains, and is taken only if its other columns are all among `reject_media`, `reject_reports`, `public_comment` and `obfuscate`.
 
-A script may choose the marker that ends its paste, which has to be one word: `end-` and at least 12 ASCII letters or digits. Make it one that the list's author can't guess, since the lines after it are run as commands. Any other marker, or one after an ill-formed list name, gets an error that ends with a marker that the console draws. Everything up to that is thrown away, and you keep your review and your confirmation.
+A script may choose the marker that ends its paste, which has to be one word: `end-` and at least 12 ASCII letters or digits. Make it one that the list's author can't guess, since the lines after it are run as commands. Any other marker, or one after an ill-formed list name, gets an error that ends with a marker that the console draws. Everything up to that is thrown away, and you keep your review and your confirmation. With no marker, a paste into an ill-formed or unknown list is read to its end, and refused then.
 
-Outside a paste, a line whose first word holds a `.`, `,`, `#` or `*` gets `error that looks like a list, outside a paste; goodbye`, and the connection ends. Nothing sent after it is run, even if it has already arrived. Every edition begins with such a line, and so does a CSV's first row, so none is run as commands if its `paste` is mistyped or left out, or if you paste before pressing Enter. Those characters are fine in a command's later words, and any other mistyped command just gets an error.
+Outside a paste, a line whose first word holds a `.`, `,`, `#` or `*` gets `error that looks like a list, outside a paste; goodbye`, and the connection ends. (A line that's too long, or comes before signing in, gets the goodbye for that instead.) Nothing sent after it is run, even if it has already arrived. Every edition begins with such a line, and so does a CSV's first row, so none is run as commands if its `paste` is mistyped or left out, or if you paste before pressing Enter. Those characters are fine in a command's later words, and any other mistyped command just gets an error.
 
 That rule has limits:
 
@@ -114,22 +114,29 @@ A row also covers its subdomains, so a rule that allows gets a `noop` row just w
 
 ## How lists are combined
 
-- **Trust and agreement.** Each list has a trust from 0 to 100. A block is proposed when the trust of the lists that ask for it adds up to 100, and lifting it is proposed when it no longer does. A vote to suspend also backs silencing. Nothing that a list says takes effect until it's accepted in a review or a batch.
+- **Trust and agreement.** Each list has a trust from 0 to 100. A block is proposed when the trust of the lists that ask for it adds up to 100, and lifting it is proposed when it no longer does. A vote to suspend also backs silencing. Nothing that a list says takes effect until it's accepted in a review or a batch. A suspension or a batch then waits to be confirmed, and expires after two minutes without a command.
 - **Subdomains.** An entry covers its subdomains, unless the list has a nearer one.
 - **Copies.** Two lists are *tied* once a new edition of one and any remembered edition of the other share 80% of the longer one's domains, or 80% of the shorter one's and at least ten. You can tie others by hand. Among the lists that cover a name, or once did, those that are tied directly or through each other count once, at their highest trust. So if two lists both import a third, subscribe to that too, with a trust of 0.
 - **Agreement on a wider domain.** Where the votes on a domain add up to a block, it holds for each name under it too, unless one of the lists that ask for it asks for less on that name. Suspending and silencing are taken separately. A name gets the harshest block that its own votes or such an agreement gives it. Where the agreement gives more, `why` and `review` name the nearest domain that it's on.
-- **Local decisions** outrank every list, on the domain and all its subdomains. Among them, the nearest wins.
+- **Local decisions** outrank every list, on the domain and all its subdomains. Among them, the nearest wins, and nothing is proposed under one. `reject` is a local decision that the domain and its subdomains stay as they are.
 
 ## Limits
 
 - **A copy that can't be recognized counts until it's tied by hand.** That's so for a copy of an edition that the console never saw or has forgotten, and for a padded or trimmed one that shares fewer than ten domains. If you know that one list copies another, `tie` them.
+- **A copy that's both trimmed and padded isn't tied below 80%,** however many domains it shares. Two lists of 1,000 entries that share 790 count twice, unless you `tie` them.
 - **A list that merges two others cancels their agreement,** even at a trust of 0. Both are tied to it, so they count once, and lifting their blocks may be proposed. The way out is to `unsubscribe` from it, and then `untie` the two.
 - **Two copies that aren't tied to each other count twice on a name that their original lacks.** So paste the original's new edition first.
+- **One list's exception ends a wider agreement on that name,** even if its trust is 0, its vote isn't counted, or the others agree without it. Say that lists a and b, at 50 each and both tied to base, suspend bad.example, and that c suspends it too but allows worst.bad.example. That name is then suspended only by a's and b's own votes. If base suspends it as well, they count once there, and lifting its block is proposed.
+- **Masking a name counts as dropping it.** An entry such as `b*d.example` is counted and left out. So if a list changes bad.example to that, its vote is lost, and lifting the block is proposed unless other lists keep it up.
+- **`forget` doesn't undo all of a `reject`.** `reject` turns the subdomains' imported rules into local decisions, and `forget` withdraws only the one that it names. `policy` shows the others.
+- **"Cuts no follows" speaks only of the follows on record.** The social server may have others, so bring the record up to date before you confirm.
+- **An export of over 20,000 rows is too long to be pasted as an edition.**
+- **Many names of over 100 labels slow proposals and batches,** even in a list at trust 0.
 - **The console doesn't know public suffixes,** so blocking `co.uk` reaches all that's under it. Block the servers' own names instead, or first `allow` those that you want to spare. If the lists propose such a block, `skip` it, since `reject` would overrule them on every name under it.
 
 ## What's proved
 
-The rules are numbered as in NOTES.md. The proofs are about the console's own records, so they say nothing of a follow that only the social server has. They trust the libraries for the store, the listener and tokens, and assume that only this program wrote the saved data. Turning a typed line into the right action, on the right domain or list, is only tested.
+The proofs are about the console's own records, so they say nothing of a follow that only the social server has. They trust the libraries for the store, the listener and tokens, and assume that only this program wrote the saved data. Turning a typed line into the right action, on the right domain or list, is only tested.
 
 1. **Local decisions.** Where a local decision covers a name, the nearest one settles how it stands, and nothing is proposed for it. `allow`, `silence`, `suspend` and `forget` set or remove their own domain's decision, and no other. `reject` leaves a decision on its domain. Accepting a proposal never alters a local decision. Subscribing, pasting an edition, changing a trust, tying, untying and unsubscribing leave the policy and the follows alone.
 2. **Copies.**
