@@ -104,6 +104,15 @@ test "a slip of the fingers doesn't end an administrator's session" {
   })
 }
 
+test "there's nothing to cancel or skip at first, and quit says goodbye" {
+  with_server(() => {
+    expect send("ada", "cancel") == nothing_waits
+    expect send("ada", "skip") == "error no proposal is in front of you; type review"
+    reply = write_bytes("ada", "quit\n", 1s)
+    expect reply.bytes() == "ok goodbye, ada\n" and reply.is_closed()
+  })
+}
+
 test "a shutdown doesn't wait for an idle administrator" {
   with_server(() => {
     since = checkpoint()
@@ -149,6 +158,14 @@ test "follows can be pasted, apart from those with suspended domains" {
       .ends_with("error line 2 isn't a follow, so none of the paste was taken")
     expect send("ada", scripted("paste-follows", "ann bob@far.example\n\nbob@bad.example ann"))
       .ends_with("ok recorded 1 follow; left out 1 with suspended domains")
+    expect send("ada", "follows") == "  ann follows bob@far.example\nok 1 follow"
+  })
+}
+
+test "a follow that's pasted twice is counted twice, and kept once" {
+  with_server(() => {
+    expect send("ada", scripted("paste-follows", "ann bob@far.example\n@Ann @Bob@FAR.example"))
+      .ends_with("\nok recorded 2 follows")
     expect send("ada", "follows") == "  ann follows bob@far.example\nok 1 follow"
   })
 }
@@ -234,6 +251,22 @@ test "a suspension cuts the follows that it showed, for good" {
         dee follows fay@notbad.example
       ok 2 follows
       """
+  })
+}
+
+test "a suspension names the imported rules that it has replaced" {
+  with_server(() => {
+    _ = send("ada", "subscribe garden 100")
+    _ = paste("garden", "a.host.example silence\nb.host.example")
+    send_and_confirm("accept-all")
+    _ = send("ada", "follow ann bob@a.host.example")
+    expect send("ada", confirmation_in(send("ada", "suspend host.example spam"))) == """
+        this replaces the imported rule on a.host.example
+        this replaces the imported rule on b.host.example
+      ok host.example is suspended; cut 1 follow of 1 member
+      """
+    expect send("ada", "policy")
+      == "  suspend host.example (decided by ada: spam)\nok 1 rule in force"
   })
 }
 
@@ -416,6 +449,19 @@ test "a new edition replaces the old one, unless it's refused" {
   })
 }
 
+test "masking a name counts as dropping it, so lifting its block is proposed" {
+  with_server(() => {
+    _ = send("ada", "subscribe garden 100")
+    _ = paste("garden", "bad.example")
+    send_and_confirm("accept-all")
+    expect paste("garden", "b*d.example") == """
+        left out 1 entry with a masked name
+      ok 0 entries: 0 added, 0 changed, 1 dropped
+      """
+    expect send("ada", "proposals") == "  allow bad.example (now suspended)\nok 1 proposal"
+  })
+}
+
 test "a CSV whose severities may be under another name is refused, and suspends nothing" {
   with_server(() => {
     _ = send("ada", "subscribe garden 100")
@@ -447,6 +493,22 @@ test "nothing in a paste is run as a command, even if the paste is refused" {
     expect send("ada", ".\nend\nEND\n\ntrust garden 100") == ""
     expect send("ada", marker else panic("there's no marker")).starts_with("error")
     expect send("ada", "lists") == "  garden: trust 60, edition 0, 0 entries\nok 1 list"
+  })
+}
+
+test "two lists of 100 names are tied if they share 80, and not if they share 79" {
+  with_server(() => {
+    _ = send("ada", "subscribe garden 60\nsubscribe harbor 60")
+    _ = paste("garden", numbered("d", first: 0, count: 100))
+    _ = paste("harbor", numbered("d", first: 21, count: 100))
+    expect not send("ada", "lists").contains("tied")
+    expect send("ada", "proposals").ends_with("\nok 79 proposals")
+
+    expect paste("harbor", numbered("d", first: 20, count: 100)) == """
+        it looks like garden, so the two are tied
+      ok 100 entries: 1 added, 0 changed, 1 dropped
+      """
+    expect send("ada", "proposals") == "ok 0 proposals"
   })
 }
 
@@ -535,8 +597,10 @@ test "a list votes once on a name, by its nearest entry" {
   })
 }
 
-// Ten lines of an edition.
-fn numbered(prefix: Str) -> Text { List.filled_by(10, i => "{prefix}{i}.example\n").join("") }
+// Lines of an edition, such as d0.example and d1.example.
+fn numbered(prefix: Str, first: Size = 0, count: Size = 10) -> Text {
+  List.filled_by(count, n => "{prefix}{first + n}.example\n").join("")
+}
 
 // East and west each import core, and aren't tied to each other.
 fn add_importers() {
@@ -685,6 +749,20 @@ test "any list that asks for a wider block can ask for less on a name, whatever 
     expect send("ada", "proposals").ends_with("ok 2 proposals")
     _ = paste("c", "bad.example\nworst.bad.example allow\nthree.example")
     expect send("ada", "proposals") == "  suspend bad.example (now allowed)\nok 1 proposal"
+  })
+}
+
+test "once a list asks for less on a name, one more vote to suspend it can lift its suspension" {
+  with_agreement(() => {
+    _ = send("ada", "subscribe c 0")
+    _ = paste("c", "bad.example\nworst.bad.example allow\nthree.example")
+    send_and_confirm("accept-all")
+    expect send("ada", "proposals") == "ok 0 proposals"
+
+    _ = paste("base", "worst.bad.example")
+    expect send("ada", "proposals") == "  allow worst.bad.example (now suspended)\nok 1 proposal"
+    expect send("ada", "lists").contains("  base: trust 0, edition 1, 1 entry, tied to a and b\n")
+    expect send("ada", "unsubscribe c\nproposals") == "ok unsubscribed\nok 0 proposals"
   })
 }
 
@@ -1098,6 +1176,23 @@ test "moving on in a review drops a confirmation" {
     confirm = confirmation_in(send("ada", "review\naccept"))
     expect send("ada", each("skip", "review loud.example")).contains("silence loud.example")
     expect send("ada", confirm).starts_with("error no suspension is waiting")
+  })
+}
+
+test "a rejection makes the subdomains' rules local, and forget withdraws only the one it names" {
+  with_server(() => {
+    _ = send("ada", "subscribe garden 100")
+    _ = paste("garden", "a.host.example\nb.host.example")
+    send_and_confirm("accept-all")
+    _ = paste("garden", "a.host.example\nb.host.example\nhost.example")
+    _ = send("ada", "review\nreject too wide")
+    expect send("ada", "forget host.example") == "ok host.example is allowed"
+    expect send("ada", "proposals") == "  suspend host.example (now allowed)\nok 1 proposal"
+    expect send("ada", "policy") == """
+        suspend a.host.example (decided by ada: too wide)
+        suspend b.host.example (decided by ada: too wide)
+      ok 2 rules in force
+      """
   })
 }
 
