@@ -2,10 +2,13 @@
 import random
 import tasks
 import server/scenarios {
-  checkpoint, close, move_clock, power_loss, send_sigterm, server_log, set_disk_fault, start, wait,
-  write_bytes,
+  checkpoint, close, move_clock, send_sigterm, server_log, set_disk_fault, wait, write_bytes,
 }
-import ./console { confirmation_in, own_marker, paste, scripted, send, sign_in }
+import ./console {
+  add_trusted_list, confirmation_in, has_changed, has_expired, no_such_command, not_reviewing,
+  not_saved, nothing_waits, own_marker, paste, reconnect, restart_and_sign_in, scripted, send,
+  send_and_confirm, sign_in, wrong_code,
+}
 import ./edition { Edition }
 
 with scenarios
@@ -97,7 +100,7 @@ test "a command can have 1,024 bytes, and no part of a longer one is run" {
 
 test "a slip of the fingers doesn't end an administrator's session" {
   with_server(() => {
-    expect send("ada", "\r\nfolow") == "error there's no such command; try help"
+    expect send("ada", "\r\nfolow") == no_such_command
     expect send("ada", "follow ann") == "error usage: follow FOLLOWER FOLLOWED"
     expect send("ada", "help").contains("  quit ")
     expect write_bytes("ada", "quit\r\n", 1s).is_closed()
@@ -107,7 +110,7 @@ test "a slip of the fingers doesn't end an administrator's session" {
 test "there's nothing to cancel or skip at first, and quit says goodbye" {
   with_server(() => {
     expect send("ada", "cancel") == nothing_waits
-    expect send("ada", "skip") == "error no proposal is in front of you; type review"
+    expect send("ada", "skip") == not_reviewing
     reply = write_bytes("ada", "quit\n", 1s)
     expect reply.bytes() == "ok goodbye, ada\n" and reply.is_closed()
   })
@@ -130,9 +133,7 @@ test "follows go both ways, count once and survive a power failure" {
       expect send("ada", "follow {pair}") == "ok recorded"
     }
 
-    power_loss()
-    start([])
-    sign_in("ben")
+    restart_and_sign_in("ben")
     expect send("ben", "follows") == """
         ann follows bob@far.example
         ann is followed by bob@far.example
@@ -153,7 +154,7 @@ test "a follow can be found by its domain, and ended" {
 
 test "follows can be pasted, apart from those with suspended domains" {
   with_server(() => {
-    _ = send("ada", confirmation_in(send("ada", "suspend bad.example")))
+    send_and_confirm("suspend bad.example")
     expect send("ada", scripted("paste-follows", "ann cy@far.example\nann"))
       .ends_with("error line 2 isn't a follow, so none of the paste was taken")
     expect send("ada", scripted("paste-follows", "ann bob@far.example\n\nbob@bad.example ann"))
@@ -181,8 +182,7 @@ test "a follow needs one member and one remote account" {
 test "a change that can't be saved is reported, and isn't seen later" {
   with_server(() => {
     set_disk_fault(:full)
-    expect send("ada", "follow ann bob@far.example")
-      == "error that couldn't be saved, so nothing changed"
+    expect send("ada", "follow ann bob@far.example") == not_saved
     expect send("ada", "follows") == "ok 0 follows"
   })
 }
@@ -245,7 +245,7 @@ test "a suspension cuts the follows that it showed, for good" {
       == "ok bad.example is suspended; cut 2 follows of 1 member"
     expect send("ada", "follow ann x@b.bad.example") == "error that account's domain is suspended"
     expect send("ada", "allow bad.example") == "ok bad.example is allowed"
-    expect send("ada", confirmation_in(reply)).starts_with("error no suspension is waiting")
+    expect send("ada", confirmation_in(reply)) == nothing_waits
     expect send("ada", "follows") == """
         dee follows eve@kind.bad.example
         dee follows fay@notbad.example
@@ -256,8 +256,7 @@ test "a suspension cuts the follows that it showed, for good" {
 
 test "a suspension names the imported rules that it has replaced" {
   with_server(() => {
-    _ = send("ada", "subscribe garden 100")
-    _ = paste("garden", "a.host.example silence\nb.host.example")
+    add_trusted_list("a.host.example silence\nb.host.example")
     send_and_confirm("accept-all")
     _ = send("ada", "follow ann bob@a.host.example")
     expect send("ada", confirmation_in(send("ada", "suspend host.example spam"))) == """
@@ -280,7 +279,7 @@ test "suspending the end of an IP address doesn't catch the server at that addre
 test "forgetting an exception to a suspension shows its follows, and waits to be confirmed" {
   with_server(() => {
     add_follows()
-    _ = send("ada", confirmation_in(send("ada", "allow kind.bad.example\nsuspend bad.example")))
+    send_and_confirm("allow kind.bad.example\nsuspend bad.example")
     reply = send("ada", "forget kind.bad.example")
     expect reply.lines()[..3] == [
       "  dee follows eve@kind.bad.example",
@@ -298,11 +297,11 @@ test "a confirmation needs its code, on the connection that asked for it" {
   with_server(() => {
     add_follows()
     confirm = confirmation_in(send("ada", "suspend bad.example"))
-    expect send("ada", "confirm bad.example") == "error that isn't the code that was shown"
+    expect send("ada", "confirm bad.example") == wrong_code
     close("ada")
     for admin in ["ada", "ben"] {
       sign_in(admin)
-      expect send(admin, confirm).starts_with("error no suspension is waiting")
+      expect send(admin, confirm) == nothing_waits
     }
 
     expect follow_count() == "ok 4 follows"
@@ -314,7 +313,7 @@ test "canceling, or asking for another change, drops a confirmation" {
     add_follows()
     confirm = confirmation_in(send("ada", "suspend bad.example"))
     _ = send("ada", each("cancel", "silence other.example"))
-    expect send("ada", confirm).starts_with("error no suspension is waiting")
+    expect send("ada", confirm) == nothing_waits
     expect follow_count() == "ok 4 follows"
   })
 }
@@ -339,7 +338,7 @@ test "a confirmation expires once its caller is idle, and nothing revives it" {
     move_clock(-1h)
     wait(1m)
     expect follow_count() == "ok 4 follows"
-    expect send("ada", confirm).starts_with("error the confirmation expired")
+    expect send("ada", confirm) == has_expired
     expect follow_count() == "ok 4 follows"
   })
 }
@@ -355,7 +354,7 @@ test "neither another administrator nor a slow paste keeps a confirmation alive"
       _ = send("ada", line)
     }
 
-    expect send("ada", confirm).starts_with("error the confirmation expired")
+    expect send("ada", confirm) == has_expired
     expect send("ada", "policy") == "ok 0 rules in force"
   })
 }
@@ -388,8 +387,8 @@ test "a suspension that would now do something else has to be confirmed again" {
     follows = send("ben", "follows")
 
     reply = send("ada", confirm)
-    expect reply.contains("error this has changed since you saw it")
-    expect send("ada", confirm) == "error that isn't the code that was shown"
+    expect reply.contains(has_changed)
+    expect send("ada", confirm) == wrong_code
     expect send("ben", "follows") == follows
     expect send("ada", confirmation_in(reply)) == "ok bad.example is suspended; cut {losses}"
   })
@@ -451,8 +450,7 @@ test "a new edition replaces the old one, unless it's refused" {
 
 test "masking a name counts as dropping it, so lifting its block is proposed" {
   with_server(() => {
-    _ = send("ada", "subscribe garden 100")
-    _ = paste("garden", "bad.example")
+    add_trusted_list("bad.example")
     send_and_confirm("accept-all")
     expect paste("garden", "b*d.example") == """
         left out 1 entry with a masked name
@@ -534,9 +532,7 @@ test "a mirror that's already behind when it's first pasted is no second opinion
     _ = paste("garden", last_week)
     _ = paste("garden", "{last_week}\nd.example")
     close("ada")
-    power_loss()
-    start([])
-    sign_in("ada")
+    restart_and_sign_in("ada")
     expect paste("mirror", last_week)
       .starts_with("  it looks like an earlier edition of garden, so the two are tied\n")
     expect send("ada", "proposals") == "ok 0 proposals"
@@ -778,7 +774,6 @@ const hostile_edition = """
   see above"
   """
 
-const no_such_command = "error there's no such command; try help\n"
 const list_goodbye = "error that looks like a list, outside a paste; goodbye\n"
 
 const our_policy = """
@@ -789,21 +784,23 @@ const our_policy = """
 
 fn make_our_policy() {
   _ = send("ada", "subscribe garden 60\nsubscribe harbor 60\nallow friend.example")
-  _ = send("ada", confirmation_in(send("ada", "suspend evil.example")))
+  send_and_confirm("suspend evil.example")
 }
 
 // Has Ada send these lines at once, and be hung up on after just these replies. She signs in again.
 fn expect_last_replies(lines: Str, replies: Str) {
   reply = write_bytes("ada", "{lines}\n", 2s)
   expect reply.bytes().utf8_lossy() == replies and reply.is_closed()
-  close("ada")
-  sign_in("ada")
+  reconnect("ada")
 }
 
 test "a mistyped paste doesn't let a list overrule us" {
   with_server(() => {
     make_our_policy()
-    expect_last_replies("pste garden END\n{hostile_edition}\nEND", no_such_command + list_goodbye)
+    expect_last_replies(
+      "pste garden END\n{hostile_edition}\nEND",
+      "{no_such_command}\n{list_goodbye}",
+    )
     expect send("ada", "policy") == our_policy
     expect send("ada", "lists") == """
         garden: trust 60, edition 0, 0 entries
@@ -857,7 +854,7 @@ test "a slip doesn't drop a confirmation" {
   with_server(() => {
     confirm = confirmation_in(send("ada", "suspend bad.example spam, see #12."))
     expect send("ada", "reveiw\nwyh bad.example\nfollow ann")
-      == "{no_such_command}{no_such_command}error usage: follow FOLLOWER FOLLOWED"
+      == "{no_such_command}\n{no_such_command}\nerror usage: follow FOLLOWER FOLLOWED"
     expect send("ada", confirm) == "ok bad.example is suspended"
   })
 }
@@ -884,7 +881,7 @@ test "a list's line drops a confirmation, along with the connection" {
   with_server(() => {
     confirm = confirmation_in(send("ada", "suspend bad.example spam, see #12."))
     expect_last_replies(each("bad.example", "bad.example\n{confirm}"), list_goodbye)
-    expect send("ada", confirm) == "error no suspension is waiting for you to confirm it"
+    expect send("ada", confirm) == nothing_waits
     expect send("ada", "policy") == "ok 0 rules in force"
   })
 }
@@ -929,8 +926,7 @@ test "no edition runs a command, whatever became of the paste that was meant to 
     for edition in editions {
       replies = send("ada", "{slip}{edition}\nEND").lines()
       expect replies.all(reply => reply.starts_with("error"))
-      close("ada")
-      sign_in("ada")
+      reconnect("ada")
     }
 
     expect all_that_is_saved("ada") == saved
@@ -1052,7 +1048,7 @@ test "a header that runs past the end of its line is refused" {
 test "a quote and a space don't hide the first row of a list whose header joined a slip" {
   with_guarded_server(() => {
     edition = "domain,severity,note\n\" spam.example\",suspend,\"x\nallow bad.example\n\""
-    expect_last_replies("pste garden{edition}", no_such_command + list_goodbye)
+    expect_last_replies("pste garden{edition}", "{no_such_command}\n{list_goodbye}")
     expect send("ada", "policy") == guarded_policy
   })
 }
@@ -1109,8 +1105,7 @@ test "no edition runs a command, however paste was mistyped, and with or without
       replies = send("ada", slip + attack).lines()
       expect replies.filter(it => not it.starts_with("error") and not it.starts_with("ok paste"))
         == []
-      close("ada")
-      sign_in("ada")
+      reconnect("ada")
     }
 
     expect editions > 0 and all_that_is_saved("ada") == saved
@@ -1135,7 +1130,7 @@ test "a review shows each proposal with its votes and the follows that it would 
     add_follows()
     add_lists()
     _ = send("ada", "allow kind.bad.example")
-    expect send("ada", "accept") == "error no proposal is in front of you; type review"
+    expect send("ada", "accept") == not_reviewing
     expect send("ada", "review") == """
         == 1 of 3: suspend bad.example (now allowed)
         garden, trust 60, says suspend
@@ -1175,14 +1170,13 @@ test "moving on in a review drops a confirmation" {
     add_lists()
     confirm = confirmation_in(send("ada", "review\naccept"))
     expect send("ada", each("skip", "review loud.example")).contains("silence loud.example")
-    expect send("ada", confirm).starts_with("error no suspension is waiting")
+    expect send("ada", confirm) == nothing_waits
   })
 }
 
 test "a rejection makes the subdomains' rules local, and forget withdraws only the one it names" {
   with_server(() => {
-    _ = send("ada", "subscribe garden 100")
-    _ = paste("garden", "a.host.example\nb.host.example")
+    add_trusted_list("a.host.example\nb.host.example")
     send_and_confirm("accept-all")
     _ = paste("garden", "a.host.example\nb.host.example\nhost.example")
     _ = send("ada", "review\nreject too wide")
@@ -1238,9 +1232,8 @@ const batch_edition = """
 // Runs a scene that begins with two rules, six proposals and six follows.
 fn with_proposals(scene: fn()) {
   with_server(() => {
-    _ = send("ada", "subscribe garden 100")
-    _ = paste("garden", "old.example")
-    _ = send("ada", confirmation_in(send("ada", "review\naccept")))
+    add_trusted_list("old.example")
+    send_and_confirm("review\naccept")
     _ = send("ada", "allow friend.bad.example")
     _ = paste("garden", batch_edition)
     _ = send(
@@ -1269,10 +1262,6 @@ const totals_at_first = "ok 2 rules in force, ok 6 proposals, ok 6 follows"
 const totals_after_all = "ok 6 rules in force, ok 0 proposals, ok 4 follows"
 
 const batch_prompt = "nothing is accepted yet; type cancel, hold DOMAIN, or"
-const has_changed = "error this has changed since you saw it;"
-const nothing_waits = "error no suspension is waiting for you to confirm it"
-const wrong_code = "error that isn't the code that was shown"
-const has_expired = "error the confirmation expired while you were idle, so nothing was suspended"
 
 test "a batch shows its proposals and follows, and accepts them all with one confirmation" {
   with_proposals(() => {
@@ -1298,9 +1287,7 @@ test "a batch shows its proposals and follows, and accepts them all with one con
     expect server_log(0).any(line => line.contains("ada") and line.contains(summary))
     expect send("ada", confirmation_in(reply)) == nothing_waits
 
-    power_loss()
-    start([])
-    sign_in("ben")
+    restart_and_sign_in("ben")
     expect send("ben", "follows\nproposals\npolicy") == """
         ann follows dee@friend.bad.example
         ann follows eve@ok.bad.example
@@ -1337,7 +1324,7 @@ test "asking for a batch, even an empty one, ends a review and drops a confirmat
     confirm = confirmation_in(send("ada", each("review\naccept", "accept-all")))
     expect send("ada", "accept-all am.example") == "ok nothing to accept; 6 left out"
     expect send("ada", confirm) == nothing_waits
-    expect send("ada", "accept") == "error no proposal is in front of you; type review"
+    expect send("ada", "accept") == not_reviewing
   })
 }
 
@@ -1534,7 +1521,7 @@ test "nothing waits once a hold has emptied a batch" {
     expect send("ada", "hold worse.loud.example") == "ok nothing to accept; 6 left out"
     expect send("ada", confirmation_in(reply)) == nothing_waits
     expect send("ada", "hold spam.example") == "error no batch is waiting"
-    expect send("ada", "accept") == "error no proposal is in front of you; type review"
+    expect send("ada", "accept") == not_reviewing
   })
 }
 
@@ -1609,9 +1596,7 @@ test "whatever fails, a batch happens whole or not at all, and a reported one is
     confirm = confirmation_in(send("ada", "accept-all"))
     reply = simulate(() => send("ada", confirm))
 
-    power_loss()
-    start([])
-    sign_in("ben")
+    restart_and_sign_in("ben")
     seen = totals("ben")
     expect seen == totals_after_all or (seen == totals_at_first and not reply.starts_with("ok"))
   })
@@ -1623,8 +1608,7 @@ const no_such_decision = "error there's no local decision on exactly that domain
 
 test "a refused forget leaves a batch and its holds, or a suspension, waiting" {
   with_server(() => {
-    _ = send("ada", "subscribe garden 100")
-    _ = paste("garden", "a.example\nb.example")
+    add_trusted_list("a.example\nb.example")
     _ = send("ada", "accept-all")
     batch = confirmation_in(send("ada", "hold a.example"))
     expect send("ada", "forget pal.exmaple") == no_such_decision
@@ -1657,8 +1641,7 @@ test "a decision that can't be saved leaves a confirmation waiting" {
   with_server(() => {
     _ = send("ada", "suspend bad.example")
     set_disk_fault(:full)
-    expect send("ada", "{each("allow", "silence")} a.example")
-      == "error that couldn't be saved, so nothing changed"
+    expect send("ada", "{each("allow", "silence")} a.example") == not_saved
     expect send("ada", "cancel") == "ok canceled"
   })
 }
@@ -1680,14 +1663,9 @@ const garden_export = """
 // Runs a scene that begins with four proposals.
 fn with_garden(scene: fn()) {
   with_server(() => {
-    _ = send("ada", "subscribe garden 100")
-    _ = paste("garden", "spam.example\nloud.example silence\nworse.loud.example\nzed.club")
+    add_trusted_list("spam.example\nloud.example silence\nworse.loud.example\nzed.club")
     scene()
   })
-}
-
-fn send_and_confirm(command: Str) {
-  expect send("ada", confirmation_in(send("ada", command))).starts_with("ok")
 }
 
 test "export is in the help, takes no argument, and is only for administrators" {
@@ -1707,9 +1685,7 @@ test "a batch is exported only once it's confirmed, and the same after a restart
     expect send("ada", confirm) == "ok accepted 4 proposals; cut no follows"
     expect send("ada", "export") == garden_export
 
-    power_loss()
-    start([])
-    sign_in("ben")
+    restart_and_sign_in("ben")
     expect send("ben", "export") == garden_export
   })
 }
@@ -1807,8 +1783,7 @@ test "our exception to a silence is exported, whoever made the silence" {
 
 test "an allow gets a row just if the nearest row above it blocks, even after a rejection" {
   with_server(() => {
-    _ = send("ada", "subscribe garden 100")
-    _ = paste("garden", "quiet.example silence\npal.quiet.example allow")
+    add_trusted_list("quiet.example silence\npal.quiet.example allow")
     send_and_confirm("accept-all")
     _ = send("ada", "silence loud.example\nallow pal.loud.example")
     _ = send("ada", "allow my.pal.loud.example\nallow free.example")
@@ -1881,9 +1856,7 @@ test "whatever fails, any other change is saved whole or not at all, and a repor
     was_reported =
       reply.lines().any(line => line.starts_with("ok") and not line.starts_with("ok paste"))
 
-    power_loss()
-    start([])
-    sign_in("ben")
+    restart_and_sign_in("ben")
     seen = all_that_is_saved("ben")
     expect seen == whole or (seen == untouched and not was_reported)
   })
