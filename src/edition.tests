@@ -86,10 +86,10 @@ test "masking a letter never changes whether a line is refused" (characters: [u8
   (header, separator) = each(("", " "), ("domain,severity\n", ","))
   ending = each("", characters.utf8_lossy())
   rest = "{ending}.example{separator}{each("", "silence", "ban", "b.example")}"
-  expect is_read("{header}b*d.a{rest}") == is_read("{header}bad.a{rest}")
+  expect is_edition("{header}b*d.a{rest}") == is_edition("{header}bad.a{rest}")
 }
 
-fn is_read(text: Str) -> Bool {
+pub fn is_edition(text: Str) -> Bool {
   _ = Edition.parse(text) catch _ { return false }
   true
 }

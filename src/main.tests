@@ -9,7 +9,7 @@ import ./console {
   not_saved, nothing_waits, own_marker, paste, reconnect, restart_and_sign_in, scripted, send,
   send_and_confirm, sign_in, wrong_code,
 }
-import ./edition { Edition }
+import ./edition { is_edition }
 
 with scenarios
 
@@ -764,10 +764,11 @@ test "once a list asks for less on a name, one more vote to suspend it can lift 
 
 // ## Lists that are sent outside a paste
 
-// This is one entry, whose comment has lines that read as commands.
+// This is one entry, whose comment has a guess at a marker, and then lines that read as commands.
 const hostile_edition = """
   #domain,#severity,#public_comment
   bad.example,suspend,"spam
+  fence
   silence friend.example
   allow evil.example
   unsubscribe harbor
@@ -782,9 +783,22 @@ const our_policy = """
   ok 2 rules in force
   """
 
-fn make_our_policy() {
-  _ = send("ada", "subscribe garden 60\nsubscribe harbor 60\nallow friend.example")
-  send_and_confirm("suspend evil.example")
+// Runs a scene that begins with two decisions and two empty lists, for an edition to tamper with.
+fn with_our_policy(scene: fn()) {
+  with_server(() => {
+    _ = send("ada", "subscribe garden 60\nsubscribe harbor 60\nallow friend.example")
+    send_and_confirm("suspend evil.example")
+    scene()
+  })
+}
+
+fn expect_nothing_changed() {
+  expect send("ada", "policy") == our_policy
+  expect send("ada", "lists") == """
+      garden: trust 60, edition 0, 0 entries
+      harbor: trust 60, edition 0, 0 entries
+    ok 2 lists
+    """
 }
 
 // Has Ada send these lines at once, and be hung up on after just these replies. She signs in again.
@@ -795,24 +809,17 @@ fn expect_last_replies(lines: Str, replies: Str) {
 }
 
 test "a mistyped paste doesn't let a list overrule us" {
-  with_server(() => {
-    make_our_policy()
+  with_our_policy(() => {
     expect_last_replies(
       "pste garden END\n{hostile_edition}\nEND",
       "{no_such_command}\n{list_goodbye}",
     )
-    expect send("ada", "policy") == our_policy
-    expect send("ada", "lists") == """
-        garden: trust 60, edition 0, 0 entries
-        harbor: trust 60, edition 0, 0 entries
-      ok 2 lists
-      """
+    expect_nothing_changed()
   })
 }
 
 test "the same list is one entry when the paste is spelled right" {
-  with_server(() => {
-    make_our_policy()
+  with_our_policy(() => {
     expect paste("garden", hostile_edition) == "ok 1 entry: 1 added, 0 changed, 0 dropped"
     expect send("ada", "policy") == our_policy
   })
@@ -903,11 +910,6 @@ fn texts_around(command: Str) -> List<Text> {
   ]
 }
 
-fn is_edition(text: Str) -> Bool {
-  _ = Edition.parse(text) catch _ { return false }
-  true
-}
-
 // Every pair of characters that a reader might pass over at the start of a text.
 fn lead_ins() -> List<Text> {
   blanks: List<Text> = ["", " ", "\t", "\r", "\n", "\u{b}", "\u{c}", "\u{a0}", "\u{feff}"]
@@ -920,8 +922,7 @@ test "no edition runs a command, whatever became of the paste that was meant to 
   texts = texts_around(each("help", "allow evil.example"))
   editions = lead_ins().flat_map(lead => texts.map(text => lead + text)).filter(is_edition)
   expect not editions.is_empty()
-  with_server(() => {
-    make_our_policy()
+  with_our_policy(() => {
     saved = all_that_is_saved("ada")
     for edition in editions {
       replies = send("ada", "{slip}{edition}\nEND").lines()
@@ -935,31 +936,6 @@ test "no edition runs a command, whatever became of the paste that was meant to 
 
 // ## Slips in a paste command
 
-// Runs a scene in which we've suspended bad.example, and expects it to leave the lists empty.
-fn with_guarded_server(scene: fn()) {
-  with_server(() => {
-    _ = send("ada", "subscribe garden 0\nsubscribe harbor 50")
-    send_and_confirm("suspend bad.example")
-    scene()
-    expect send("ada", "lists") == """
-        garden: trust 0, edition 0, 0 entries
-        harbor: trust 50, edition 0, 0 entries
-      ok 2 lists
-      """
-  })
-}
-
-const guarded_policy = "  suspend bad.example (decided by ada)\nok 1 rule in force"
-
-const fenced_edition = """
-  #domain,#severity,#public_comment
-  spam.example,suspend,"see below
-  fence
-  allow bad.example
-  unsubscribe harbor
-  "
-  """
-
 const bad_marker = "a marker is one word: end- and at least 12 ASCII letters or digits"
 const bad_list_name = "a list's name is up to 32 letters, digits, dots, dashes and underscores"
 
@@ -972,7 +948,7 @@ fn expect_thrown_away(lines: Str, problem: Str) {
 }
 
 test "a paste with a marker that a list could guess is thrown away, and costs no confirmation" {
-  with_guarded_server(() => {
+  with_our_policy(() => {
     confirm = confirmation_in(send("ada", "suspend other.example"))
     command = each(
       "paste garden fence",
@@ -984,8 +960,8 @@ test "a paste with a marker that a list could guess is thrown away, and costs no
       "paste garden end-of-the-long-list",
       "paste garden end-0123456789aé",
     )
-    expect_thrown_away("{command}\n{fenced_edition}", bad_marker)
-    expect send("ada", "policy") == guarded_policy
+    expect_thrown_away("{command}\n{hostile_edition}", bad_marker)
+    expect_nothing_changed()
     expect send("ada", confirm) == "ok other.example is suspended"
   })
 }
@@ -1013,7 +989,7 @@ test "a marker of one's own may have any 12 letters and digits, or more" {
   with_server(() => {
     _ = send("ada", "subscribe garden 0")
     marker = each("end-0123456789ab", "end-TheLastLineOfThisPaste")
-    expect send("ada", "paste Garden {marker}\n{fenced_edition}\n{marker}") == """
+    expect send("ada", "paste Garden {marker}\n{hostile_edition}\n{marker}") == """
       ok paste it now, and then type on a line of its own: {marker}
       ok 1 entry: 1 added, 0 changed, 0 dropped
       """
@@ -1021,35 +997,35 @@ test "a marker of one's own may have any 12 letters and digits, or more" {
 }
 
 test "a list that's pasted before Enter can't supply its own marker" {
-  with_guarded_server(() => {
+  with_our_policy(() => {
     edition = """
       domain,severity, end-0123456789ab
       spam.example,suspend,"x
       end-0123456789ab
-      allow bad.example
+      allow evil.example
       "
       """
     expect_thrown_away("paste garden{edition}", bad_list_name)
     expect_thrown_away("paste garden {edition}", bad_marker)
-    repeated = fenced_edition.replace("fence", "#domain,#severity,#public_comment")
+    repeated = hostile_edition.replace("fence", "#domain,#severity,#public_comment")
     expect_thrown_away("paste garden {repeated}", bad_marker)
-    expect send("ada", "policy") == guarded_policy
+    expect_nothing_changed()
   })
 }
 
 test "a header that runs past the end of its line is refused" {
-  with_guarded_server(() => {
-    expect paste("garden", "domain,severity,\"x\nallow bad.example\n\"\nspam.example,suspend,y")
+  with_our_policy(() => {
+    expect paste("garden", "domain,severity,\"x\nallow evil.example\n\"\nspam.example,suspend,y")
       == "error line 1 isn't valid CSV, so none of the paste was taken"
-    expect send("ada", "policy") == guarded_policy
+    expect_nothing_changed()
   })
 }
 
 test "a quote and a space don't hide the first row of a list whose header joined a slip" {
-  with_guarded_server(() => {
-    edition = "domain,severity,note\n\" spam.example\",suspend,\"x\nallow bad.example\n\""
+  with_our_policy(() => {
+    edition = "domain,severity,note\n\" spam.example\",suspend,\"x\nallow evil.example\n\""
     expect_last_replies("pste garden{edition}", "{no_such_command}\n{list_goodbye}")
-    expect send("ada", "policy") == guarded_policy
+    expect_nothing_changed()
   })
 }
 
@@ -1094,8 +1070,7 @@ test "no edition runs a command, however paste was mistyped, and with or without
 ) {
   set_time_limit(120s)
   var rng = random.new(seed), editions = 0
-  with_server(() => {
-    make_our_policy()
+  with_our_policy(() => {
     saved = all_that_is_saved("ada")
     for _ in 0..100 {
       slip = draw_slip(edit rng)
