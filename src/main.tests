@@ -4,17 +4,22 @@ import tasks
 import server/scenarios {
   checkpoint, close, move_clock, send_sigterm, server_log, set_disk_fault, wait, write_bytes,
 }
-import ./console {
-  add_trusted_list, confirmation_in, has_changed, has_expired, no_such_command, not_reviewing,
-  not_saved, nothing_waits, own_marker, paste, reconnect, restart_and_sign_in, scripted, send,
-  send_and_confirm, sign_in, wrong_code,
-}
 import ./edition { is_edition }
+import ./scenes/console {
+  all_that_is_saved, bad_list_name, bad_marker, confirmation_in, csv_header, empty_export,
+  expect_last_replies, expect_thrown_away, follow_count, has_changed, has_expired, list_goodbye,
+  no_such_command, not_reviewing, not_saved, nothing_waits, own_marker, paste, reconnect,
+  restart_and_sign_in, scripted, send, send_and_confirm, sign_in, totals, wrong_code,
+}
+import ./scenes/fixtures {
+  add_follows, add_lists, add_trusted_list, batch_edition, totals_after_all, totals_at_first,
+  with_garden, with_proposals,
+}
 
 with scenarios
 
 // Runs a scene in which Ada has signed in.
-fn with_server(scene: fn()) {
+pub fn with_server(scene: fn()) {
   scenarios.run(main, settings: console.arguments.map(it => it[..]), () => {
     sign_in("ada")
     scene()
@@ -210,22 +215,6 @@ test "a reason can't take over another administrator's terminal" {
 }
 
 // ## Suspension
-
-fn add_follows() {
-  _ = send(
-    "ada",
-    """
-      follow ann bob@bad.example
-      follow cy@a.bad.example ann
-      follow dee eve@kind.bad.example
-      follow dee fay@notbad.example
-      """,
-  )
-}
-
-fn follow_count() -> Text {
-  send("ada", "follows").lines().last() else panic("there's no reply")
-}
 
 test "a suspension cuts the follows that it showed, for good" {
   with_server(() => {
@@ -775,8 +764,6 @@ const hostile_edition = """
   see above"
   """
 
-const list_goodbye = "error that looks like a list, outside a paste; goodbye\n"
-
 const our_policy = """
     suspend evil.example (decided by ada)
     allow friend.example (decided by ada)
@@ -799,13 +786,6 @@ fn expect_nothing_changed() {
       harbor: trust 60, edition 0, 0 entries
     ok 2 lists
     """
-}
-
-// Has Ada send these lines at once, and be hung up on after just these replies. She signs in again.
-fn expect_last_replies(lines: Str, replies: Str) {
-  reply = write_bytes("ada", "{lines}\n", 2s)
-  expect reply.bytes().utf8_lossy() == replies and reply.is_closed()
-  reconnect("ada")
 }
 
 test "a mistyped paste doesn't let a list overrule us" {
@@ -935,17 +915,6 @@ test "no edition runs a command, whatever became of the paste that was meant to 
 }
 
 // ## Slips in a paste command
-
-const bad_marker = "a marker is one word: end- and at least 12 ASCII letters or digits"
-const bad_list_name = "a list's name is up to 32 letters, digits, dots, dashes and underscores"
-
-// Has Ada send lines whose only reply is this error, and then the marker that it gives her.
-fn expect_thrown_away(lines: Str, problem: Str) {
-  reply = send("ada", lines)
-  marker = reply.trim_prefix("error {problem}; to go on, type on a line of its own: ")
-  expect marker.starts_with("end-") and marker.size == 16 and not lines.contains(marker)
-  expect send("ada", marker) == "ok nothing was taken"
-}
 
 test "a paste with a marker that a list could guess is thrown away, and costs no confirmation" {
   with_our_policy(() => {
@@ -1089,17 +1058,6 @@ test "no edition runs a command, however paste was mistyped, and with or without
 
 // ## Review
 
-// The lists agree to suspend bad.example, and to silence loud.example and rude.example. Only a
-// list and its mirror are against rumor.example.
-fn add_lists() {
-  _ = send("ada", "subscribe garden 60\nsubscribe harbor 50\nsubscribe mirror 50")
-  for list in ["garden", "mirror"] {
-    _ = paste(list, "bad.example\nloud.example\nrude.example\nrumor.example")
-  }
-
-  _ = paste("harbor", "bad.example\nloud.example silence\nrude.example silence")
-}
-
 test "a review shows each proposal with its votes and the follows that it would cut" {
   with_server(() => {
     add_follows()
@@ -1194,47 +1152,6 @@ test "when two reviewers answer at once, the slower one is told" {
 }
 
 // ## Batches
-
-const batch_edition = """
-  bad.example
-  chat.bad.example
-  ok.bad.example allow
-  loud.example silence
-  worse.loud.example
-  spam.example
-  """
-
-// Runs a scene that begins with two rules, six proposals and six follows.
-fn with_proposals(scene: fn()) {
-  with_server(() => {
-    add_trusted_list("old.example")
-    send_and_confirm("review\naccept")
-    _ = send("ada", "allow friend.bad.example")
-    _ = paste("garden", batch_edition)
-    _ = send(
-      "ada",
-      """
-        follow ann bob@chat.bad.example
-        follow ann dee@friend.bad.example
-        follow ann eve@ok.bad.example
-        follow bea gus@loud.example
-        follow bea fay@notbad.example
-        follow cy@worse.loud.example bea
-        """,
-    )
-    scene()
-  })
-}
-
-fn totals(admin: Str) -> Text {
-  send(admin, "policy\nproposals\nfollows")
-    .lines()
-    .filter(line => line.starts_with("ok"))
-    .join(", ")
-}
-
-const totals_at_first = "ok 2 rules in force, ok 6 proposals, ok 6 follows"
-const totals_after_all = "ok 6 rules in force, ok 0 proposals, ok 4 follows"
 
 const batch_prompt = "nothing is accepted yet; type cancel, hold DOMAIN, or"
 
@@ -1623,9 +1540,6 @@ test "a decision that can't be saved leaves a confirmation waiting" {
 
 // ## Exporting
 
-const csv_header = "#domain,#severity,#reject_media,#reject_reports,#public_comment,#obfuscate"
-const empty_export = "  {csv_header}\nok 0 rows"
-
 const garden_export = """
     {csv_header}
     zed.club,suspend,false,false,,false
@@ -1634,14 +1548,6 @@ const garden_export = """
     spam.example,suspend,false,false,,false
   ok 4 rows
   """
-
-// Runs a scene that begins with four proposals.
-fn with_garden(scene: fn()) {
-  with_server(() => {
-    add_trusted_list("spam.example\nloud.example silence\nworse.loud.example\nzed.club")
-    scene()
-  })
-}
 
 test "export is in the help, takes no argument, and is only for administrators" {
   with_server(() => {
@@ -1793,10 +1699,6 @@ test "an export that races a batch has all of it or none" {
 }
 
 // ## Crashes
-
-fn all_that_is_saved(admin: Str) -> Text {
-  send(admin, "follows\nlists\npolicy\nproposals\nwhy rumor.example\nwhy new.example")
-}
 
 // Each of these edits several rows.
 const wide_changes: List<Text> = [

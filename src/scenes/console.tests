@@ -1,4 +1,4 @@
-// Helpers for tests that run the real main on a simulated network, disk and clock.
+// How a scene talks to the console, and the replies that several of them expect.
 import server/scenarios { close, power_loss, start, write_bytes }
 
 pub const arguments: List<Text> = [
@@ -12,12 +12,20 @@ pub const arguments: List<Text> = [
 pub const no_such_command = "error there's no such command; try help"
 pub const not_reviewing = "error no proposal is in front of you; type review"
 pub const not_saved = "error that couldn't be saved, so nothing changed"
+
 pub const nothing_waits = "error no suspension is waiting for you to confirm it"
 pub const wrong_code = "error that isn't the code that was shown"
 pub const has_changed = "error this has changed since you saw it;"
 
 pub const has_expired =
   "error the confirmation expired while you were idle, so nothing was suspended"
+
+pub const list_goodbye = "error that looks like a list, outside a paste; goodbye\n"
+pub const bad_marker = "a marker is one word: end- and at least 12 ASCII letters or digits"
+pub const bad_list_name = "a list's name is up to 32 letters, digits, dots, dashes and underscores"
+
+pub const csv_header = "#domain,#severity,#reject_media,#reject_reports,#public_comment,#obfuscate"
+pub const empty_export = "  {csv_header}\nok 0 rows"
 
 // ## Connections
 
@@ -42,6 +50,13 @@ pub fn restart_and_sign_in(admin: Str) {
   power_loss()
   start([])
   sign_in(admin)
+}
+
+// Has Ada send these lines at once, and be hung up on after just these replies. She signs in again.
+pub fn expect_last_replies(lines: Str, replies: Str) {
+  reply = write_bytes("ada", "{lines}\n", 2s)
+  expect reply.bytes().utf8_lossy() == replies and reply.is_closed()
+  reconnect("ada")
 }
 
 // ## Confirming
@@ -71,8 +86,27 @@ pub fn paste(list: Str, lines: Str) -> Text {
   send("ada", scripted("paste {list}", lines)).cut('\n').1 else panic("the paste didn't end")
 }
 
-// Subscribes to garden, whose vote is enough by itself, and pastes its first edition.
-pub fn add_trusted_list(edition: Str) {
-  _ = send("ada", "subscribe garden 100")
-  _ = paste("garden", edition)
+// Has Ada send lines whose only reply is this error, and then the marker that it gives her.
+pub fn expect_thrown_away(lines: Str, problem: Str) {
+  reply = send("ada", lines)
+  marker = reply.trim_prefix("error {problem}; to go on, type on a line of its own: ")
+  expect marker.starts_with("end-") and marker.size == 16 and not lines.contains(marker)
+  expect send("ada", marker) == "ok nothing was taken"
+}
+
+// ## Looking at what's saved
+
+pub fn follow_count() -> Text {
+  send("ada", "follows").lines().last() else panic("there's no reply")
+}
+
+pub fn totals(admin: Str) -> Text {
+  send(admin, "policy\nproposals\nfollows")
+    .lines()
+    .filter(line => line.starts_with("ok"))
+    .join(", ")
+}
+
+pub fn all_that_is_saved(admin: Str) -> Text {
+  send(admin, "follows\nlists\npolicy\nproposals\nwhy rumor.example\nwhy new.example")
 }
