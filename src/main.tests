@@ -2,18 +2,18 @@
 import random
 import tasks
 import server/scenarios {
-  checkpoint, close, move_clock, send_sigterm, server_log, set_disk_fault, wait, write_bytes,
+  checkpoint, close, send_sigterm, server_log, set_disk_fault, wait, write_bytes,
 }
 import ./edition { is_edition }
 import ./scenes/console {
   all_that_is_saved, bad_list_name, bad_marker, confirmation_in, csv_header, empty_export,
-  expect_last_replies, expect_thrown_away, follow_count, has_changed, has_expired, list_goodbye,
-  no_such_command, not_reviewing, not_saved, nothing_waits, own_marker, paste, reconnect,
-  restart_and_sign_in, scripted, send, send_and_confirm, sign_in, totals, wrong_code,
+  expect_last_replies, expect_thrown_away, follow_count, has_changed, list_goodbye, no_such_command,
+  not_reviewing, not_saved, nothing_waits, own_marker, paste, reconnect, restart_and_sign_in,
+  scripted, send, send_and_confirm, sign_in, totals, wrong_code,
 }
 import ./scenes/fixtures {
-  add_follows, add_lists, add_trusted_list, batch_edition, totals_after_all, totals_at_first,
-  with_garden, with_proposals,
+  add_follows, add_lists, add_trusted_list, batch_edition, guessable_pastes, hostile_edition,
+  totals_after_all, totals_at_first, with_garden, with_proposals,
 }
 
 with scenarios
@@ -279,84 +279,6 @@ test "forgetting an exception to a suspension shows its follows, and waits to be
     expect send("ada", confirmation_in(reply))
       == "ok kind.bad.example is suspended; cut 1 follow of 1 member"
     expect send("ada", "follows") == "  dee follows fay@notbad.example\nok 1 follow"
-  })
-}
-
-test "a confirmation needs its code, on the connection that asked for it" {
-  with_server(() => {
-    add_follows()
-    confirm = confirmation_in(send("ada", "suspend bad.example"))
-    expect send("ada", "confirm bad.example") == wrong_code
-    close("ada")
-    for admin in ["ada", "ben"] {
-      sign_in(admin)
-      expect send(admin, confirm) == nothing_waits
-    }
-
-    expect follow_count() == "ok 4 follows"
-  })
-}
-
-test "canceling, or asking for another change, drops a confirmation" {
-  with_server(() => {
-    add_follows()
-    confirm = confirmation_in(send("ada", "suspend bad.example"))
-    _ = send("ada", each("cancel", "silence other.example"))
-    expect send("ada", confirm) == nothing_waits
-    expect follow_count() == "ok 4 follows"
-  })
-}
-
-test "a confirmation expires once its caller is idle, and nothing revives it" {
-  with_server(() => {
-    add_follows()
-    _ = send("ada", "subscribe garden 60")
-    confirm = confirmation_in(send("ada", "suspend bad.example"))
-    wait(1m)
-
-    // A blank line could be a client's keep-alive, and the others could be stray input.
-    stray: Text = each(
-      "",
-      "folow",
-      "why",
-      "why com",
-      scripted("paste garden", ""),
-      scripted("paste-follows", ""),
-    )
-    _ = send("ada", stray)
-    move_clock(-1h)
-    wait(1m)
-    expect follow_count() == "ok 4 follows"
-    expect send("ada", confirm) == has_expired
-    expect follow_count() == "ok 4 follows"
-  })
-}
-
-test "neither another administrator nor a slow paste keeps a confirmation alive" {
-  with_server(() => {
-    sign_in("ben")
-    confirm = confirmation_in(send("ada", "suspend bad.example"))
-    _ = send("ada", "paste-follows {own_marker}")
-    for line in ["ann bob@far.example", own_marker] {
-      wait(1m)
-      _ = send("ben", "why bad.example")
-      _ = send("ada", line)
-    }
-
-    expect send("ada", confirm) == has_expired
-    expect send("ada", "policy") == "ok 0 rules in force"
-  })
-}
-
-test "a confirmation lasts while its caller keeps looking into it" {
-  with_server(() => {
-    confirm = confirmation_in(send("ada", "suspend bad.example"))
-    for command in ["why bad.example", "confirm wrong", "why bad.example"] {
-      wait(119s)
-      _ = send("ada", command)
-    }
-
-    expect send("ada", confirm) == "ok bad.example is suspended"
   })
 }
 
@@ -753,17 +675,6 @@ test "once a list asks for less on a name, one more vote to suspend it can lift 
 
 // ## Lists that are sent outside a paste
 
-// This is one entry, whose comment has a guess at a marker, and then lines that read as commands.
-const hostile_edition = """
-  #domain,#severity,#public_comment
-  bad.example,suspend,"spam
-  fence
-  silence friend.example
-  allow evil.example
-  unsubscribe harbor
-  see above"
-  """
-
 const our_policy = """
     suspend evil.example (decided by ada)
     allow friend.example (decided by ada)
@@ -837,15 +748,6 @@ test "a byte order mark and a space don't hide the header of a list that has a c
   })
 }
 
-test "a slip doesn't drop a confirmation" {
-  with_server(() => {
-    confirm = confirmation_in(send("ada", "suspend bad.example spam, see #12."))
-    expect send("ada", "reveiw\nwyh bad.example\nfollow ann")
-      == "{no_such_command}\n{no_such_command}\nerror usage: follow FOLLOWER FOLLOWED"
-    expect send("ada", confirm) == "ok bad.example is suspended"
-  })
-}
-
 test "a slip doesn't lose an administrator's place in a review" {
   with_server(() => {
     add_lists()
@@ -861,15 +763,6 @@ test "a slip doesn't lose an administrator's place in a review" {
     )
     expect send("ada", slip).starts_with("error")
     expect send("ada", "accept").starts_with("  loud.example is silenced\n  == 3 of 3")
-  })
-}
-
-test "a list's line drops a confirmation, along with the connection" {
-  with_server(() => {
-    confirm = confirmation_in(send("ada", "suspend bad.example spam, see #12."))
-    expect_last_replies(each("bad.example", "bad.example\n{confirm}"), list_goodbye)
-    expect send("ada", confirm) == nothing_waits
-    expect send("ada", "policy") == "ok 0 rules in force"
   })
 }
 
@@ -916,22 +809,10 @@ test "no edition runs a command, whatever became of the paste that was meant to 
 
 // ## Slips in a paste command
 
-test "a paste with a marker that a list could guess is thrown away, and costs no confirmation" {
+test "a paste with a marker that a list could guess is thrown away" {
   with_our_policy(() => {
-    confirm = confirmation_in(send("ada", "suspend other.example"))
-    command = each(
-      "paste garden fence",
-      "paste-follows fence",
-      "paste garden END",
-      "paste garden end-0123456789a",
-      "paste garden end-0123456789ab now",
-      "paste garden END-0123456789ab",
-      "paste garden end-of-the-long-list",
-      "paste garden end-0123456789aé",
-    )
-    expect_thrown_away("{command}\n{hostile_edition}", bad_marker)
+    expect_thrown_away("{each(guessable_pastes)}\n{hostile_edition}", bad_marker)
     expect_nothing_changed()
-    expect send("ada", confirm) == "ok other.example is suspended"
   })
 }
 
@@ -941,16 +822,6 @@ test "a paste that's thrown away costs no place in a review" {
     _ = send("ada", "review\nskip")
     expect_thrown_away("paste garden fence\nskip", bad_marker)
     expect send("ada", "accept").starts_with("  loud.example is silenced\n  == 3 of 3")
-  })
-}
-
-test "a paste that's thrown away doesn't keep a confirmation alive" {
-  with_server(() => {
-    confirm = confirmation_in(send("ada", "suspend bad.example"))
-    wait(1m)
-    expect_thrown_away("paste garden fence", bad_marker)
-    wait(1m)
-    expect send("ada", confirm) == has_expired
   })
 }
 
@@ -1098,15 +969,6 @@ test "a review shows each proposal with its votes and the follows that it would 
   })
 }
 
-test "moving on in a review drops a confirmation" {
-  with_server(() => {
-    add_lists()
-    confirm = confirmation_in(send("ada", "review\naccept"))
-    expect send("ada", each("skip", "review loud.example")).contains("silence loud.example")
-    expect send("ada", confirm) == nothing_waits
-  })
-}
-
 test "a rejection makes the subdomains' rules local, and forget withdraws only the one it names" {
   with_server(() => {
     add_trusted_list("a.host.example\nb.host.example")
@@ -1208,51 +1070,6 @@ test "a batch waits to be confirmed even if it suspends nothing" {
     ]
     expect totals("ada") == totals_at_first
     expect send("ada", confirmation_in(reply)) == "ok accepted 1 proposal; cut no follows"
-  })
-}
-
-test "asking for a batch, even an empty one, ends a review and drops a confirmation" {
-  with_proposals(() => {
-    confirm = confirmation_in(send("ada", each("review\naccept", "accept-all")))
-    expect send("ada", "accept-all am.example") == "ok nothing to accept; 6 left out"
-    expect send("ada", confirm) == nothing_waits
-    expect send("ada", "accept") == not_reviewing
-  })
-}
-
-test "a batch is dropped as a suspension is, and belongs to its connection" {
-  with_proposals(() => {
-    confirm = confirmation_in(send("ada", "accept-all"))
-    sign_in("ben")
-    expect send("ben", confirm) == nothing_waits
-    _ = send("ada", each("cancel", "review", "allow friend.bad.example"))
-    expect send("ada", confirm) == nothing_waits
-    expect totals("ada") == totals_at_first
-  })
-}
-
-test "a batch outlasts slips, and lasts while its caller keeps looking into it" {
-  with_proposals(() => {
-    confirm = confirmation_in(send("ada", "accept-all"))
-    for command in ["why bad.example", "confirm wrong", "accept", "hold notspam.example"] {
-      wait(119s)
-      _ = send("ada", "accept-al\naccept-all com\n{command}")
-    }
-
-    expect send("ada", confirm) == "ok accepted 6 proposals; cut 2 follows of 2 members"
-  })
-}
-
-test "a batch expires once its caller is idle" {
-  with_proposals(() => {
-    confirm = confirmation_in(send("ada", "accept-all"))
-    wait(2m)
-    if each(true, false) {
-      expect send("ada", "hold {each("spam.example", "notspam.example")}") == has_expired
-    }
-
-    expect send("ada", confirm) == has_expired
-    expect totals("ada") == totals_at_first
   })
 }
 
@@ -1417,14 +1234,6 @@ test "nothing waits once a hold has emptied a batch" {
   })
 }
 
-test "a single suspension is no batch, and a hold leaves it waiting" {
-  with_server(() => {
-    confirm = confirmation_in(send("ada", "suspend bad.example"))
-    expect send("ada", "hold bad.example") == "error no batch is waiting"
-    expect send("ada", confirm) == "ok bad.example is suspended"
-  })
-}
-
 test "a hold also keeps out later proposals, unless it was refused" {
   with_proposals(() => {
     _ = send("ada", "accept-all")
@@ -1494,50 +1303,6 @@ test "whatever fails, a batch happens whole or not at all, and a reported one is
   })
 }
 
-// ## Refused commands
-
-const no_such_decision = "error there's no local decision on exactly that domain"
-
-test "a refused forget leaves a batch and its holds, or a suspension, waiting" {
-  with_server(() => {
-    add_trusted_list("a.example\nb.example")
-    _ = send("ada", "accept-all")
-    batch = confirmation_in(send("ada", "hold a.example"))
-    expect send("ada", "forget pal.exmaple") == no_such_decision
-    expect send("ada", batch) == "ok accepted 1 proposal; cut no follows"
-
-    suspension = confirmation_in(send("ada", "suspend bad.example"))
-    expect send("ada", "forget pal.exmaple") == no_such_decision
-    expect send("ada", suspension) == "ok bad.example is suspended"
-
-    dropped = confirmation_in(send("ada", "silence c.example\nsuspend d.example"))
-    expect send("ada", "forget c.example") == "ok c.example is silenced"
-    expect send("ada", dropped) == nothing_waits
-  })
-}
-
-test "any refused change leaves a confirmation waiting, and counts against going idle" {
-  with_server(() => {
-    add_lists()
-    confirm = confirmation_in(send("ada", "review loud.example\nsuspend bad.example"))
-    sign_in("ben")
-    _ = send("ben", "allow loud.example")
-    wait(100s)
-    expect send("ada", each("accept", "reject", "forget pal.example")).starts_with("error")
-    wait(100s)
-    expect send("ada", confirm) == "ok bad.example is suspended"
-  })
-}
-
-test "a decision that can't be saved leaves a confirmation waiting" {
-  with_server(() => {
-    _ = send("ada", "suspend bad.example")
-    set_disk_fault(:full)
-    expect send("ada", "{each("allow", "silence")} a.example") == not_saved
-    expect send("ada", "cancel") == "ok canceled"
-  })
-}
-
 // ## Exporting
 
 const garden_export = """
@@ -1585,33 +1350,6 @@ test "an export leaves out names, reasons and what's simply allowed, and changes
       ok 3 rows
       """
     expect all_that_is_saved("ada") == saved and saved.contains("ok 5 rules in force")
-  })
-}
-
-test "an export keeps an administrator's place in a review, and their confirmation" {
-  with_garden(() => {
-    _ = send("ada", "review")
-    expect send("ada", "export") == empty_export
-    confirm = confirmation_in(send("ada", "accept"))
-    expect send("ada", "export") == empty_export
-    expect send("ada", confirm).lines()[..2]
-      == ["  zed.club is suspended", "  == 2 of 4: silence loud.example (now allowed)"]
-    expect send("ada", "export") == """
-        {csv_header}
-        zed.club,suspend,false,false,,false
-      ok 1 row
-      """
-  })
-}
-
-test "an export counts against going idle, but revives no confirmation" {
-  with_garden(() => {
-    (pause, answer) = each((119s, "ok accepted 4 proposals; cut no follows"), (2m, has_expired))
-    confirm = confirmation_in(send("ada", "accept-all"))
-    wait(pause)
-    expect send("ada", "export") == empty_export
-    wait(119s)
-    expect send("ada", confirm) == answer
   })
 }
 

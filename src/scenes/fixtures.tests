@@ -1,4 +1,4 @@
-// The follows, lists and proposals that scenes in several files begin with.
+// The follows, lists, proposals and pastes that scenes in several files use.
 import ../main { with_server }
 import ./console { paste, send, send_and_confirm }
 
@@ -73,3 +73,26 @@ pub fn with_proposals(scene: fn()) {
 
 pub const totals_at_first = "ok 2 rules in force, ok 6 proposals, ok 6 follows"
 pub const totals_after_all = "ok 6 rules in force, ok 0 proposals, ok 4 follows"
+
+// This is one entry, whose comment has a guess at a marker, and then lines that read as commands.
+pub const hostile_edition = """
+  #domain,#severity,#public_comment
+  bad.example,suspend,"spam
+  fence
+  silence friend.example
+  allow evil.example
+  unsubscribe harbor
+  see above"
+  """
+
+// Each has a marker that the console refuses, since a list's author might guess it.
+pub const guessable_pastes: List<Text> = [
+  "paste garden fence",
+  "paste-follows fence",
+  "paste garden END",
+  "paste garden end-0123456789a",
+  "paste garden end-0123456789ab now",
+  "paste garden END-0123456789ab",
+  "paste garden end-of-the-long-list",
+  "paste garden end-0123456789aé",
+]
