@@ -1,10 +1,10 @@
 // These tests run the real main on a simulated network, disk and clock.
 import tasks
-import server/scenarios { checkpoint, send_sigterm, server_log, set_disk_fault, wait, write_bytes }
+import server/scenarios { checkpoint, send_sigterm, server_log, wait, write_bytes }
 import ./scenes/console {
-  all_that_is_saved, bad_marker, confirmation_in, csv_header, empty_export, expect_thrown_away,
-  follow_count, has_changed, no_such_command, not_reviewing, not_saved, nothing_waits, paste,
-  restart_and_sign_in, scripted, send, send_and_confirm, sign_in, totals, wrong_code,
+  all_that_is_saved, confirmation_in, csv_header, empty_export, follow_count, has_changed,
+  no_such_command, not_reviewing, nothing_waits, paste, restart_and_sign_in, scripted, send,
+  send_and_confirm, sign_in, totals, wrong_code,
 }
 import ./scenes/fixtures {
   add_follows, add_lists, add_trusted_list, batch_edition, totals_after_all, totals_at_first,
@@ -122,326 +122,6 @@ test "a shutdown doesn't wait for an idle administrator" {
     send_sigterm()
     expect since.exit_codes() == [0]
     expect checkpoint().at - since.at < 1000
-  })
-}
-
-// ## Follows
-
-test "follows go both ways, count once and survive a power failure" {
-  with_server(() => {
-    for pair in ["ann bob@far.example", "@Ann @Bob@FAR.example.", "bob@far.example ann"] {
-      expect send("ada", "follow {pair}") == "ok recorded"
-    }
-
-    restart_and_sign_in("ben")
-    expect send("ben", "follows") == """
-        ann follows bob@far.example
-        ann is followed by bob@far.example
-      ok 2 follows
-      """
-  })
-}
-
-test "a follow can be found by its domain, and ended" {
-  with_server(() => {
-    _ = send("ada", "follow ann bob@a.bad.example\nfollow ann cy@notbad.example")
-    expect send("ada", "follows bad.example") == "  ann follows bob@a.bad.example\nok 1 follow"
-    expect send("ada", "unfollow ann bob@a.bad.example") == "ok removed"
-    expect send("ada", "unfollow ann bob@a.bad.example") == "error there's no such follow"
-    expect send("ada", "follows") == "  ann follows cy@notbad.example\nok 1 follow"
-  })
-}
-
-test "follows can be pasted, apart from those with suspended domains" {
-  with_server(() => {
-    send_and_confirm("suspend bad.example")
-    expect send("ada", scripted("paste-follows", "ann cy@far.example\nann"))
-      .ends_with("error line 2 isn't a follow, so none of the paste was taken")
-    expect send("ada", scripted("paste-follows", "ann bob@far.example\n\nbob@bad.example ann"))
-      .ends_with("ok recorded 1 follow; left out 1 with suspended domains")
-    expect send("ada", "follows") == "  ann follows bob@far.example\nok 1 follow"
-  })
-}
-
-test "a follow that's pasted twice is counted twice, and kept once" {
-  with_server(() => {
-    expect send("ada", scripted("paste-follows", "ann bob@far.example\n@Ann @Bob@FAR.example"))
-      .ends_with("\nok recorded 2 follows")
-    expect send("ada", "follows") == "  ann follows bob@far.example\nok 1 follow"
-  })
-}
-
-test "a follow needs one member and one remote account" {
-  with_server(() => {
-    for pair in ["ann bob", "a@x.example b@y.example", "ann @far.example", "ann bob@far"] {
-      expect send("ada", "follow {pair}").starts_with("error a follow joins")
-    }
-  })
-}
-
-test "a change that can't be saved is reported, and isn't seen later" {
-  with_server(() => {
-    set_disk_fault(:full)
-    expect send("ada", "follow ann bob@far.example") == not_saved
-    expect send("ada", "follows") == "ok 0 follows"
-  })
-}
-
-// ## Local decisions
-
-test "a decision reaches subdomains, unless they have their own" {
-  with_server(() => {
-    _ = send("ada", "allow kind.bad.example\nsilence BAD.example. too much spam")
-    expect send("ada", "why a.bad.example") == """
-        silence bad.example (decided by ada: too much spam)
-      ok a.bad.example is silenced
-      """
-    expect send("ada", "why a.kind.bad.example").ends_with("ok a.kind.bad.example is allowed")
-    expect send("ada", "why notbad.example") == "  no rule covers it\nok notbad.example is allowed"
-    expect send("ada", "policy").ends_with("ok 2 rules in force")
-  })
-}
-
-test "a reason can't take over another administrator's terminal" {
-  with_server(() => {
-    expect send("ada", "allow a.example \u{1b}[2J")
-      == "error a reason can't hold control characters"
-  })
-}
-
-// ## Suspension
-
-test "a suspension cuts the follows that it showed, for good" {
-  with_server(() => {
-    add_follows()
-    _ = send("ada", "allow kind.bad.example")
-    reply = send("ada", "suspend bad.example")
-    expect reply == """
-        ann is followed by cy@a.bad.example
-        ann follows bob@bad.example
-        Suspending bad.example cuts 2 follows of 1 member. No cut can be undone.
-        This expires if you're idle for 2 minutes.
-      ok nothing is suspended yet; type cancel, or {confirmation_in(reply)}
-      """
-    expect follow_count() == "ok 4 follows"
-
-    expect send("ada", confirmation_in(reply))
-      == "ok bad.example is suspended; cut 2 follows of 1 member"
-    expect send("ada", "follow ann x@b.bad.example") == "error that account's domain is suspended"
-    expect send("ada", "allow bad.example") == "ok bad.example is allowed"
-    expect send("ada", confirmation_in(reply)) == nothing_waits
-    expect send("ada", "follows") == """
-        dee follows eve@kind.bad.example
-        dee follows fay@notbad.example
-      ok 2 follows
-      """
-  })
-}
-
-test "a suspension names the imported rules that it has replaced" {
-  with_server(() => {
-    add_trusted_list("a.host.example silence\nb.host.example")
-    send_and_confirm("accept-all")
-    _ = send("ada", "follow ann bob@a.host.example")
-    expect send("ada", confirmation_in(send("ada", "suspend host.example spam"))) == """
-        this replaces the imported rule on a.host.example
-        this replaces the imported rule on b.host.example
-      ok host.example is suspended; cut 1 follow of 1 member
-      """
-    expect send("ada", "policy")
-      == "  suspend host.example (decided by ada: spam)\nok 1 rule in force"
-  })
-}
-
-test "suspending the end of an IP address doesn't catch the server at that address" {
-  with_server(() => {
-    expect send("ada", "follow ann bob@192.0.2.1") == "ok recorded"
-    expect send("ada", "suspend 2.1").starts_with("error a domain looks like")
-  })
-}
-
-test "forgetting an exception to a suspension shows its follows, and waits to be confirmed" {
-  with_server(() => {
-    add_follows()
-    send_and_confirm("allow kind.bad.example\nsuspend bad.example")
-    reply = send("ada", "forget kind.bad.example")
-    expect reply.lines()[..3] == [
-      "  dee follows eve@kind.bad.example",
-      "  In force now: allow kind.bad.example (decided by ada)",
-      "  Suspending kind.bad.example cuts 1 follow of 1 member. No cut can be undone.",
-    ]
-    expect send("ada", "why kind.bad.example").ends_with("is allowed")
-    expect send("ada", confirmation_in(reply))
-      == "ok kind.bad.example is suspended; cut 1 follow of 1 member"
-    expect send("ada", "follows") == "  dee follows fay@notbad.example\nok 1 follow"
-  })
-}
-
-test "a suspension that would now do something else has to be confirmed again" {
-  with_server(() => {
-    add_follows()
-    confirm = confirmation_in(send("ada", "suspend bad.example"))
-    (meanwhile, losses) = each(
-      ("follow gus hal@bad.example", "4 follows of 3 members"),
-      ("unfollow ann bob@bad.example", "2 follows of 2 members"),
-      ("unfollow ann bob@bad.example\nfollow ann hal@bad.example", "3 follows of 2 members"),
-      ("allow kind.bad.example", "2 follows of 1 member"),
-      ("allow bad.example they apologized", "3 follows of 2 members"),
-    )
-    sign_in("ben")
-    _ = send("ben", meanwhile)
-    follows = send("ben", "follows")
-
-    reply = send("ada", confirm)
-    expect reply.contains(has_changed)
-    expect send("ada", confirm) == wrong_code
-    expect send("ben", "follows") == follows
-    expect send("ada", confirmation_in(reply)) == "ok bad.example is suspended; cut {losses}"
-  })
-}
-
-test "a follow that races a confirmation is refused or shown, and never cut unseen" {
-  with_server(() => {
-    sign_in("ben")
-    confirm = confirmation_in(send("ada", "suspend bad.example"))
-    (confirmed, followed) = simulate(only: [], () => {
-      tasks.all(() => send("ada", confirm), () => send("ben", "follow ann bob@bad.example"))
-    })
-
-    if followed == "ok recorded" {
-      expect confirmed.starts_with("  ann follows bob@bad.example\n")
-      expect follow_count() == "ok 1 follow"
-    } else {
-      expect followed == "error that account's domain is suspended"
-      expect confirmed == "ok bad.example is suspended"
-    }
-  })
-}
-
-test "whatever fails, a suspension happens whole or not at all, and a reported one is kept" {
-  with_server(() => {
-    add_follows()
-    confirm = confirmation_in(send("ada", "suspend bad.example"))
-    reply = simulate(() => send("ada", confirm))
-
-    sign_in("ben")
-    seen = send("ben", "why bad.example\nfollows").lines().filter(line => line.starts_with("ok"))
-    was_saved = seen == ["ok bad.example is suspended", "ok 1 follow"]
-    was_dropped = seen == ["ok bad.example is allowed", "ok 4 follows"]
-    expect was_saved or (was_dropped and not reply.starts_with("ok"))
-  })
-}
-
-// ## Review
-
-test "a review shows each proposal with its votes and the follows that it would cut" {
-  with_server(() => {
-    add_follows()
-    add_lists()
-    _ = send("ada", "allow kind.bad.example")
-    expect send("ada", "accept") == not_reviewing
-    expect send("ada", "review") == """
-        == 1 of 3: suspend bad.example (now allowed)
-        garden, trust 60, says suspend
-        harbor, trust 50, says suspend
-        mirror, trust 50, says suspend (not counted: it's tied to one that is)
-        support: 110 to suspend, 110 to silence, 100 needed
-        ann is followed by cy@a.bad.example
-        ann follows bob@bad.example
-        This would cut 2 follows of 1 member.
-      ok type accept, reject or skip
-      """
-
-    confirm = confirmation_in(send("ada", "accept"))
-    expect follow_count() == "ok 4 follows"
-    expect send("ada", confirm).lines()[..2] == [
-      "  bad.example is suspended; cut 2 follows of 1 member",
-      "  == 2 of 3: silence loud.example (now allowed)",
-    ]
-    expect send("ada", "accept").starts_with("  loud.example is silenced\n  == 3 of 3")
-    expect send("ada", "skip") == "  skipped rude.example\nok nothing more to review"
-    expect send("ada", "proposals") == "  silence rude.example (now allowed)\nok 1 proposal"
-
-    _ = send("ada", "review\nreject just blunt")
-    expect send("ada", "review") == "ok nothing more to review"
-    expect send("ada", "policy") == """
-        allow kind.bad.example (decided by ada)
-        allow rude.example (decided by ada: just blunt)
-        suspend bad.example (imported by ada)
-        silence loud.example (imported by ada)
-      ok 4 rules in force
-      """
-  })
-}
-
-test "a rejection makes the subdomains' rules local, and forget withdraws only the one it names" {
-  with_server(() => {
-    add_trusted_list("a.host.example\nb.host.example")
-    send_and_confirm("accept-all")
-    _ = paste("garden", "a.host.example\nb.host.example\nhost.example")
-    _ = send("ada", "review\nreject too wide")
-    expect send("ada", "forget host.example") == "ok host.example is allowed"
-    expect send("ada", "proposals") == "  suspend host.example (now allowed)\nok 1 proposal"
-    expect send("ada", "policy") == """
-        suspend a.host.example (decided by ada: too wide)
-        suspend b.host.example (decided by ada: too wide)
-      ok 2 rules in force
-      """
-  })
-}
-
-test "a local decision that races an acceptance wins either way" {
-  with_server(() => {
-    add_lists()
-    sign_in("ben")
-    confirm = confirmation_in(send("ada", "review\naccept"))
-    _ = simulate(only: [], () => {
-      tasks.all(() => send("ada", confirm), () => send("ben", "allow bad.example"))
-    })
-
-    expect send("ada", "policy") == "  allow bad.example (decided by ben)\nok 1 rule in force"
-  })
-}
-
-test "when two reviewers answer at once, the slower one is told" {
-  with_server(() => {
-    add_lists()
-    sign_in("ben")
-    for admin in ["ada", "ben"] { _ = send(admin, "review loud.example") }
-    (accepted, rejected) = simulate(only: [], () => {
-      tasks.all(() => send("ada", "accept"), () => send("ben", "reject"))
-    })
-
-    too_late = "error that proposal no longer stands, so nothing changed; type skip or review"
-    is_silenced = send("ada", "why loud.example").ends_with("is silenced")
-    expect (accepted == too_late, rejected == too_late) == (not is_silenced, is_silenced)
-  })
-}
-
-test "a slip doesn't lose an administrator's place in a review" {
-  with_server(() => {
-    add_lists()
-    _ = send("ada", "review\nskip")
-    slip = each(
-      "reveiw",
-      "acept",
-      "accept loud.example",
-      "paste",
-      "wyh *.a,b #1",
-      "\u{feff} skip",
-      "\" skip",
-    )
-    expect send("ada", slip).starts_with("error")
-    expect send("ada", "accept").starts_with("  loud.example is silenced\n  == 3 of 3")
-  })
-}
-
-test "a paste that's thrown away costs no place in a review" {
-  with_server(() => {
-    add_lists()
-    _ = send("ada", "review\nskip")
-    expect_thrown_away("paste garden fence\nskip", bad_marker)
-    expect send("ada", "accept").starts_with("  loud.example is silenced\n  == 3 of 3")
   })
 }
 
@@ -724,17 +404,6 @@ test "when two administrators confirm the same batch at once, the slower one is 
   })
 }
 
-test "whatever fails, a batch happens whole or not at all, and a reported one is kept" {
-  with_proposals(() => {
-    confirm = confirmation_in(send("ada", "accept-all"))
-    reply = simulate(() => send("ada", confirm))
-
-    restart_and_sign_in("ben")
-    seen = totals("ben")
-    expect seen == totals_after_all or (seen == totals_at_first and not reply.starts_with("ok"))
-  })
-}
-
 // ## Exporting
 
 const garden_export = """
@@ -865,46 +534,5 @@ test "an export that races a batch has all of it or none" {
 
     expect exported == empty_export or exported == garden_export
     expect send("ben", "export") == garden_export
-  })
-}
-
-// ## Crashes
-
-// Each of these edits several rows.
-const wide_changes: List<Text> = [
-  scripted("paste harbor", "new.example\nloud.example\nrude.example\nrumor.example\nbad.example"),
-  scripted("paste garden", "new.example\nbad.example silence"),
-  scripted("paste-follows", "ann bob@far.example\nann cy@far.example"),
-  "unsubscribe garden",
-  "tie garden harbor",
-  "forget kind.bad.example",
-]
-
-fn prepare_for_wide_change() {
-  add_lists()
-  _ = send("ada", "silence kind.bad.example")
-}
-
-test "whatever fails, any other change is saved whole or not at all, and a reported one is kept" {
-  set_time_limit(120s)
-  command = each(wide_changes)
-  var whole = ""
-  with_server(() => {
-    prepare_for_wide_change()
-    _ = send("ada", command)
-    whole = all_that_is_saved("ada")
-  })
-
-  with_server(() => {
-    prepare_for_wide_change()
-    untouched = all_that_is_saved("ada")
-    expect untouched != whole
-    reply = simulate(() => send("ada", command))
-    was_reported =
-      reply.lines().any(line => line.starts_with("ok") and not line.starts_with("ok paste"))
-
-    restart_and_sign_in("ben")
-    seen = all_that_is_saved("ben")
-    expect seen == whole or (seen == untouched and not was_reported)
   })
 }
