@@ -1,21 +1,8 @@
 #!/usr/bin/env python3
 """Runs the largest batches through the built server, which has 10 seconds for each reply."""
-import time
-
-from console import Console, longest_follow, longest_name, start
+from console import Console, confirmation_in, longest_follow, longest_name, start
 
 WAITING = "ok nothing is accepted yet"
-
-
-def ask_in_time(console, text, expected):
-    began = time.monotonic()
-    reply = console.ask(text, expected)
-    assert time.monotonic() - began < 10, text
-    return reply
-
-
-def confirm(console, reply, summary):
-    ask_in_time(console, f"confirm {reply[-1].split()[-1]}", f"ok accepted {summary}\n")
 
 
 def accept_one_too_many(console):
@@ -28,24 +15,24 @@ def accept_one_too_many(console):
 
     # The limit counts just the harmless proposals, and a hold makes no room under it.
     console.ask("follow ann bob@d00000.example", "ok")
-    assert "  suspend z.example (now allowed)\n" in ask_in_time(console, "accept-harmless", WAITING)
+    assert "  suspend z.example (now allowed)\n" in console.ask_in_time("accept-harmless", WAITING)
     console.ask("unfollow ann bob@d00000.example", "ok")
-    ask_in_time(console, "accept-all", WAITING)
-    assert ask_in_time(console, "hold d00000.example", WAITING)[-4].endswith("; 2 left out.\n")
+    console.ask_in_time("accept-all", WAITING)
+    assert console.ask_in_time("hold d00000.example", WAITING)[-4].endswith("; 2 left out.\n")
 
-    reply = ask_in_time(console, "accept-all", WAITING)
+    reply = console.ask_in_time("accept-all", WAITING)
     assert reply[:-3] == [
         *(f"  suspend {name} (now allowed)\n" for name in names),
         "  No follows are on record.\n",
         "  Accepting 20,000 proposals: 20,000 to suspend, 0 to silence, 0 to allow; 1 left out.\n",
     ]
-    confirm(console, reply, "20,000 proposals; cut no follows")
+    console.ask_in_time(confirmation_in(reply), "ok accepted 20,000 proposals; cut no follows\n")
     assert console.ask("proposals", "ok 1 proposal")[0] == "  suspend z.example (now allowed)\n"
 
     console.ask("unsubscribe garden", "ok")
-    ask_in_time(console, "accept-all", WAITING)
-    reply = ask_in_time(console, "hold d00000.example", WAITING)
-    confirm(console, reply, "19,999 proposals; cut no follows")
+    console.ask_in_time("accept-all", WAITING)
+    reply = console.ask_in_time("hold d00000.example", WAITING)
+    console.ask_in_time(confirmation_in(reply), "ok accepted 19,999 proposals; cut no follows\n")
 
 
 def accept_deep_chains(console):
@@ -58,8 +45,8 @@ def accept_deep_chains(console):
     )
     console.ask("subscribe deep 100", "ok")
     console.paste("paste deep", entries, "ok 20,000 entries")
-    reply = ask_in_time(console, "accept-all deep.example", WAITING)
-    confirm(console, reply, "20,000 proposals; cut no follows")
+    reply = console.ask_in_time("accept-all deep.example", WAITING)
+    console.ask_in_time(confirmation_in(reply), "ok accepted 20,000 proposals; cut no follows\n")
     console.ask("proposals deep.example", "ok 0 proposals")
     console.ask("unsubscribe deep", "ok")
     console.ask("allow deep.example", "ok")
@@ -79,9 +66,9 @@ def accept_under_distant_agreement(console):
     names = (f"{n}.{'a.' * 116}far.example" for n in range(20_000))
     console.paste("paste base", names, "ok 20,000 entries")
 
-    reply = ask_in_time(console, "accept-all", WAITING)
-    confirm(console, reply, "20,000 proposals; cut no follows")
-    ask_in_time(console, "proposals", "ok 0 proposals")
+    reply = console.ask_in_time("accept-all", WAITING)
+    console.ask_in_time(confirmation_in(reply), "ok accepted 20,000 proposals; cut no follows\n")
+    console.ask_in_time("proposals", "ok 0 proposals")
     assert console.ask("export", "ok 1 row")[1].startswith("  far.example,suspend,")
     for name in [*lists, "base", "noise"]:
         console.ask(f"unsubscribe {name}", "ok")
@@ -95,11 +82,12 @@ def cut_every_follow(console):
     console.ask("subscribe long 100", "ok")
     console.paste("paste long", map(longest_name, range(20_000)), "ok 20,000 entries")
 
-    ask_in_time(console, "accept-harmless bad.example", "ok nothing to accept; 20,002 left out\n")
-    assert len(ask_in_time(console, "accept-all bad.example", WAITING)) == 120_004
-    assert len(ask_in_time(console, f"hold {longest_name(0)}", WAITING)) == 119_998
-    reply = ask_in_time(console, "accept-all bad.example", WAITING)
-    confirm(console, reply, "20,000 proposals; cut 100,000 follows of 500 members")
+    console.ask_in_time("accept-harmless bad.example", "ok nothing to accept; 20,002 left out\n")
+    assert len(console.ask_in_time("accept-all bad.example", WAITING)) == 120_004
+    assert len(console.ask_in_time(f"hold {longest_name(0)}", WAITING)) == 119_998
+    reply = console.ask_in_time("accept-all bad.example", WAITING)
+    summary = "ok accepted 20,000 proposals; cut 100,000 follows of 500 members\n"
+    console.ask_in_time(confirmation_in(reply), summary)
 
 
 server = start()

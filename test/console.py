@@ -7,6 +7,7 @@ import time
 PORT = int(os.environ["PORT"])
 TOKEN = os.urandom(16).hex()
 MARKER = f"end-{os.urandom(6).hex()}"
+SECONDS_TO_REPLY = 10
 
 
 def start():
@@ -40,9 +41,20 @@ class Console:
         assert reply[-1].startswith(expected), expected
         return reply
 
+    def ask_in_time(self, text, expected):
+        began = time.monotonic()
+        reply = self.ask(text, expected)
+        assert time.monotonic() - began < SECONDS_TO_REPLY, text
+        return reply
+
     def paste(self, command, lines, expected):
         self.ask(f"{command} {MARKER}", "ok paste")
         self.ask("\n".join([*lines, MARKER]), expected)
+
+
+def confirmation_in(reply):
+    """Returns the command that a request for confirmation ends with."""
+    return f"confirm {reply[-1].split()[-1]}"
 
 
 def longest_name(n):

@@ -1,9 +1,8 @@
 #!/usr/bin/env python3
 """Exports 100,000 rules from the built server, which has 10 seconds for each reply."""
 import sys
-import time
 
-from console import Console, start
+from console import Console, confirmation_in, start
 
 HEADER = "  #domain,#severity,#reject_media,#reject_reports,#public_comment,#obfuscate\n"
 PARENTS = [f"p{n}.x" for n in range(5)]
@@ -24,16 +23,14 @@ def export_in_time(parent_severity, child_severity, child_row):
             console.ask(f"forget {parent}", "ok")
             console.ask("subscribe garden 100", "ok")
             console.paste("paste garden", entries, "ok 20,000 entries")
-            code = console.ask(f"accept-all {parent}", "ok")[-1].split()[-1]
-            console.ask(f"confirm {code}", "ok accepted")
+            reply = console.ask(f"accept-all {parent}", "ok")
+            console.ask(confirmation_in(reply), "ok accepted")
             console.ask("unsubscribe garden", "ok")
             rows.append(f"{parent},{parent_severity}")
             rows += (f"{name},{child_row}" for name in names)
         console.ask("policy", "ok 100,000 rules in force\n")
 
-        began = time.monotonic()
-        reply = console.ask("export", f"ok {len(rows):,} rows\n")
-        assert time.monotonic() - began < 10
+        reply = console.ask_in_time("export", f"ok {len(rows):,} rows\n")
         assert reply[:-1] == [HEADER, *(f"  {row},false,false,,false\n" for row in rows)]
     finally:
         server.kill()

@@ -1,6 +1,6 @@
 #!/usr/bin/env python3
 """Fills the built server to its limits, runs each heavy command, and kills and restarts it."""
-from console import Console, longest_follow, longest_name, start
+from console import Console, confirmation_in, longest_follow, longest_name, start
 
 
 def fill_and_remove_one_list(console):
@@ -44,7 +44,7 @@ def suspend_everything(console):
     console.ask("review", "ok type accept")
     warning = console.ask("accept", "ok nothing is suspended yet")
     assert sum(".bad.example" in line for line in warning) == 100_000
-    done = console.ask(f"confirm {warning[-1].split()[-1]}", "ok type accept")
+    done = console.ask(confirmation_in(warning), "ok type accept")
     assert done[0] == "  bad.example is suspended; cut 100,000 follows of 500 members\n"
     assert done[1].startswith("  == 20001 of 499976: suspend server0.list1.example")
 
