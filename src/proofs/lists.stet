@@ -1,5 +1,23 @@
-// Why `opinions` ends with each list's nearest entry, and the votes that count are separate.
+// Why a mirror gets tied, why `opinions` ends with each list's nearest entry, and why the votes
+// that count are separate.
 part of lists
+
+// **Mirrors.** Two lists that are given the same edition end up tied. Only the prover uses this.
+pub fn mirror_is_tied(
+  edit lists: Lists,
+  list: ListName,
+  mirror: ListName,
+  edition: Edition,
+) -> Bool {
+  require list != mirror and edition.entries.size > 0
+  claim if succeeds { result }
+
+  _ = lists.replace_edition(list, edition)
+  _ = lists.replace_edition(mirror, edition)
+  spec domains = edition.entries.keys()
+  prove every domain in domains { lists.entry(list, domain) is not none }
+  lists.ties.has(mirror, list)
+}
 
 // What a list says by its entries for `domains[from..]`, of which the nearest comes first.
 spec fn Lists.opinion(self, list: ListName, domains: [Domain], from: Int) -> Severity? {
