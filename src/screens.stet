@@ -72,9 +72,10 @@ pub fn subscription_list(lists: Lists) -> Text {
 }
 
 pub fn edition_pasted(edition: Edition, difference: Difference) -> Text {
-  Difference { added, changed, dropped, alike, once_alike } = difference
-  var notes = alike.map(other => "it looks like {other}, so the two are tied")
-    + once_alike.map(other => "it looks like an earlier edition of {other}, so the two are tied")
+  Difference { added, changed, dropped, lookalikes } = difference
+  originals = lookalikes.latest.map(other => "{other}")
+    + lookalikes.earlier.map(other => "an earlier edition of {other}")
+  var notes = originals.map(original => "it looks like {original}, so the two are tied")
   if edition.masked > 0 {
     notes.push("left out {entry_count(edition.masked)} with a masked name")
   }

@@ -24,31 +24,39 @@ spec fn Lists.overlap(self, list: ListName, domains: [Domain]) -> Int {
   domains.count(domain => @entry(list, domain) is not none)
 }
 
-// The other lists that look like this one, which has these domains.
-fn Lists.lookalikes(self, list: ListName, domains: [Domain]) -> List<ListName> {
-  claim every other: ListName {
-    result.has(other) == (other != list and @resembles(other, domains))
-  }
-
-  overlaps = @overlaps(list, domains)
-  @subscriptions.all().keys().filter(other => {
-    @subscriptions.get(other) is some(subscription)
-      and look_alike(domains.size, subscription.size, common: overlaps.get(other) else 0)
-  })
+// The other lists that an edition looks like.
+pub data Lookalikes {
+  latest: List<ListName> = [],   // It looks like their latest edition.
+  earlier: List<ListName> = [],  // It only looks like an earlier one.
 }
 
-// The other lists that had an edition like this list's new one.
-fn Lists.past_lookalikes(self, list: ListName, edition: Edition) -> List<ListName> {
+fn Lists.lookalikes(self, list: ListName, edition: Edition) -> Lookalikes {
   claim every other: ListName {
-    result.has(other) == (other != list and @once_resembled(other, list, edition))
+    result.latest.has(other) == (other != list and @resembles(other, edition.entries.keys()))
   }
 
-  overlaps = @overlaps(list, edition.entries.keys())
-  @subscriptions.all().keys().filter(other => {
-    other != list
-      and @subscriptions.get(other) is some(latest)
-      and @history.has_lookalike(list, edition, other, latest, overlaps.get(other) else 0)
+  claim every other: ListName {
+    result.earlier.has(other)
+      == (other != list and not result.latest.has(other) and @once_resembled(other, list, edition))
+  }
+
+  domains = edition.entries.keys()
+  overlaps = @overlaps(list, domains)
+  others = @subscriptions.all().keys().filter(other => other != list)
+  latest = others.filter(other => @looks_like(other, domains.size, overlaps))
+  earlier = others.filter(other => {
+    not latest.has(other)
+      and @subscriptions.get(other) is some(subscription)
+      and @history.has_lookalike(list, edition, other, subscription, overlaps.get(other) else 0)
   })
+
+  Lookalikes { latest, earlier }
+}
+
+// Whether a list's latest edition looks like one that has this size and these overlaps.
+fn Lists.looks_like(self, list: ListName, size: Size, overlaps: Map<ListName, Int>) -> Bool {
+  @subscriptions.get(list) is some(subscription)
+    and look_alike(size, subscription.size, common: overlaps.get(list) else 0)
 }
 
 // How many of these domains each other list has.
@@ -90,7 +98,8 @@ pub fn Lists.tie(edit self, list: ListName, other: ListName) {
 
 pub fn Lists.untie(edit self, list: ListName, other: ListName) {
   @check_pair(list, other)
-  if @lookalikes(list, @domains_of(list)).has(other) { fail Refusal.still_alike }
+  domains = @domains_of(list)
+  if @looks_like(other, domains.size, @overlaps(list, domains)) { fail Refusal.still_alike }
   @history.excuse(list, other, @subscription(other).edition)
   @history.excuse(other, list, @subscription(list).edition)
   @ties.remove(list, other)

@@ -10,8 +10,7 @@ pub data Difference {
   added: Int = 0,
   changed: Int = 0,
   dropped: Int = 0,
-  alike: List<ListName> = [],
-  once_alike: List<ListName> = [],  // It only looks like an earlier edition of these.
+  lookalikes: Lookalikes = Lookalikes {},
 }
 
 pub fn Lists.replace_edition(edit self, list: ListName, edition: Edition) -> Difference {
@@ -51,9 +50,8 @@ pub fn Lists.replace_edition(edit self, list: ListName, edition: Edition) -> Dif
 
   size = edition.entries.size
   @subscriptions.put(list, Subscription { ..previous, edition: previous.edition + 1, size })
-  difference.alike = @lookalikes(list, edition.entries.keys())
-  difference.once_alike = @past_lookalikes(list, edition).filter(it => not difference.alike.has(it))
-  @ties.add_all(list, difference.alike + difference.once_alike)
+  difference.lookalikes = @lookalikes(list, edition)
+  @ties.add_all(list, difference.lookalikes.latest + difference.lookalikes.earlier)
   difference
 }
 
