@@ -6,7 +6,7 @@ import ./policy { Severity }
 import ./tally { needed_support, Tally }
 
 // What the lists say on a domain above a name. A name's votes begin with those of the lists that
-// cover the most, so these are the severities of its first few voters.
+// cover the most, so `severities[n]` is said by the list that casts the name's vote n.
 pub data Layer { domain: Domain, severities: List<Severity> }
 
 // A block that a domain's votes add up to.

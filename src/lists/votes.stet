@@ -68,8 +68,8 @@ pub fn Lists.poll(self, name: Domain) -> Poll {
     }
   }
 
-  (opinions, layers) = @opinions(name)
-  votes = opinions.map((list, severity) => {
+  Opinions { nearest, layers } = @opinions(name)
+  votes = nearest.map((list, severity) => {
     subscription = @subscriptions.get(list) else panic("a list's entries are removed with it")
     Vote { list, trust: subscription.trust, severity }
   })
@@ -77,12 +77,16 @@ pub fn Lists.poll(self, name: Domain) -> Poll {
   Poll(Tally(votes, @ties), layers, @ties)
 }
 
-// Returns what each list says on a name, and what they said on the way down to it.
-fn Lists.opinions(self, name: Domain) -> (Map<ListName, Severity>, List<Layer>) {
-  claim every list: ListName { result.0.has(list) == @ever_covered(list, name) }
-  claim every list, severity in result.0 { @says(list, name, severity) }
-  claim every layer in result.1 {
-    covers(layer.domain, name) and @is_told_by(layer, result.0.keys())
+// What each list says on a name, and what they say on the way down to it, from the widest domain.
+// A layer names no lists. Its severities are those of the first keys of `nearest`, which relies on
+// a Map keeping each key where it was first put. So don't sort that map, or remove from it.
+data Opinions { nearest: Map<ListName, Severity>, layers: List<Layer> }
+
+fn Lists.opinions(self, name: Domain) -> Opinions {
+  claim every list: ListName { result.nearest.has(list) == @ever_covered(list, name) }
+  claim every list, severity in result.nearest { @says(list, name, severity) }
+  claim every layer in result.layers {
+    covers(layer.domain, name) and @is_told_by(layer, result.nearest.keys())
   }
 
   var nearest = Map<ListName, Severity>(), layers = List<Layer>()
@@ -95,10 +99,13 @@ fn Lists.opinions(self, name: Domain) -> (Map<ListName, Severity>, List<Layer>) 
 
     rows = @entries_for(domain)
     if not rows.is_empty() and not nearest.is_empty() {
-      layers.push(Layer { domain: domains[at + 1], severities: nearest.values() })
+      // These rows may change the votes, so keep them as they stand on this domain's parent. Their
+      // entries may be higher up, but the parent is the nearest domain that has just these votes.
+      parent = domains[at + 1]
+      layers.push(Layer { domain: parent, severities: nearest.values() })
       prove every list: ListName {
-        nearest.has(list) == @ever_covered(list, domains[at + 1])
-          and if nearest.get(list) is some(severity) { @says(list, domains[at + 1], severity) }
+        nearest.has(list) == @ever_covered(list, parent)
+          and if nearest.get(list) is some(severity) { @says(list, parent, severity) }
       } by {
         opinion_is_said(self, list, name, domains, at + 1)
       }
@@ -121,7 +128,7 @@ fn Lists.opinions(self, name: Domain) -> (Map<ListName, Severity>, List<Layer>) 
     }
   }
 
-  (nearest, layers)
+  Opinions { nearest, layers }
 }
 
 pub spec fn Lists.ever_covered(self, list: ListName, name: Domain) -> Bool {
