@@ -1,4 +1,4 @@
-// The second step of a suspension. It belongs to one connection, and is never saved.
+// The second step of a suspension or a batch. It belongs to one connection, and is never saved.
 import clock { random_id }
 import ./refusal { Refusal }
 
@@ -10,7 +10,7 @@ pub fn Confirmation.new(code: Str, now: MonotonicTime) -> Confirmation {
   Confirmation { code, last_active: now }
 }
 
-// The code can't be known before the preview has been sent, so it can't be typed ahead.
+// The code can't be known before the request for it has been sent, so it can't be typed ahead.
 pub fn new_code() -> Text { random_id(1_000_000).zero_pad(6) }
 
 pub fn Confirmation.has_expired(self, now: MonotonicTime) -> Bool {

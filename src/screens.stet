@@ -185,38 +185,9 @@ pub fn change_summary(done: Preview) -> Text {
   if done.cut.is_empty() { summary } else { "{summary}; cut {losses(done.cut)}" }
 }
 
-// Whether a reply lists just these follows, goes straight on to its warning and ends with the code.
-pub spec fn asks_to_confirm(reply: [u8], cut: [Follow], code: [u8]) -> Bool {
-  ((listing(cut) + "  In force now: ".bytes).is_prefix_of(reply)
-      or (listing(cut) + "  Suspending ".bytes).is_prefix_of(reply))
-    and reply.ends_with(" confirm ".bytes + code + ['\n'])
+pub fn batch_summary(done: Batch) -> Text {
+  "accepted {proposal_count(done.proposals)}; cut {losses(done.cut)}"
 }
-
-pub fn confirmation_request(preview: Preview, code: Str) -> Text {
-  claim asks_to_confirm(result, preview.cut, code)
-
-  warning(preview) + ok(how_to_confirm(code))
-}
-
-pub fn repeated_confirmation_request(preview: Preview, code: Str) -> Text {
-  claim asks_to_confirm(result, preview.cut, code)
-
-  warning(preview) + changed(how_to_confirm(code))
-}
-
-fn changed(summary: Str) -> Text { error("this has changed since you saw it; {summary}") }
-
-fn warning(preview: Preview) -> Text {
-  var text = follow_lines(preview.cut)
-  if preview.before is some(ruling) { text += "  In force now: {ruling_line(ruling)}\n" }
-  text + "  Suspending {preview.change.domain()} cuts {losses(preview.cut)}. {cautions()}"
-}
-
-fn cautions() -> Text {
-  "No cut can be undone.\n  This expires if you're idle for {idle_minutes} minutes.\n"
-}
-
-fn how_to_confirm(code: Str) -> Text { "nothing is suspended yet; type cancel, or confirm {code}" }
 
 fn losses(cut: [Follow]) -> Text {
   if cut.is_empty() { return "no follows" }
@@ -224,7 +195,28 @@ fn losses(cut: [Follow]) -> Text {
   "{cut.size.with_noun("follow", "follows")} of {members.size.with_noun("member", "members")}"
 }
 
-// ## Batches
+// ## Asking to confirm
+// `has_changed` says that a `confirm` found something other than what had been shown.
+
+// Whether a reply lists just these follows, goes straight on to its warning and ends with the code.
+pub spec fn asks_to_confirm_suspension(reply: [u8], cut: [Follow], code: [u8]) -> Bool {
+  ((listing(cut) + "  In force now: ".bytes).is_prefix_of(reply)
+      or (listing(cut) + "  Suspending ".bytes).is_prefix_of(reply))
+    and reply.ends_with(" confirm ".bytes + code + ['\n'])
+}
+
+pub fn suspension_request(preview: Preview, code: Str, has_changed: Bool) -> Text {
+  claim asks_to_confirm_suspension(result, preview.cut, code)
+
+  prompt = "nothing is suspended yet; type cancel, or confirm {code}"
+  suspension_warning(preview) + last_line(prompt, has_changed)
+}
+
+fn suspension_warning(preview: Preview) -> Text {
+  var text = follow_lines(preview.cut)
+  if preview.before is some(ruling) { text += "  In force now: {ruling_line(ruling)}\n" }
+  text + "  Suspending {preview.change.domain()} cuts {losses(preview.cut)}. {cautions()}"
+}
 
 // Whether a reply lists just a batch's proposals and then its follows, goes straight on to its
 // warning and ends with the code.
@@ -257,10 +249,6 @@ pub fn empty_batch(batch: Batch, has_changed: Bool) -> Text {
   last_line("nothing to accept; {batch.left_out.with_commas()} left out", has_changed)
 }
 
-pub fn batch_summary(done: Batch) -> Text {
-  "accepted {proposal_count(done.proposals)}; cut {losses(done.cut)}"
-}
-
 fn batch_warning(batch: Batch) -> Text {
   counts = [Severity.suspend, :silence, :allow].map(severity => {
     "{batch.proposals.count(proposal => proposal.to == severity).with_commas()} to {severity.name}"
@@ -270,6 +258,10 @@ fn batch_warning(batch: Batch) -> Text {
     + "{batch.left_out.with_commas()} left out.\n  This cuts {losses(batch.cut)}. {cautions()}"
 }
 
+fn cautions() -> Text {
+  "No cut can be undone.\n  This expires if you're idle for {idle_minutes} minutes.\n"
+}
+
 fn last_line(summary: Str, has_changed: Bool) -> Text {
-  if has_changed { changed(summary) } else { ok(summary) }
+  if has_changed { error("this has changed since you saw it; {summary}") } else { ok(summary) }
 }

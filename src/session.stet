@@ -18,6 +18,7 @@ import ./review { Review }
 import ./screens
 import ./state { database, State }
 
+// The two things that have to be confirmed.
 type Plan = suspension(Preview) | batch(Batch)
 
 // What has been shown to the administrator, and waits to be confirmed.
@@ -25,7 +26,8 @@ data Pending { shown: Plan, confirmation: Confirmation }
 
 spec fn Pending.is_shown_in(self, reply: [u8]) -> Bool {
   match @shown {
-    :suspension(preview) => screens.asks_to_confirm(reply, preview.cut, @confirmation.code)
+    :suspension(preview) =>
+      screens.asks_to_confirm_suspension(reply, preview.cut, @confirmation.code)
     :batch(batch) => screens.asks_to_confirm_batch(reply, batch, @confirmation.code)
   }
 }
@@ -182,7 +184,7 @@ fn Session.show_next_proposal(edit self, notes: [Text]) -> Text {
   })
 
   @review = review
-  @pending = none
+  @drop_pending()
   reply
 }
 
@@ -190,14 +192,83 @@ fn Session.show_next_proposal(edit self, notes: [Text]) -> Text {
 
 fn Session.request(edit self, action: Action) -> Text {
   change = Change { admin: @admin, action }
-  outcome = save(state => changes.request(edit state, change))
-  @pending = none
-  match outcome {
-    :done(preview) => @report(preview)
-    :unconfirmed(preview) =>
-      screens.confirmation_request(preview, @await_confirmation(:suspension(preview)))
+  match save(state => changes.request(edit state, change)) {
+    :done(preview) => {
+      @drop_pending()
+      @report(preview)
+    }
+    :unconfirmed(preview) => @offer(:suspension(preview), has_changed: false)
   }
 }
+
+fn Session.report(edit self, done: Preview) -> Text {
+  (admin, domain) = (done.change.admin, done.change.domain())
+  Log.line("{admin} set {domain} to {done.after.name}; follows cut: {done.cut.size}")
+  match done.change.action {
+    :decide(_, _, _) | :forget(_) => screens.change_made(done)
+    :accept(_) | :reject(_, _) => @show_next_proposal([screens.change_summary(done)]) catch :busy {
+      screens.change_made(done)  // It's saved, so the reply mustn't be an error.
+    }
+  }
+}
+
+// ## Batches
+
+fn Session.request_batch(edit self, selection: Selection) -> Text {
+  batch = survey(state => changes.preview_batch(state, selection))
+  @review = Review([])
+  @offer(:batch(batch), has_changed: false)
+}
+
+fn Session.hold(edit self, held: Domain, now: MonotonicTime) -> Text {
+  // A hold brings a new code, so it mustn't revive a batch that has expired.
+  claim if succeeds {
+    old @pending is some(pending) and now - pending.confirmation.last_active < 2m
+  }
+
+  // Holds add up, and one that's refused leaves the batch and its code as they were.
+  claim if fails { identical(@pending, old @pending) }
+  claim if succeeds and @pending is some(pending) {
+    old @pending is some(earlier)
+      and earlier.shown is :batch(whole)
+      and pending.shown is :batch(batch)
+      and batch.selection.holds == whole.selection.holds + [held]
+  }
+
+  some(Pending { shown: :batch(shown), confirmation }) = @pending else fail Refusal.no_batch
+  if confirmation.has_expired(now) { fail Refusal.expired }
+  rest = survey(state => changes.preview_hold(state, shown, held))
+  @offer(:batch(rest), has_changed: false)
+}
+
+// ## Confirming
+// A refused command has to leave what's waiting as it was. `offer` and `drop_pending` both get rid
+// of it, so call them only after the last step that can be refused.
+
+// Shows a plan, which waits in place of any other. An empty batch leaves nothing waiting.
+fn Session.offer(edit self, plan: Plan, has_changed: Bool) -> Text {
+  match plan {
+    :suspension(preview) =>
+      screens.suspension_request(preview, @await_confirmation(plan), has_changed)
+    :batch(batch) if batch.proposals.is_empty() => {
+      @drop_pending()
+      screens.empty_batch(batch, has_changed)
+    }
+    :batch(batch) => screens.batch_request(batch, @await_confirmation(plan), has_changed)
+  }
+}
+
+// Returns the code that confirms it.
+fn Session.await_confirmation(edit self, shown: Plan) -> Text {
+  claim @pending is some(pending)
+    and any Clock.monotonic() returned now { pending.confirmation.last_active == now }
+
+  code = new_code()
+  @pending = Pending { shown, confirmation: Confirmation(code, Clock.monotonic()) }
+  code
+}
+
+fn Session.drop_pending(edit self) { @pending = none }
 
 fn Session.confirm(edit self, code: Str, now: MonotonicTime) -> Text {
   claim before changes.confirm(_, confirmed) {
@@ -229,7 +300,7 @@ fn Session.confirm(edit self, code: Str, now: MonotonicTime) -> Text {
 
   Pending { shown, confirmation } = copy @pending else fail Refusal.nothing_to_confirm
   confirmation.verify(code, now)
-  @pending = none
+  @drop_pending()  // The code is used up, even if the change is then refused.
   match shown {
     :suspension(preview) => @confirm_suspension(preview)
     :batch(batch) => @confirm_batch(batch)
@@ -239,61 +310,8 @@ fn Session.confirm(edit self, code: Str, now: MonotonicTime) -> Text {
 fn Session.confirm_suspension(edit self, shown: Preview) -> Text {
   match save(state => changes.confirm(edit state, shown)) {
     :done(preview) => @report(preview)
-    :unconfirmed(preview) =>
-      screens.repeated_confirmation_request(preview, @await_confirmation(:suspension(preview)))
+    :unconfirmed(preview) => @offer(:suspension(preview), has_changed: true)
   }
-}
-
-// Returns the code that confirms it.
-fn Session.await_confirmation(edit self, shown: Plan) -> Text {
-  claim @pending is some(pending)
-    and any Clock.monotonic() returned now { pending.confirmation.last_active == now }
-
-  code = new_code()
-  @pending = Pending { shown, confirmation: Confirmation(code, Clock.monotonic()) }
-  code
-}
-
-fn Session.report(edit self, done: Preview) -> Text {
-  (admin, domain) = (done.change.admin, done.change.domain())
-  Log.line("{admin} set {domain} to {done.after.name}; follows cut: {done.cut.size}")
-  match done.change.action {
-    :decide(_, _, _) | :forget(_) => screens.change_made(done)
-    :accept(_) | :reject(_, _) => @show_next_proposal([screens.change_summary(done)]) catch :busy {
-      screens.change_made(done)  // It's saved, so the reply mustn't be an error.
-    }
-  }
-}
-
-// ## Batches
-
-fn Session.request_batch(edit self, selection: Selection) -> Text {
-  batch = survey(state => changes.preview_batch(state, selection))
-  @review = Review([])
-  @pending = none
-  @offer(batch, has_changed: false)
-}
-
-fn Session.hold(edit self, held: Domain, now: MonotonicTime) -> Text {
-  // A hold brings a new code, so it mustn't revive a batch that has expired.
-  claim if succeeds {
-    old @pending is some(pending) and now - pending.confirmation.last_active < 2m
-  }
-
-  // Holds add up, and one that's refused leaves the batch and its code as they were.
-  claim if fails { identical(@pending, old @pending) }
-  claim if succeeds and @pending is some(pending) {
-    old @pending is some(earlier)
-      and earlier.shown is :batch(whole)
-      and pending.shown is :batch(batch)
-      and batch.selection.holds == whole.selection.holds + [held]
-  }
-
-  some(Pending { shown: :batch(shown), confirmation }) = @pending else fail Refusal.no_batch
-  if confirmation.has_expired(now) { fail Refusal.expired }
-  rest = survey(state => changes.preview_hold(state, shown, held))
-  @pending = none
-  @offer(rest, has_changed: false)
 }
 
 fn Session.confirm_batch(edit self, shown: Batch) -> Text {
@@ -303,14 +321,8 @@ fn Session.confirm_batch(edit self, shown: Batch) -> Text {
       Log.line("{@admin} confirmed a batch: {summary}")
       screens.ok(summary)
     }
-    :unconfirmed(batch) => @offer(batch, has_changed: true)
+    :unconfirmed(batch) => @offer(:batch(batch), has_changed: true)
   }
-}
-
-// Shows a batch, which then waits to be confirmed unless it's empty.
-fn Session.offer(edit self, batch: Batch, has_changed: Bool) -> Text {
-  if batch.proposals.is_empty() { return screens.empty_batch(batch, has_changed) }
-  screens.batch_request(batch, @await_confirmation(:batch(batch)), has_changed)
 }
 
 // ## The store
