@@ -32,12 +32,21 @@ spec fn Pending.is_shown_in(self, reply: [u8]) -> Bool {
   }
 }
 
+spec fn Pending.is_in_time(self, now: MonotonicTime) -> Bool {
+  now - @confirmation.last_active < 2m
+}
+
+// Whether it's the right code, given in time.
+spec fn Pending.is_confirmed_by(self, code: Str, now: MonotonicTime) -> Bool {
+  code == @confirmation.code and @is_in_time(now)
+}
+
 // Whether it's the earlier one, with a command noted at `now` unless it had expired.
 spec fn Pending.continues(self, earlier: Pending, now: MonotonicTime) -> Bool {
   Confirmation { code, last_active } = earlier.confirmation
   identical(@shown, earlier.shown)
     and @confirmation.code == code
-    and @confirmation.last_active == if now - last_active < 2m { now } else { last_active }
+    and @confirmation.last_active == if earlier.is_in_time(now) { now } else { last_active }
 }
 
 pub type Session { admin: Text, review: Review = Review([]), pending: Pending? = none }
@@ -222,9 +231,7 @@ fn Session.request_batch(edit self, selection: Selection) -> Text {
 
 fn Session.hold(edit self, held: Domain, now: MonotonicTime) -> Text {
   // A hold brings a new code, so it mustn't revive a batch that has expired.
-  claim if succeeds {
-    old @pending is some(pending) and now - pending.confirmation.last_active < 2m
-  }
+  claim if succeeds { old @pending is some(pending) and pending.is_in_time(now) }
 
   // Holds add up, and one that's refused leaves the batch and its code as they were.
   claim if fails { identical(@pending, old @pending) }
@@ -275,22 +282,18 @@ fn Session.confirm(edit self, code: Str, now: MonotonicTime) -> Text {
     Confirmation.verify(code: code, now: now) returned _
       and old @pending is some(pending)
       and identical(pending.shown, Plan.suspension(confirmed))
-      and code == pending.confirmation.code
-      and now - pending.confirmation.last_active < 2m
+      and pending.is_confirmed_by(code, now)
   }
 
   claim before changes.confirm_batch(_, confirmed) {
     Confirmation.verify(code: code, now: now) returned _
       and old @pending is some(pending)
       and identical(pending.shown, Plan.batch(confirmed))
-      and code == pending.confirmation.code
-      and now - pending.confirmation.last_active < 2m
+      and pending.is_confirmed_by(code, now)
   }
 
   // The right code, given in time, is never refused.
-  claim if old @pending is some(pending)
-      and code == pending.confirmation.code
-      and now - pending.confirmation.last_active < 2m {
+  claim if old @pending is some(pending) and pending.is_confirmed_by(code, now) {
     saved_state.Database.change called
   }
 
