@@ -1,12 +1,14 @@
 // The one path by which the policy changes. A change is previewed first, and one that suspends
-// anything goes ahead only if it would still do just what its preview showed. So does any batch.
-import ./batch { Batch, holds_back, Selection }
-import ./domain { covers, Domain }
+// anything goes ahead only if it would still do just what its preview showed. So does any batch,
+// which is in changes/batch.stet.
+import ./domain { covering_domains, covers, Domain }
 import ./follows { Follow }
 import ./policy { Policy, Reason, Rule, Ruling, Severity }
-import ./proposals { ExemptionFinder, exemptions, open_proposals, Proposal, proposal_for }
+import ./proposals { exemptions, open_proposals, Proposal, proposal_for, Standing }
 import ./refusal { Refusal }
 import ./state { State }
+
+part changes/batch
 
 pub type Action =
   | decide(Domain, Severity, Reason)
@@ -218,136 +220,4 @@ fn policy_after(state: State, change: Change) -> Policy {
 
 fn check_still_proposed(state: State, proposal: Proposal) {
   if proposal_for(state, proposal.domain) != proposal { fail Refusal.outdated_proposal }
-}
-
-// ## Batches
-
-pub fn preview_batch(state: State, selection: Selection) -> Batch { plan_batch(state, selection).0 }
-
-// Returns the rest of a batch, once a domain is held. Nothing joins it, since whoever has read the
-// batch once wouldn't look for that.
-pub fn preview_hold(state: State, shown: Batch, held: Domain) -> Batch {
-  claim if succeeds {
-    result.selection.holds == shown.selection.holds + [held]
-      and result.selection.scope == shown.selection.scope
-      and every proposal in result.proposals { shown.proposals.has(proposal) }
-  }
-
-  if not shown.proposals.any(proposal => holds_back(held, proposal)) { fail Refusal.nothing_held }
-  selection = Selection { ..shown.selection, holds: shown.selection.holds + [held] }
-  plan_batch(state, selection, among: Set.of(shown.proposals)).0
-}
-
-// Accepts a batch that has been confirmed. If it would now have other proposals or cut other
-// follows, it has to be confirmed again.
-pub fn confirm_batch(edit state: State, shown: Batch) -> Outcome<Batch> {
-  // **Exactly those shown,** and they're all the follows whose hosts end up suspended.
-  claim if result is :done(_) {
-    every follow: Follow {
-      state.follows.has(follow) == ((old state).follows.has(follow) and not shown.cut.has(follow))
-        and shown.cut.has(follow)
-          == ((old state).follows.has(follow) and state.policy.suspends(follow.host))
-    }
-  } else {
-    identical(state, old state)
-  }
-
-  // It goes ahead just if the same proposals and follows would be shown now.
-  claim if preview_batch(old state, shown.selection) returns current {
-    (result is :done(_)) == (current.proposals == shown.proposals and current.cut == shown.cut)
-  }
-
-  claim if result is :done(_) {
-    differs_only_by(state.policy, old state.policy, shown.proposals)
-      and every proposal in shown.proposals { proposal_for(old state, proposal.domain) == proposal }
-  }
-
-  // **Local first.** No local decision is altered or overridden.
-  claim identical(state.policy.local, old state.policy.local)
-  claim every name: Domain {
-    if state.policy.is_decided_locally(name) {
-      state.policy.severity(name) == (old state).policy.severity(name)
-    }
-  }
-
-  // **Held.** A held domain and its subdomains stand as they did, and lose no follow.
-  claim every held in shown.selection.holds {
-    every name: Domain {
-      if covers(held, name) {
-        state.policy.severity(name) == (old state).policy.severity(name)
-      }
-    }
-  }
-
-  claim every held in shown.selection.holds {
-    every follow: Follow {
-      if (old state).is_valid() and covers(held, follow.host) {
-        state.follows.has(follow) == (old state).follows.has(follow)
-      }
-    }
-  }
-
-  // **Harmless.** This rests on Batch's `where`, which is checked whenever one is made.
-  claim if shown.selection.scope is :harmless {
-    every follow: Follow { state.follows.has(follow) == (old state).follows.has(follow) }
-  }
-
-  (current, policy) = plan_batch(state, shown.selection)
-  if current.proposals != shown.proposals or current.cut != shown.cut {
-    return :unconfirmed(current)
-  }
-
-  state.policy = policy
-  state.follows.cut(shown.cut)
-  :done(current)
-}
-
-// Returns a batch, and the policy that it would leave.
-fn plan_batch(state: State, selection: Selection, among: Set<Proposal>? = none) -> (Batch, Policy) {
-  open = open_proposals(state)
-  var proposals = selection.choose(state, open)
-  if among is some(seen) { proposals.retain(proposal => seen.has(proposal)) }
-  policy = policy_after_all(state, selection.admin, proposals)
-  batch = Batch {
-    selection,
-    proposals,
-    cut: state.follows.all().filter(follow => policy.suspends(follow.host)),
-    left_out: open.size - proposals.size,
-    has_follows_on_record: not state.follows.is_empty(),
-  }
-
-  (batch, policy)
-}
-
-// Accepts open proposals in turn, as a review would, apart from those that an earlier one settles.
-fn policy_after_all(state: State, admin: Str, proposals: [Proposal]) -> Policy {
-  proved require every proposal in proposals {
-    not state.policy.is_decided_locally(proposal.domain)
-  }
-
-  claim identical(result.local, state.policy.local)
-  claim differs_only_by(result, state.policy, proposals)
-  claim if state.policy.has_no_hidden_rules() { result.has_no_hidden_rules() }
-
-  var draft = copy state, finder = ExemptionFinder(proposals)
-  for proposal in proposals {
-    invariant finder.knows_decisions_of(draft.policy)
-    invariant if state.policy.has_no_hidden_rules() { draft.policy.has_no_hidden_rules() }
-
-    if draft.policy.severity(proposal.domain) == proposal.to { continue }
-    exempt = finder.find(draft, proposal)
-    draft.policy.adopt(proposal.domain, Rule { severity: proposal.to, admin }, exempt)
-  }
-
-  draft.policy
-}
-
-// Whether each name that has changed is under one of these proposals, and each that's newly
-// suspended is under one to suspend.
-spec fn differs_only_by(after: Policy, before: Policy, proposals: [Proposal]) -> Bool {
-  every name: Domain {
-    after.severity(name) == before.severity(name) or any proposal in proposals {
-      covers(proposal.domain, name) and (proposal.to is :suspend or not after.suspends(name))
-    }
-  }
 }

@@ -1,5 +1,5 @@
 // Parses a line into a command.
-import ./batch { Scope }
+import ./changes { Scope }
 import ./domain { Domain, parse_domain }
 import ./follows { Follow }
 import ./lists { ListName, Trust }

@@ -1,8 +1,7 @@
 // What an administrator sees. A reply is any number of indented lines, and then one that begins
 // with "ok" or "error".
 import ./agreement { Agreement, Poll }
-import ./batch { Batch }
-import ./changes { Preview }
+import ./changes { Batch, Preview }
 import ./confirmation { idle_minutes }
 import ./domain { Domain }
 import ./edition { Edition }

@@ -3,8 +3,7 @@
 import cores
 import server/rules
 import server/saved_state
-import ./batch { Batch, Selection }
-import ./changes { Action, Change, Preview }
+import ./changes { Action, Batch, Change, Preview, Selection }
 import ./confirmation { Confirmation, new_code }
 import ./domain { Domain }
 import ./edition { Edition }

@@ -1,7 +1,6 @@
 // Random histories in a small world, checked after each step against a model of NOTES.md's rules.
 import random
-import ./batch { Scope, Selection }
-import ./changes { Action, Change }
+import ./changes { Action, Change, Scope, Selection }
 import ./domain { Domain }
 import ./edition { Edition }
 import ./lists { Trust }
