@@ -66,7 +66,6 @@ pub fn Policy.severity(self, name: Domain) -> Severity {
   // Nobody is blocked by a rule on an unrelated domain.
   claim result is :allow or (@ruling(name) is some(ruling) and covers(ruling.domain, name))
   claim result is :allow or reaches(@local, name) or reaches(@imported, name)
-  claim result is :allow or (@ruling(name) is some(ruling) and covers(ruling.domain, name))
 
   @ruling(name)?.rule.severity else :allow
 }
@@ -155,9 +154,7 @@ pub fn Policy.decide(edit self, domain: Domain, rule: Rule) {
   claim @severity(domain) == rule.severity
   claim if (old self).has_no_hidden_rules() { @has_no_hidden_rules() }
   claim rule.severity is :suspend or @suspends_no_more_than(old self)
-  claim every name: Domain {
-    covers(domain, name) or @severity(name) == (old self).severity(name)
-  }
+  claim @differs_only_under(old self, domain)
 
   for name in @imported_under(domain) { @imported.remove(name) }
   @local.put(domain, rule)

@@ -147,24 +147,8 @@ spec fn are_tied(votes: [Vote], ties: Ties, a: Int, b: Int) -> Bool {
     and ties.has(first.list, second.list)
 }
 
-// **No second opinion.** Two votes never both count if their lists are tied to each other, or to
-// the list of a third vote.
-pub proof fn copies_count_once(
-  votes: List<Vote>,
-  ties: Ties,
-  severity: Severity,
-  a: Size,
-  b: Size,
-  third: Size,
-) {
-  require a < b < votes.size
-  require are_tied(votes, ties, a, b)
-    or (are_tied(votes, ties, a, third) and are_tied(votes, ties, b, third))
-
-  claim not (Tally(votes, ties).counts(a, severity) and Tally(votes, ties).counts(b, severity))
-}
-
-// Nor do the two ends of a chain of votes, however long, in which each is tied to the next.
+// **No second opinion.** Two votes never both count if their lists are tied, directly or by a chain
+// of votes, however long, in which each is tied to the next.
 pub proof fn chains_count_once(tally: Tally, ties: Ties, severity: Severity, chain: [Size]) {
   require tally.is_grouped_by(ties), chain.size > 1, chain[0] != chain[chain.size - 1]
   require every index in chain { index < tally.votes.size }
