@@ -1,7 +1,7 @@
 // Chooses the rules that are exported to the social server. It reads them as an edition, so each
 // name there stands as the nearest row that covers it says.
 import ./domain { covering_domains, covers, Domain, tree_key }
-import ./policy { Policy, Ruling }
+import ./policy { Policy, Ruling, Severity }
 
 part proofs/export
 
@@ -13,33 +13,8 @@ pub fn exported_rules(policy: Policy) -> List<Ruling> {
   claim every row in result { policy.holds(row) }
   claim result.all_distinct(row => row.domain)
 
-  // **Every block** is there. State.rules proves that there are never hidden rules.
-  claim if policy.has_no_hidden_rules() {
-    every ruling: Ruling {
-      if policy.holds(ruling) and is_block(ruling) { result.has(ruling) }
-    }
-  }
-
-  // An allow is there only as an exception to a block.
-  claim if policy.has_no_hidden_rules() {
-    every row in result { has_block_over(result, row.domain) }
-  }
-
-  // **Just as here.** Each name stands by its nearest row as it does in the policy.
-  claim every name: Domain {
-    every row in result {
-      if policy.has_no_hidden_rules() and settles(result, row, name) {
-        row.rule.severity == policy.severity(name)
-      }
-    }
-  }
-
-  // A name that no row covers is allowed.
-  claim every name: Domain {
-    if policy.has_no_hidden_rules() and policy.severity(name) is not :allow {
-      has_block_over(result, name)
-    }
-  }
+  // State.rules proves that there are never hidden rules.
+  claim if policy.has_no_hidden_rules() { is_faithful_to(result, policy) }
 
   rows = choose_rows(policy)
   sorted = rows.values().sorted_by(row => tree_key(row.domain))
@@ -48,23 +23,34 @@ pub fn exported_rules(policy: Policy) -> List<Ruling> {
     if rows.get(domain) is some(row) { sorted.has(row) }
   }
 
-  prove every row in sorted {
-    if policy.has_no_hidden_rules() { has_block_over(sorted, row.domain) }
-  } by {
-    block_is_listed(rows, sorted, row.domain)
-  }
-
-  prove every name: Domain {
-    every row in sorted {
-      if policy.has_no_hidden_rules() and settles(sorted, row, name) {
-        row.rule.severity == policy.severity(name)
-      }
-    }
-  } by {
-    nearest_row_agrees(policy, rows, row, name)
+  prove if policy.has_no_hidden_rules() { is_faithful_to(sorted, policy) } by {
+    chosen_rows_are_faithful(policy, rows, sorted)
   }
 
   sorted
+}
+
+spec fn is_faithful_to(rows: [Ruling], policy: Policy) -> Bool {
+  has_every_block = every ruling: Ruling {
+    if policy.holds(ruling) and is_block(ruling) { rows.has(ruling) }
+  }
+
+  // An allow is there only as an exception to a block.
+  has_no_stray_allow = every row in rows { has_block_over(rows, row.domain) }
+
+  // **Just as here.** Each name stands by its nearest row as it does in the policy.
+  nearest_rows_agree = every name: Domain {
+    every row in rows {
+      if settles(rows, row, name) { row.rule.severity == policy.severity(name) }
+    }
+  }
+
+  // A name that no row covers is allowed.
+  covers_every_blocked_name = every name: Domain {
+    policy.severity(name) is :allow or has_block_over(rows, name)
+  }
+
+  has_every_block and has_no_stray_allow and nearest_rows_agree and covers_every_blocked_name
 }
 
 spec fn is_block(ruling: Ruling) -> Bool { ruling.rule.severity is not :allow }
@@ -102,27 +88,31 @@ fn choose_rows(policy: Policy) -> Rows {
 
     invariant every done in rulings[..at] { is_served(done, rows) }
 
-    if needs_row(ruling, nearest_row(rows, ruling.domain)) { rows[ruling.domain] = ruling }
+    above = nearest_severity(rows, ruling.domain)
+    if needs_row(ruling.rule.severity, above) { rows[ruling.domain] = ruling }
   }
 
   rows
 }
 
 // An allow is left out, unless the nearest row above it would then block it.
-fn needs_row(ruling: Ruling, above: Ruling?) -> Bool {
-  ruling.rule.severity is not :allow or above?.rule.severity is some(:silence | :suspend)
+fn needs_row(severity: Severity, above: Severity) -> Bool {
+  severity is not :allow or above is not :allow
 }
 
-fn nearest_row(rows: Rows, name: Domain) -> Ruling? {
+// How a name stands by these rows.
+fn nearest_severity(rows: Rows, name: Domain) -> Severity {
   claim every domain: Domain {
-    if is_nearest(rows, domain, name) { result == rows.get(domain) }
+    if is_nearest(rows, domain, name) { rows.get(domain)?.rule.severity == result }
   }
 
-  claim result is none or any domain: Domain { covers(domain, name) and result == rows.get(domain) }
+  claim result is :allow or any domain: Domain {
+    covers(domain, name) and rows.get(domain)?.rule.severity == result
+  }
 
   for domain in covering_domains(name) {
-    if rows.get(domain) is some(row) { return row }
+    if rows.get(domain) is some(row) { return row.rule.severity }
   }
 
-  none
+  :allow
 }
