@@ -8,7 +8,7 @@ import ./refusal { Refusal }
 const max_entries = 20_000
 
 // Mastodon's other columns. Any but these might hold the severities, under another name.
-const harmless_columns: List<Text> = [
+const columns_without_severity: List<Text> = [
   "reject_media", "reject_reports", "public_comment", "obfuscate",
 ]
 
@@ -48,7 +48,7 @@ fn parse_csv(text: Str) -> Edition {
 
   reader.rename_columns(name => name.trim().trim_prefix("#").lower_ascii())
   if not reader.names.has("severity")
-      and not reader.names[1..].all(it => harmless_columns.has(it)) {
+      and not reader.names[1..].all(it => columns_without_severity.has(it)) {
     fail Refusal.bad_line(reader.line, "has no severity column")
   }
 

@@ -40,8 +40,8 @@ test "so does a header that runs past the end of its line, which is named" {
   )
 }
 
-// Ways to head a column. A harmless one is Mastodon's, and never holds a severity.
-table Heading | spelling: Str       | is_harmless: Bool {
+// Ways to head a column. A known one is Mastodon's, and never holds a severity.
+table Heading | spelling: Str       | is_known: Bool {
   media       | "reject_media"      | true
   reports     | "#reject_reports"   | true
   comment     | " #Public_Comment " | true
@@ -53,7 +53,7 @@ table Heading | spelling: Str       | is_harmless: Bool {
   blank       | ""                  | false
 }
 
-test "a row's silence is never read as a suspension, unless its column is known to be harmless" (
+test "a row's silence is never read as a suspension, unless it's in a column that we know" (
   first: Heading,
   more: List<Heading>,
   other_name: Text,
@@ -71,7 +71,7 @@ test "a row's silence is never read as a suspension, unless its column is known 
   text = "\n\ndomain,{columns.join(",")}\na.example{",silence".repeat(columns.size)}"
   if has_severity {
     expect entries_in(text) == ["a.example silence"]
-  } else if not is_unknown and headings.all(heading => heading.is_harmless) {
+  } else if not is_unknown and headings.all(heading => heading.is_known) {
     expect entries_in(text) == ["a.example suspend"]
   } else {
     expect Edition.parse(text) fails :bad_line(3, "has no severity column")

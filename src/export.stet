@@ -10,7 +10,7 @@ type Rows = Map<Domain, Ruling>
 // Each domain comes just before its subdomains.
 pub fn exported_rules(policy: Policy) -> List<Ruling> {
   // Each row is a rule in force, and no domain has two.
-  claim every row in result { policy.holds(row) }
+  claim every row in result { policy.has_rule(row) }
   claim result.all_distinct(row => row.domain)
 
   // State.rules proves that there are never hidden rules.
@@ -32,7 +32,7 @@ pub fn exported_rules(policy: Policy) -> List<Ruling> {
 
 spec fn is_faithful_to(rows: [Ruling], policy: Policy) -> Bool {
   has_every_block = every ruling: Ruling {
-    if policy.holds(ruling) and is_block(ruling) { rows.has(ruling) }
+    if policy.has_rule(ruling) and is_block(ruling) { rows.has(ruling) }
   }
 
   // An allow is there only as an exception to a block.
@@ -66,13 +66,13 @@ spec fn settles(rows: [Ruling], row: Ruling, name: Domain) -> Bool {
 }
 
 fn choose_rows(policy: Policy) -> Rows {
-  claim every domain, row in result { row.domain == domain and policy.holds(row) }
+  claim every domain, row in result { row.domain == domain and policy.has_rule(row) }
   claim if policy.has_no_hidden_rules() {
     every domain, _ in result { is_under_block(result, domain) }
   }
 
   claim every ruling: Ruling {
-    if policy.holds(ruling) { is_served(ruling, result) }
+    if policy.has_rule(ruling) { is_served(ruling, result) }
   }
 
   // The wider rules go first, since their rows decide which allows need one.
@@ -81,7 +81,7 @@ fn choose_rows(policy: Policy) -> Rows {
 
   var rows = Rows()
   for at, ruling in rulings {
-    invariant every domain, row in rows { row.domain == domain and policy.holds(row) }
+    invariant every domain, row in rows { row.domain == domain and policy.has_rule(row) }
     invariant if policy.has_no_hidden_rules() {
       every domain, _ in rows { is_under_block(rows, domain) }
     }

@@ -123,7 +123,8 @@ pub fn Lists.domains_under(self, domain: Domain) -> List<Domain> {
   distinct_domains(@entries.all_by(it => it.tree).with_prefix(tree_key(domain)).keys())
 }
 
-pub fn Lists.names(self, domain: Domain) -> Bool { @entries.count_under(domain) > 0 }
+// Whether any list has exactly this domain, or once had it.
+pub fn Lists.has_ever_listed(self, domain: Domain) -> Bool { @entries.count_under(domain) > 0 }
 
 fn distinct_domains(keys: [(Domain, ListName)]) -> List<Domain> {
   var domains = keys.map(((domain, _)) => domain)

@@ -78,13 +78,13 @@ pub fn Policy.is_decided_locally(self, name: Domain) -> Bool {
   nearest(@local, name) is not none
 }
 
-pub spec fn Policy.holds(self, ruling: Ruling) -> Bool {
+pub spec fn Policy.has_rule(self, ruling: Ruling) -> Bool {
   rules = if ruling.is_local { @local } else { @imported }
   rules.row(ruling.domain) == ruling.rule
 }
 
 pub fn Policy.rulings(self) -> List<Ruling> {
-  claim every ruling: Ruling { result.has(ruling) == @holds(ruling) }
+  claim every ruling: Ruling { result.has(ruling) == @has_rule(ruling) }
 
   @local.all().to_list().map(((domain, rule)) => Ruling { domain, rule, is_local: true })
     + @imported.all().to_list().map(((domain, rule)) => Ruling { domain, rule, is_local: false })

@@ -31,7 +31,8 @@ pub fn open_proposals(state: State, under: Domain? = none) -> List<Proposal> {
   claim every proposal in result { proposal_for(state, proposal.domain) == proposal }
 
   // An imported rule can outlive the lists that asked for it.
-  orphans = state.policy.imported.all().keys().filter(domain => not state.lists.names(domain))
+  orphans =
+    state.policy.imported.all().keys().filter(domain => not state.lists.has_ever_listed(domain))
   var domains = state.lists.domains() + orphans
   if under is some(top) { domains.retain(domain => covers(top, domain)) }
 

@@ -10,17 +10,17 @@ import ./proposals { open_proposals, Proposal }
 import ./review { Review }
 
 // These add up to just under, just on and well over what a block needs.
-table Standing | trust: Trust {
-  ignored      | 0
-  doubted      | 39
-  minor        | 40
-  major        | 60
-  full         | 100
+table TrustLevel | trust: Trust {
+  ignored        | 0
+  doubted        | 39
+  minor          | 40
+  major          | 60
+  full           | 100
 }
 
 type Edit =
-  | subscribe(Source, Standing)
-  | set_trust(Source, Standing)
+  | subscribe(Source, TrustLevel)
+  | set_trust(Source, TrustLevel)
   | unsubscribe(Source)
   | publish(Source, List<(Host, Severity)>, Padding)
   | mirror(Source, original: Source)
@@ -46,8 +46,8 @@ type World {
 
 fn World.new() -> World {
   var world = World { state: State {} }
-  for index, standing in [Standing.full, :major, :minor, :major] {
-    world.edit_lists(:subscribe(Source.all[index], standing))
+  for index, level in [TrustLevel.full, :major, :minor, :major] {
+    world.edit_lists(:subscribe(Source.all[index], level))
   }
 
   for host in Host.all { world.step(:follow(host)) }
@@ -167,13 +167,13 @@ fn World.make(edit self, action: Action) {
 fn World.edit_lists(edit self, command: Edit) {
   edit real = @state.lists
   match command {
-    :subscribe(source, standing) => {
-      expect is_accepted(() => real.subscribe(source.name, standing.trust))
-        == @lists.subscribe(source, standing.trust)
+    :subscribe(source, level) => {
+      expect is_accepted(() => real.subscribe(source.name, level.trust))
+        == @lists.subscribe(source, level.trust)
     }
-    :set_trust(source, standing) => {
-      expect is_accepted(() => real.set_trust(source.name, standing.trust))
-        == @lists.set_trust(source, standing.trust)
+    :set_trust(source, level) => {
+      expect is_accepted(() => real.set_trust(source.name, level.trust))
+        == @lists.set_trust(source, level.trust)
     }
     :unsubscribe(source) => {
       expect is_accepted(() => real.unsubscribe(source.name)) == @lists.unsubscribe(source)
@@ -205,7 +205,7 @@ fn is_accepted(command: fn() fails Refusal) -> Bool {
   true
 }
 
-fn World.expect_agreement(self) {
+fn World.expect_to_match_model(self) {
   expect @state.follows.all() == @follows.map(follow_with).sorted()
   for source in Source.all {
     expect @state.lists.ties.partners(source.name).join(" ")
@@ -240,7 +240,7 @@ fn run_history(steps: [Step]) {
   var world = World()
   for step in steps {
     world.step(step)
-    world.expect_agreement()
+    world.expect_to_match_model()
   }
 
   while not open_proposals(world.state).is_empty() { world.step(:accept(0)) }
@@ -284,8 +284,8 @@ test "a batch does what a review would, however a branch stands" (seed: u32) {
 fn draw_tangled_lists(edit rng: random.Rng, severities: [Severity]) -> World {
   var world = World { state: State {} }
   for source in Source.all {
-    standings: List<Standing> = [:ignored, :minor, :major, :major]
-    world.edit_lists(:subscribe(source, standings[rng.below(standings.size)]))
+    levels: List<TrustLevel> = [:ignored, :minor, :major, :major]
+    world.edit_lists(:subscribe(source, levels[rng.below(levels.size)]))
     if rng.chance(0.8) { world.edit_lists(:tie(source, :garden)) }
     for _ in 0..2 {
       var entries = List<(Host, Severity)>()
@@ -305,7 +305,7 @@ test "each name gets the harshest block of its own votes and the agreements abov
   var rng = random.new(seed)
   for _ in 0..50 {
     var world = draw_tangled_lists(edit rng, [:suspend, :suspend, :silence, :allow])
-    world.expect_agreement()
+    world.expect_to_match_model()
     world.step(:batch(:every_proposal, none, [none, none]))
     for host in Host.all { expect world.severity(host) == world.wanted(host) }
   }
@@ -366,7 +366,7 @@ test "nor is it one after an untie, if either list has since been subscribed to 
   var world = World()
   for command in edits { world.edit_lists(command) }
   expect open_proposals(world.state) == []
-  world.expect_agreement()
+  world.expect_to_match_model()
 }
 
 test "the store refuses a follow with a suspended domain, however it's added" {

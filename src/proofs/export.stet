@@ -23,9 +23,9 @@ spec fn is_nearest(rows: Rows, domain: Domain, name: Domain) -> Bool {
 
 // `listed` is the rows that were chosen, in any order.
 proof fn chosen_rows_are_faithful(policy: Policy, rows: Rows, listed: [Ruling]) {
-  require every domain, row in rows { row.domain == domain and policy.holds(row) }
+  require every domain, row in rows { row.domain == domain and policy.has_rule(row) }
   require every ruling: Ruling {
-    if policy.holds(ruling) { is_served(ruling, rows) }
+    if policy.has_rule(ruling) { is_served(ruling, rows) }
   }
 
   require every domain, _ in rows { is_under_block(rows, domain) }
@@ -60,17 +60,17 @@ proof fn block_is_listed(rows: Rows, listed: [Ruling], name: Domain) {
 
 proof fn nearest_row_agrees(policy: Policy, rows: Rows, row: Ruling, name: Domain) {
   require every ruling: Ruling {
-    if policy.holds(ruling) { is_served(ruling, rows) }
+    if policy.has_rule(ruling) { is_served(ruling, rows) }
   }
 
-  require policy.has_no_hidden_rules(), policy.holds(row), rows.get(row.domain) == row
+  require policy.has_no_hidden_rules(), policy.has_rule(row), rows.get(row.domain) == row
   claim if is_nearest(rows, row.domain, name) { row.rule.severity == policy.severity(name) }
 
   // The rule that governs the name is that row, or else lies under it and needed none.
   if is_nearest(rows, row.domain, name) {
     prove policy.ruling(name) is not none
     if policy.ruling(name) is some(ruling) {
-      prove policy.holds(ruling) and is_served(ruling, rows)
+      prove policy.has_rule(ruling) and is_served(ruling, rows)
       prove ruling.domain.size >= row.domain.size
       prove is_nearest(rows, row.domain, ruling.domain)
       prove ruling == row or not (is_block(ruling) or is_block(row))
