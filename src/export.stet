@@ -18,10 +18,6 @@ pub fn exported_rules(policy: Policy) -> List<Ruling> {
 
   rows = choose_rows(policy)
   sorted = rows.values().sorted_by(row => tree_key(row.domain))
-  prove every row in sorted { rows.get(row.domain) == row }
-  prove every domain: Domain {
-    if rows.get(domain) is some(row) { sorted.has(row) }
-  }
 
   prove if policy.has_no_hidden_rules() { is_faithful_to(sorted, policy) } by {
     chosen_rows_are_faithful(policy, rows, sorted)

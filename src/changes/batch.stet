@@ -177,6 +177,7 @@ fn policy_after_all(state: State, admin: Str, proposals: [Proposal]) -> Policy {
 
   var draft = copy state, finder = ExemptionFinder(proposals)
   for proposal in proposals {
+    // Accepting makes no local decision, so what the finder remembers of those stays true.
     invariant finder.knows_decisions_of(draft.policy)
     invariant if state.policy.has_no_hidden_rules() { draft.policy.has_no_hidden_rules() }
 
